@@ -1,0 +1,129 @@
+// Reduces a domain to its skeleton, which is the same for domains that a reader could confuse.
+import unicode
+
+pub fn skeleton(domain: [Char]) -> List<Char> {
+  claim every c in result { is_reduced(c) }
+  claim if domain.all(c => is_reduced(c)) { result == domain }
+
+  var reduced = List<Char>()
+  for at, c in domain {
+    invariant every done in reduced { is_reduced(done) }
+    invariant if domain.all(each_char => is_reduced(each_char)) { reduced == domain[..at] }
+
+    reduced.extend(shape(c))
+  }
+
+  reduced
+}
+
+pub proof fn skeleton_is_idempotent(domain: [Char]) {
+  claim skeleton(skeleton(domain)) == skeleton(domain)
+}
+
+spec fn is_reduced(c: Char) -> Bool {
+  if Int(c) < 128 {
+    c == c.lower_ascii() and ascii_shape(c) == [c]
+  } else {
+    ascii_reading(c) is none
+  }
+}
+
+// Returns a character's part of a skeleton, which is empty if it's invisible or an accent. A
+// character either becomes ASCII or stays as it is, so the shapes that come out are final.
+pub fn shape(c: Char) -> List<Char> {
+  claim every part in result { is_reduced(part) }
+  claim if is_reduced(c) { result == [c] }
+
+  if Int(c) < 128 { return ascii_shape(c.lower_ascii()) }
+  reading = ascii_reading(c) else return [c]
+  reading.flat_map(letter => ascii_shape(Char(letter.lower_ascii())))
+}
+
+// The letter i joins l and 1, since a capital I looks like l, and a domain's case doesn't count.
+table ascii_shape(c: Char) -> List<Char> {
+  '0'               => ['o']
+  '1' or 'i' or '|' => ['l']
+  '2'               => ['z']
+  '3'               => ['e']
+  '4'               => ['a']
+  '5'               => ['s']
+  '6' or '8'        => ['b']
+  '7'               => ['t']
+  '9'               => ['g']
+  'd'               => ['c', 'l']
+  'm'               => ['r', 'n']
+  'w'               => ['v', 'v']
+  else              => [c]
+}
+
+// Returns the ASCII that a reader could take `c` for, if there is any.
+fn ascii_reading(c: Char) -> List<Ascii>? {
+  // This comes before decomposing, which would turn the c-shaped sigma into an ordinary one.
+  if lookalikes.get(c) is some(letters) { return letters }
+
+  var reading = List<Ascii>()
+  for part in unicode.lower_simple(unicode.nfkd("{c}")).chars {
+    if Ascii.of(Int(part)) is some(letter) {
+      reading.push(letter)
+    } else if not is_overlooked(part) {
+      reading.extend(try lookalikes.get(part))
+    }
+  }
+
+  reading
+}
+
+fn is_overlooked(c: Char) -> Bool {
+  unicode.is_default_ignorable(c) or unicode.category(c) is :nonspacing_mark | :enclosing_mark
+}
+
+// Each row has some ASCII, and the characters that pass for it: first Cyrillic, then Greek, then
+// Armenian, and last unusual Latin letters and punctuation. Capitals, accented letters and styles
+// such as fullwidth aren't listed, since `ascii_reading` reduces them to these or to ASCII.
+const lookalike_rows: List<(Text, Text)> = [
+  ("a", "а α ɑᴀ"),
+  ("b", "вьъб β ʙƅƀɓ"),
+  ("c", "с ϲς ᴄƈȼ"),
+  ("d", "ԁ ᴅđɗɖð"),
+  ("e", "еєҽ ε ᴇɛɇ"),
+  ("f", "ғ ϝ ք ꜰƒ"),
+  ("g", "ԍ ց ɡɢǥɠ"),
+  ("h", "һнћ հ ʜħɦ"),
+  ("i", "і ι ıɩɪɨ"),
+  ("j", "ј ϳ յ ȷᴊɉ"),
+  ("k", "кқ κ ᴋĸƙ"),
+  ("l", "ӏ ʟłƚɫɭǀ"),
+  ("m", "м ᴍɱ"),
+  ("n", "п η ոռ ɴŋɲƞ"),
+  ("o", "оө οσ օ ᴏøɵ"),
+  ("p", "р ρ ᴘƥþ"),
+  ("q", "ԛ գզ ꞯɋ"),
+  ("r", "г ʀɍɽɾ"),
+  ("s", "ѕ ꜱʂ"),
+  ("t", "т τ ᴛŧƭʈ"),
+  ("u", "и υμ ս ᴜʋʉ"),
+  ("v", "ѵ ν ᴠ"),
+  ("w", "ԝѡш ω ա ᴡɯ"),
+  ("x", "хҳ χ ×"),
+  ("y", "уү γ ʏɣƴɏ"),
+  ("z", "ᴢƶȥʐ"),
+  ("3", "зӡ ʒȝ"),
+  ("ae", "ӕ æ"),
+  ("oe", "œ"),
+  ("ss", "ß"),
+  ("-", "‐‒–—−"),
+  (".", "。"),
+]
+
+const lookalikes: Map<Char, List<Ascii>> = index_lookalikes()
+
+fn index_lookalikes() -> Map<Char, List<Ascii>> {
+  var index = Map<Char, List<Ascii>>()
+  for (letters, imitations) in lookalike_rows {
+    for c in imitations.chars {
+      if c != ' ' { index[c] = letters.bytes.map(byte => Ascii(byte)) }
+    }
+  }
+
+  index
+}
