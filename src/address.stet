@@ -1,0 +1,61 @@
+// Domains and addresses in one spelling each, so that `==` says whether two are the same.
+import unicode
+import ./punycode
+
+// The limit in DNS. A longer label isn't Punycode, and would take quadratic time to decode.
+const max_label_bytes = 63
+
+const label_bytes = ascii_set_where(c => c is 'a'..='z' | '0'..='9' | '-' | '_')
+const needs_quotes = ascii_set(" \t\"(),:;<>@[]\\")
+
+// `chars` is in lowercase and NFC, with Punycode decoded and no final dot.
+pub type Domain { pub readonly chars: List<Char> }
+
+pub fn Domain.parse(written: Str) -> Domain? {
+  // `lower` keeps İ apart from i, as IDNA does. It mustn't be left to choose a final sigma.
+  name = unicode.nfc(unicode.lower(written.trim_suffix(".").replace("Σ", "σ")))
+  var chars = List<Char>()
+  for label in name.split('.') {
+    if not is_label(label) { return none }
+    if not chars.is_empty() { chars.push('.') }
+    chars.extend(decoded_label(label) else label.char_list())
+  }
+
+  Domain { chars }
+}
+
+pub fn Domain.text(self) -> Text { Text.from_chars(@chars) }
+
+// Almost any character past ASCII is let in, so that a forged domain gets as far as its skeleton.
+fn is_label(label: Str) -> Bool {
+  not label.is_empty() and label.chars.all(c => if Int(c) < 128 {
+    label_bytes.has(u8(Int(c)))
+  } else {
+    not c.is_space()
+  })
+}
+
+// What this returns is never normalized, and never all ASCII. Either would let a stranger's label,
+// such as xn--acme-, become equal to a trusted one.
+fn decoded_label(label: Str) -> List<Char>? {
+  if label.size > max_label_bytes { return none }
+  chars = try punycode.decode(try label.strip_prefix("xn--"))
+  if chars.all(c => Int(c) < 128) { return none }
+  chars
+}
+
+// `local` has no ASCII capitals.
+pub type Address { pub readonly local: Text, pub readonly domain: Domain }
+
+pub fn Address.parse(written: Str) -> Address? {
+  (local, some(domain)) = written.cut_last('@') else return none
+  if not is_local_part(local) { return none }
+  Address { local: local.lower_ascii(), domain: try Domain.parse(domain) }
+}
+
+pub fn Address.text(self) -> Text { "{@local}@{@domain.text()}" }
+
+fn is_local_part(local: Str) -> Bool {
+  is_quoted = local.size >= 2 and local.starts_with("\"") and local.ends_with("\"")
+  is_quoted or (not local.is_empty() and local.find_in(needs_quotes) is none)
+}

@@ -1,0 +1,51 @@
+fn domain_text(written: Str) -> Text? { Domain.parse(written)?.text() }
+fn address_text(written: Str) -> Text? { Address.parse(written)?.text() }
+
+test "every spelling of a domain reads as the same one" {
+  written = each(
+    "müller.example",
+    "MÜLLER.Example",
+    "mu\u{308}ller.example",
+    "müller.example.",
+    "xn--mller-kva.example",
+    "XN--MLLER-KVA.EXAMPLE",
+  )
+  expect domain_text(written) == "müller.example"
+}
+
+test "a capital sigma reads the same wherever it is" {
+  expect domain_text("ΟΔΟΣ-1.example") == "οδοσ-1.example"
+}
+
+test "a stranger's domain never reads as the one that it imitates" {
+  expect domain_text("xn--acme-.example") == "xn--acme-.example"
+  expect domain_text("xn--ban-0k1a.example") == "ban\u{212a}.example"  // It's the Kelvin sign.
+  expect domain_text("V\u{130}SA.example") == "vi\u{307}sa.example"
+  expect domain_text("straße.example") == "straße.example"
+}
+
+test "a label that isn't valid Punycode stays as it is" {
+  expect domain_text("xn--mller-kv.example") == "xn--mller-kv.example"
+
+  longest = "xn--td" + "a".repeat(57)
+  expect domain_text(longest) == "ü".repeat(57)
+  expect domain_text(longest + "a") == longest + "a"
+}
+
+test "refuses what isn't a domain" {
+  written = each("", ".", ".a", "a..b", "a b", "a\u{a0}", "*.a", "@a", "https://a", "[192.0.2.1]")
+  expect Domain.parse(written) is none
+}
+
+test "an address's case doesn't count, but its tags and dots do" {
+  expect address_text("Ann.Lee+Bills@ACME.example") == "ann.lee+bills@acme.example"
+}
+
+test "the domain is what follows the last @" {
+  expect Address.parse(`"ann@acme.example"@evil.example`)?.domain == Domain.parse("evil.example")
+}
+
+test "refuses what isn't an address" {
+  written = each("", "ann", "ann@", "@a", "ann@a@b", "Ann ann@a", "<ann@a>", `"Ann" ann@a`, `"@a`)
+  expect Address.parse(written) is none
+}
