@@ -1,0 +1,113 @@
+// The office's contacts and trusted domains, and the rules that judge a sender against them.
+import unicode
+import ./address { Address, Domain }
+import ./skeleton { skeleton }
+
+pub data Contact { name: Text, addresses: List<Address>, verified_alternates: List<Address> }
+
+spec fn Contact.owns(self, address: Address) -> Bool {
+  @addresses.has(address) or @verified_alternates.has(address)
+}
+
+// Two names are the same after case and space folding if this returns the same for both.
+pub fn folded_name(name: Str) -> Text { unicode.name_key(unicode.words(name).join(" ")) }
+
+pub type Directory {
+  pub readonly contacts: List<Contact>,
+  pub readonly trusted_domains: List<Domain>,
+  // These are indexes of the two lists, so that a check takes no longer in a larger office.
+  known_addresses: Set<Address>,
+  contacts_by_name: Map<Text, List<Contact>>,
+  trusted_by_skeleton: Map<List<Char>, List<Domain>>,
+}
+  claim every address: Address {
+    @known_addresses.has(address) == any contact in @contacts { contact.owns(address) }
+  }
+  claim every contact in @contacts {
+    @contacts_by_name.get(folded_name(contact.name)) is some(group) and group.has(contact)
+  }
+  claim every name, group in @contacts_by_name {
+    every contact in group { @contacts.has(contact) and folded_name(contact.name) == name }
+  }
+  claim every trusted in @trusted_domains {
+    @trusted_by_skeleton.get(skeleton(trusted.chars)) is some(group) and group.has(trusted)
+  }
+  claim every key, group in @trusted_by_skeleton {
+    every trusted in group {
+      @trusted_domains.has(trusted) and skeleton(trusted.chars) == key
+    }
+  }
+
+pub fn Directory.new(contacts: [Contact], trusted_domains: [Domain]) -> Directory {
+  claim result.contacts == contacts and result.trusted_domains == trusted_domains
+
+  var known_addresses = Set<Address>()
+  for contact in contacts {
+    known_addresses.extend(contact.addresses)
+    known_addresses.extend(contact.verified_alternates)
+  }
+
+  Directory {
+    contacts,
+    trusted_domains,
+    known_addresses,
+    contacts_by_name: contacts.group_by(contact => folded_name(contact.name)),
+    trusted_by_skeleton: trusted_domains.group_by(domain => skeleton(domain.chars)),
+  }
+}
+
+// The contacts whose name a sender borrows, and the trusted domains that its domain imitates.
+pub data Verdict { impersonated: List<Contact> = [], imitated: List<Domain> = [] }
+
+pub fn Verdict.is_flagged(self) -> Bool { not (@impersonated.is_empty() and @imitated.is_empty()) }
+
+// `address` is none if the sender gave none that could be read.
+pub fn Directory.check(self, name: Str, address: Address?) -> Verdict {
+  spec is_contact = address is some(sender) and any contact in @contacts { contact.owns(sender) }
+
+  // A contact is never flagged.
+  claim if is_contact { not result.is_flagged() }
+
+  // Nobody is accused without cause.
+  claim every contact in result.impersonated {
+    @contacts.has(contact)
+      and folded_name(name) == folded_name(contact.name)
+      and not (address is some(sender) and contact.owns(sender))
+  }
+
+  claim every trusted in result.imitated {
+    @trusted_domains.has(trusted)
+      and address is some(sender)
+      and skeleton(sender.domain.chars) == skeleton(trusted.chars)
+      and sender.domain != trusted
+  }
+
+  // A supplier isn't accused because another supplier's domain happens to look like its own.
+  claim if address is some(sender) and @trusted_domains.has(sender.domain) {
+    result.imitated.is_empty()
+  }
+
+  // No stranger gets through with a contact's name, or with a lookalike of a trusted domain.
+  claim every contact in @contacts {
+    if not is_contact and folded_name(name) == folded_name(contact.name) {
+      result.impersonated.has(contact)
+    }
+  }
+
+  claim if not is_contact and address is some(sender) and not @trusted_domains.has(sender.domain) {
+    every trusted in @trusted_domains {
+      if skeleton(sender.domain.chars) == skeleton(trusted.chars) { result.imitated.has(trusted) }
+    }
+  }
+
+  if address is some(sender) and @known_addresses.has(sender) { return Verdict {} }
+  Verdict {
+    impersonated: @contacts_by_name.get(folded_name(name)) else [],
+    imitated: if address is some(sender) { @imitated_by(sender.domain) } else { [] },
+  }
+}
+
+fn Directory.imitated_by(self, domain: Domain) -> List<Domain> {
+  alike = @trusted_by_skeleton.get(skeleton(domain.chars)) else return []
+  if alike.has(domain) { [] } else { alike }
+}
