@@ -1,0 +1,46 @@
+fn refusal(source: Str) -> Text? {
+  _ = parse(source) catch e { return e.message }
+  none
+}
+
+fn file_with(contact: Str = "", domains: Str = "") -> Text {
+  "\{\"contacts\": [{contact}], \"trusted_domains\": [{domains}]}"
+}
+
+test "reads contacts, their alternates and the trusted domains" {
+  office = parse(
+    file_with(
+      `{"name": "Ann Lee", "addresses": ["Ann@a.example"], "verified_alternates": ["al@b.example"]},`
+        + `{"name": "Bob", "addresses": ["bob@a.example", "b@a.example"]}`,
+      `"a.example", "b.example"`,
+    )
+  )
+  [ann, bob] = office.contacts else panic("expected two contacts")
+  expect ann.name == "Ann Lee"
+  expect ann.addresses.map(address => address.text()) == ["ann@a.example"]
+  expect ann.verified_alternates.map(address => address.text()) == ["al@b.example"]
+  expect bob.addresses.size == 2 and bob.verified_alternates.is_empty()
+  expect office.trusted_domains.map(domain => domain.text()) == ["a.example", "b.example"]
+}
+
+test "a domain that's listed twice counts once" {
+  office = parse(file_with(domains: `"müller.example", "XN--MLLER-KVA.example"`))
+  expect office.trusted_domains.size == 1
+}
+
+test "refuses a blank name, and what isn't an address or a domain" {
+  expect refusal(file_with(`{"name": " \u00a0", "addresses": []}`)) == "contact 1 has a blank name"
+  expect refusal(file_with(`{"name": "Ann", "addresses": ["Ann <ann@a.example>"]}`))
+    == `"Ann <ann@a.example>" isn't an address, such as ann@acme.example`
+  expect refusal(file_with(`{"name": "Ann", "addresses": [], "verified_alternates": ["ann"]}`))
+    == `"ann" isn't an address, such as ann@acme.example`
+  expect refusal(file_with(domains: `"*.a.example"`))
+    == `"*.a.example" isn't a domain, such as acme.example`
+}
+
+test "refuses a misspelled or missing field, and names it" {
+  misspelled = file_with(`{"name": "Ann", "addresses": [], "alternates": []}`)
+  expect refusal(misspelled) is some(message) and message.contains("alternates")
+  expect refusal(`{"contacts": []}`) is some(missing) and missing.contains("trusted_domains")
+  expect refusal("") is not none
+}
