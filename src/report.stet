@@ -1,0 +1,81 @@
+// Words what was found in a message. Most of the text comes from its sender, and may be hostile.
+import printf
+import unicode
+import ./address { Domain }
+import ./confusions { Confusion }
+import ./directory { Contact, Directory }
+import ./mail { Mail, Sender }
+
+// Returns the lines that describe a suspicious message, or none if no sender of it is flagged.
+pub fn describe(number: Int, message: Mail, office: Directory) -> List<Text>? {
+  claim (result is not none)
+    == any sender in message.senders { office.check(sender.name, sender.address).is_flagged() }
+  claim if result is some(lines) {
+    every line in lines { line.char_list().all(c => not c.is_unsafe_to_print()) }
+  }
+
+  flagged = message.senders.filter(sender => office.check(sender.name, sender.address).is_flagged())
+  if flagged.is_empty() { return none }
+
+  var lines: List<Text> = ["Message {number}: {subject(message)}"]
+  if message.date is some(date) { lines.push("  Date: {date}") }
+  for sender in flagged { lines.append(describe_sender(sender, office)) }
+  lines.map(line => printf.replace_control_chars(line))
+}
+
+// Returns a warning if the message's senders may not all have been checked.
+pub fn warning(number: Int, message: Mail) -> Text? {
+  claim (result is none) == (message.doubt is none)
+  claim if result is some(line) { line.char_list().all(c => not c.is_unsafe_to_print()) }
+
+  doubt = try message.doubt
+  printf.replace_control_chars(
+    "check message {number} by hand, as {doubt.message}: {subject(message)}"
+  )
+}
+
+fn subject(message: Mail) -> Text { message.subject else "(no subject)" }
+
+fn describe_sender(sender: Sender, office: Directory) -> List<Text> {
+  verdict = office.check(sender.name, sender.address)
+  shown_name = if sender.name.is_empty() { "" } else { "{sender.name} " }
+  var lines: List<Text> = ["  From: {shown_name}<{sender.written_address}>"]
+  for contact in verdict.impersonated { lines.push("  Reason: {borrowed_name(contact)}") }
+  if sender.address is some(from) {
+    for trusted in verdict.imitated { lines.push("  Reason: {imitation(from.domain, trusted)}") }
+  }
+
+  lines
+}
+
+fn borrowed_name(contact: Contact) -> Text {
+  shown_address = if contact.addresses.first() is some(first) { " <{first.text()}>" } else { "" }
+  "borrows the name of the contact {contact.name}{shown_address}"
+}
+
+fn imitation(lookalike: Domain, trusted: Domain) -> Text {
+  swaps = confusions.between(lookalike.chars, trusted.chars).map(pair => describe_confusion(pair))
+  "{lookalike.text()} imitates the trusted domain {trusted.text()}, with {swaps.join(", ")}"
+}
+
+fn describe_confusion(pair: Confusion) -> Text {
+  if pair.genuine.is_empty() { return "an extra {code_points(pair.used)}" }
+  if pair.used.is_empty() { return "a missing {code_points(pair.genuine)}" }
+  "{quoted(pair.used)} for {quoted(pair.genuine)}"
+}
+
+// The two sides of a confusion may look identical, so anything past ASCII is identified too.
+fn quoted(text: Str) -> Text {
+  if text.is_ascii() { "\"{text}\"" } else { "\"{text}\" ({code_points(text)})" }
+}
+
+fn code_points(text: Str) -> Text {
+  text.char_list().filter(c => Int(c) >= 128).map(c => code_point(c)).join(" ")
+}
+
+fn code_point(c: Char) -> Text {
+  code = "U+{Int(c).hex(4).upper_ascii()}"
+  script = unicode.script(c)
+  if script is :common | :inherited | :unknown { return code }
+  "{script.name[..1].upper_ascii()}{script.name[1..].replace("_", " ")} {code}"
+}
