@@ -96,3 +96,76 @@ test "a reader that goes away exits with 2" with scenarios {
     expect process.wait_for_exit(1m) == 2
   })
 }
+
+// The model. Each row says by hand what its text amounts to, so nothing here calls the real code.
+table Name | written: Str               | shown: Str  | is_anns: Bool {
+  exact    | "Ann Lee"                  | "Ann Lee"   | true
+  folded   | `"aNN  lee"`               | "aNN  lee"  | true
+  encoded  | "=?utf-8?B?QW5uIExlZQ==?=" | "Ann Lee"   | true
+  longer   | "Ann Leeds"                | "Ann Leeds" | false
+}
+
+table Local | written: Str | is_anns: Bool {
+  ann       | "ann"        | true
+  capitals  | "ANN"        | true
+  stranger  | "eve"        | false
+}
+
+// `swaps` is how the domain differs from acme.example, if it's a lookalike of that.
+table Host | written: Str          | decoded: Str    | swaps: Str? {
+  genuine  | "acme.example"        | "acme.example"  | none
+  capitals | "ACME.example"        | "acme.example"  | none
+  digit    | "acm3.example"        | "acm3.example"  | `"3" for "e"`
+  letters  | "acrne.example"       | "acrne.example" | `"rn" for "m"`
+  punycode | "xn--acm-dma.example" | "acmé.example"  | `"é" (Latin U+00E9) for "e"`
+  other    | "acne.example"        | "acne.example"  | none
+}
+
+data Sent { name: Name, local: Local, host: Host }
+
+// Ann has an address at acme.example, and an alternate at the given host.
+data Office { alternate: Host, trusts_acme: Bool }
+
+fn Office.file(self) -> Text {
+  trusted = if @trusts_acme { `["acme.example"]` } else { "[]" }
+  `{"contacts": [{"name": "Ann Lee", "addresses": ["ann@acme.example"], "verified_alternates": `
+    + "[\"ann@{@alternate.decoded}\"]}], "
+    + "\"trusted_domains\": {trusted}}"
+}
+
+fn Office.reasons(self, sent: Sent) -> List<Text> {
+  domain = sent.host.decoded
+  if sent.local.is_anns and (domain == "acme.example" or domain == @alternate.decoded) { return [] }
+
+  var reasons = List<Text>()
+  if sent.name.is_anns {
+    reasons.push("borrows the name of the contact Ann Lee <ann@acme.example>")
+  }
+
+  if @trusts_acme and sent.host.swaps is some(swaps) {
+    reasons.push("{domain} imitates the trusted domain acme.example, with {swaps}")
+  }
+
+  reasons
+}
+
+test "matches a simple model" (office: Office, received: List<Sent>) with scenarios {
+  var mailbox = "", expected = ""
+  for index, sent in received {
+    address = "<{sent.local.written}@{sent.host.written}>"
+    mailbox.add("{separator}From: {sent.name.written} {address}\nSubject: Hi\n\nHello\n\n")
+
+    reasons = office.reasons(sent)
+    if reasons.is_empty() { continue }
+    expected.add("Message {index + 1}: Hi\n  From: {sent.name.shown} {address}\n")
+    for reason in reasons { expected.add("  Reason: {reason}\n") }
+    expected.add("\n")
+  }
+
+  with_tool(() => {
+    write_file("contacts.json", office.file())
+    outcome = check(mailbox)
+    expect outcome.stdout == expected
+    expect outcome.exit_code == if expected.is_empty() { 0 } else { 1 }
+  })
+}
