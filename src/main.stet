@@ -47,8 +47,8 @@ fn check_mbox(path: Path?, office: Directory) -> Tally {
 }
 
 fn Tally.summary(self) -> Text {
-  by_hand = if @doubtful > 0 { ", {@doubtful} to check by hand" } else { "" }
-  "{@messages.with_noun("message", "messages")}, {@suspicious} suspicious{by_hand}"
+  by_hand = if @doubtful > 0 { ", {@doubtful.with_commas()} to check by hand" } else { "" }
+  "{@messages.with_noun("message", "messages")}, {@suspicious.with_commas()} suspicious{by_hand}"
 }
 
 fn give_up(message: Str) -> u8 { io.report(2, "lookalike: {system.unquoted_line(message)}") }

@@ -1,0 +1,58 @@
+#!/bin/sh
+# Runs the built program on a large office's mail, and on headers that are made to slow it down.
+set -eu
+
+separator='From x@y.example Tue Jan  5 09:00:00 2027'
+
+# Checks the mbox on standard input, which has to be flagged and end with the given summary.
+expect_summary() {
+  code=0
+  "$PROGRAM" contacts.json - > /dev/null 2> err || code=$?
+  if [ "$code" != 1 ] || [ "$(tail -n 1 err)" != "lookalike: $1" ]; then
+    echo "expected exit code 1 and '$1', but got $code and: $(tail -n 1 err)"
+    exit 1
+  fi
+}
+
+# Prints a message whose From field is $1, then $2 a million times, then $3.
+long_from() {
+  printf '%s\nFrom: %s' "$separator" "$1"
+  awk -v piece="$2" 'BEGIN { for (i = 0; i < 1000000; i++) printf "%s", piece }'
+  printf '%s\n\n' "$3"
+}
+
+awk 'BEGIN {
+  printf "{\"contacts\": [{\"name\": \"Ann Lee\", \"addresses\": []}"
+  for (i = 0; i < 20000; i++) {
+    printf ", {\"name\": \"Person %d\", \"addresses\": [\"p@s%d.example\"]}", i, i
+  }
+  printf "], \"trusted_domains\": [\"acme.example\""
+  for (i = 0; i < 20000; i++) printf ", \"s%d.example\"", i
+  print "]}"
+}' > contacts.json
+
+# Of each four messages, one borrows a name, one imitates a domain and two are from contacts.
+awk -v separator="$separator" 'BEGIN {
+  for (i = 0; i < 200000; i++) {
+    n = i % 20000
+    from = "Person " n " <p@s" n ".example>"
+    if (i % 4 == 0) from = "Person " n " <p@elsewhere.example>"
+    if (i % 4 == 1) from = "p@s" n ".examp1e"
+    printf "%s\nFrom: %s\n\nHello\n\n", separator, from
+  }
+}' | expect_summary '200,000 messages, 100,000 suspicious'
+
+{
+  long_from 'x@acme' "$(printf '\314\201\314\243')" '.example'  # combining accents, out of order
+  long_from 'x@acr' "$(printf '\342\200\213')" 'ne.example'     # zero-width spaces
+  long_from 'Ann' ' ' 'Lee <x@y.example>'
+  long_from '' 'a@b,' 'x@acm3.example'
+  long_from '' '(' ''
+} | expect_summary '5 messages, 4 suspicious, 1 to check by hand'
+
+# The mbox reader would refuse this 300 MB message by default, and leave the next one unchecked.
+{
+  printf '%s\nFrom: a@b\n\n' "$separator"
+  awk 'BEGIN { for (i = 0; i < 3000000; i++) printf "%99d\n", i }'
+  printf '\n%s\nFrom: x@acm3.example\n\n' "$separator"
+} | expect_summary '2 messages, 1 suspicious'
