@@ -18,3 +18,23 @@
 5. A stranger who uses a contact's name, or a lookalike of a trusted domain, is always flagged.
 6. A message whose sender can't be read is never passed as clean.
 7. Nothing in a message can forge a line of the report, or send a command to the terminal.
+
+## Other rules
+- A trusted domain is never said to imitate another, even if the two look alike.
+- Trusting a domain doesn't exempt its senders: an unlisted address there can't use a contact's name.
+- A contact's domain isn't trusted unless it's listed, since it may be a public mail service.
+- Folding a name ignores case, space at either end, the kind and number of spaces between words, and
+  whether an accented letter is one character or two. Accents and punctuation count.
+- A domain is the same in any case, with or without a final dot, and in Punycode or Unicode.
+- Before the @, only ASCII case is ignored. `ann+bills@` and `a.nn@` aren't `ann@`.
+- A skeleton is made from the domain in lowercase, so the capital I in `paypaI.com` is reported as "i".
+- Every sender in every From field is checked. Reply-To, Sender and the mbox's own From line aren't.
+- If a From field has one sender and no name, its first comment is the name: `ann@x.example (Ann Lee)`.
+- If several contacts share a name, or several trusted domains a skeleton, each gets its own reason.
+- A message is listed to be checked by hand if it names no sender, names a group, has an unclosed
+  quote, comment or bracket, has text after an `<address>`, or has an address that isn't
+  `local@domain`, such as `MAILER-DAEMON`. Whatever can be read of it is still checked.
+- A contacts file with an unknown field, a blank name, or a malformed address or domain is refused.
+- Content-Length is ignored, since a sender could use it to hide the next message. So in an mbox that
+  doesn't quote "From " lines, a body that holds a whole separator line counts as two messages.
+- Messages are numbered from 1, in the order of the file. Control characters are printed as U+FFFD.
