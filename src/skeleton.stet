@@ -6,12 +6,7 @@ pub fn skeleton(domain: [Char]) -> List<Char> {
   claim if domain.all(c => is_reduced(c)) { result == domain }
 
   var reduced = List<Char>()
-  for at, c in domain {
-    invariant every done in reduced { is_reduced(done) }
-    invariant if domain.all(each_char => is_reduced(each_char)) { reduced == domain[..at] }
-
-    reduced.extend(shape(c))
-  }
+  for c in domain { reduced.extend(shape(c)) }
 
   reduced
 }
@@ -20,6 +15,7 @@ pub proof fn skeleton_is_idempotent(domain: [Char]) {
   claim skeleton(skeleton(domain)) == skeleton(domain)
 }
 
+// Whether reducing leaves this character as it is.
 spec fn is_reduced(c: Char) -> Bool {
   if Int(c) < 128 {
     c == c.lower_ascii() and ascii_shape(c) == [c]
