@@ -30,6 +30,27 @@ test "gives the message, each flagged sender and each reason" {
   ]
 }
 
+test "names every contact and every trusted domain that a sender could pass for" {
+  office = contacts_file.parse(
+    `{"contacts": [`
+      + `{"name": "Sam Roe", "addresses": ["sam@a.example", "sam@b.example"]},`
+      + `{"name": "Ann Lee", "addresses": ["ann@a.example"]},`
+      + `{"name": "SAM ROE", "addresses": ["roe@a.example"]},`
+      + `{"name": "sam  roe", "addresses": [], "verified_alternates": ["sr@a.example"]}`
+      + `], "trusted_domains": ["mail.example", "a.example", "mall.example", "rnail.example"]}`
+  )
+  expect describe(1, mail.read("From: Sam Roe <x@ma1l.example>\n"), office) == [
+    "Message 1: (no subject)",
+    "  From: Sam Roe <x@ma1l.example>",
+    "  Reason: borrows the name of the contact Sam Roe <sam@a.example>",
+    "  Reason: borrows the name of the contact SAM ROE <roe@a.example>",
+    "  Reason: borrows the name of the contact sam  roe",
+    `  Reason: ma1l.example imitates the trusted domain mail.example, with "1" for "i"`,
+    `  Reason: ma1l.example imitates the trusted domain mall.example, with "1" for "l"`,
+    `  Reason: ma1l.example imitates the trusted domain rnail.example, with "m" for "rn", "1" for "i"`,
+  ]
+}
+
 test "says nothing of a message with no flagged sender" {
   expect described("From: Ann Lee <ann@acme.example>, Bob <bob@else.example>\n") is none
 }
