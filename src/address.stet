@@ -1,12 +1,14 @@
 // Domains and addresses in one spelling each, so that `==` says whether two are the same.
 import unicode
 import ./punycode
+import ./quoting
 
 // The limit in DNS. A longer label isn't Punycode, and would take quadratic time to decode.
 const max_label_bytes = 63
 
 const label_bytes = ascii_set_where(c => c is 'a'..='z' | '0'..='9' | '-' | '_')
 const needs_quotes = ascii_set(" \t\"(),:;<>@[]\\")
+const line_breaks = ascii_set("\r\n")
 
 // `chars` is in lowercase and NFC, with Punycode decoded and no final dot.
 pub type Domain { pub readonly chars: List<Char> }
@@ -44,18 +46,39 @@ fn decoded_label(label: Str) -> List<Char>? {
   chars
 }
 
-// `local` has no ASCII capitals.
+// `local` has no ASCII capitals, and is what's left once its quotes and escapes have been read.
 pub type Address { pub readonly local: Text, pub readonly domain: Domain }
 
 pub fn Address.parse(written: Str) -> Address? {
-  (local, some(domain)) = written.cut_last('@') else return none
-  if not is_local_part(local) { return none }
+  (written_local, some(domain)) = written.cut_last('@') else return none
+  local = try read_local_part(written_local)
   Address { local: local.lower_ascii(), domain: try Domain.parse(domain) }
 }
 
-pub fn Address.text(self) -> Text { "{@local}@{@domain.text()}" }
+pub fn Address.text(self) -> Text {
+  is_plain = not @local.is_empty() and @local.find_in(needs_quotes) is none
+  "{if is_plain { @local } else { quoting.quoted(@local) }}@{@domain.text()}"
+}
 
-fn is_local_part(local: Str) -> Bool {
-  is_quoted = local.size >= 2 and local.starts_with("\"") and local.ends_with("\"")
-  is_quoted or (not local.is_empty() and local.find_in(needs_quotes) is none)
+// A local part is words with dots between them, and any word may be quoted.
+fn read_local_part(written: [u8]) -> Text? {
+  if written.is_empty() or written.find_in(line_breaks) is not none { return none }
+
+  var local = List<u8>(), rest = written
+  loop {
+    is_quoted = rest.first() == '"'
+    size = if is_quoted { try quoting.enclosed_size(rest) } else { rest.find_or_end('.') }
+    word = rest[..size]
+    if is_quoted {
+      local.extend(quoting.contents(word))
+    } else {
+      if word.find_in(needs_quotes) is not none { return none }
+      local.extend(word)
+    }
+
+    if size == rest.size { return local.into_text() }
+    if rest[size] != '.' { return none }
+    local.push('.')
+    rest = rest[size + 1..]
+  }
 }

@@ -49,3 +49,15 @@ test "refuses what isn't an address" {
   written = each("", "ann", "ann@", "@a", "ann@a@b", "Ann ann@a", "<ann@a>", `"Ann" ann@a`, `"@a`)
   expect Address.parse(written) is none
 }
+
+test "quotes and escapes are only a spelling, and are kept where they're needed" {
+  expect address_text(each(`"ann.lee"@a`, `"ann"."lee"@a`, `ann."L\ee"@a`)) == "ann.lee@a"
+  expect address_text(each(`"ann lee"@a`, `"Ann\ Lee"@a`)) == `"ann lee"@a`
+  expect address_text(`"\a\\\""@a`) == `"a\\\""@a`
+  expect address_text(`""@a`) == `""@a`
+}
+
+test "refuses a local part with a line break, or with quotes that don't enclose a word" {
+  local = each("\n", "\"a\rb\"", `"Ann Lee" "x"`, `"an""n"`, `"an"n`, `an"n"`, `"ann\"`)
+  expect Address.parse("{local}@a") is none
+}

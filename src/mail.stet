@@ -1,6 +1,7 @@
 // Reads who a message says that it's from.
 import extra/mime
 import ./address { Address }
+import ./quoting
 
 // `address` is none if `written_address` isn't an address.
 pub data Sender { name: Text, written_address: Text, address: Address? }
@@ -80,7 +81,7 @@ fn scan_layout(value: [u8]) -> Layout? {
   var first_comment: List<u8>? = none, place = Place.before, at = 0
   while at < value.size {
     byte = value[at]
-    size = if byte is '"' | '(' { try enclosed_size(value[at..]) } else { 1 }
+    size = if byte is '"' | '(' { try quoting.enclosed_size(value[at..]) } else { 1 }
     if byte == '(' {
       if first_comment is none { first_comment = copy value[at + 1..at + size - 1] }
     } else if not byte.is_space() {
@@ -102,19 +103,4 @@ table next_place(place: Place, byte: u8) -> Place? {
   :inside | _          => :inside
   :after  | ',' or ';' => :before
   :after  | _          => none
-}
-
-// Returns the size of the quoted string or the comment that starts `text`, if it's closed.
-fn enclosed_size(text: [u8]) -> Int? {
-  is_comment = text[0] == '('
-  closer: u8 = if is_comment { ')' } else { '"' }
-  var depth = 1, at = 1
-  while depth > 0 {
-    byte = try text.get(at)
-    if byte == closer { depth -= 1 }
-    if byte == '(' and is_comment { depth += 1 }
-    at += if byte == '\\' { 2 } else { 1 }
-  }
-
-  at
 }

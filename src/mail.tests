@@ -1,3 +1,8 @@
+import json
+import ./contacts_file
+import ./directory { Directory }
+import ./spellings { DrawnAddress, Spelling }
+
 fn mail_from(value: Str) -> Mail { read("From: {value}\nSubject: Hello\n\nBody\n") }
 
 fn Mail.listed(self) -> List<Text> {
@@ -65,4 +70,82 @@ test "doubts an address that can't be read, and keeps the name beside it" {
   value = each("Ann Lee", "Ann Lee x@y.example", "Ann Lee, <x@y.example>", "x@y.example junk")
   expect mail_from(value).doubt == :bad_address
   expect mail_from("Ann Lee <>").listed() == ["Ann Lee/?"]
+}
+
+// Returns the names of the contacts that the message's senders are said to impersonate.
+fn Mail.borrowed_names(self, office: Directory) -> List<Text> {
+  @senders
+    .flat_map(sender => office.check(sender.name, sender.address).impersonated)
+    .map(contact => contact.name)
+}
+
+data Listed { address: DrawnAddress, spelling: Spelling }
+data DrawnContact { addresses: List<Listed>, alternates: List<Listed> }
+type DrawnContacts = List<DrawnContact> where it.size <= 3
+
+// The office also has Ann Lee, who has no address.
+fn office_with(contacts: [DrawnContact]) -> Directory {
+  var entries: List<Text> = [`{"name": "Ann Lee", "addresses": []}`]
+  for contact in contacts {
+    entries.push(
+      `{"name": "Bob", "addresses": `
+        + json_list(contact.addresses)
+        + `, "verified_alternates": `
+        + json_list(contact.alternates)
+        + "}"
+    )
+  }
+
+  contacts_file.parse(`{"trusted_domains": [], "contacts": [` + entries.join(",") + "]}")
+}
+
+fn json_list(listed: [Listed]) -> Text {
+  json.encode(listed.map(entry => entry.address.spelled(entry.spelling)))
+}
+
+// Returns From fields that give the name Ann Lee and this address.
+fn fields_for(address: DrawnAddress, spelling: Spelling) -> List<Text> {
+  (local, domain) = (address.local_part(spelling), address.domain(spelling))
+  [
+    "Ann Lee <{local}@{domain}>",
+    "{local}@{domain} (Ann Lee)",
+    "Ann Lee\r\n\t< {local} (a) @ (b) {domain} >",
+    "Ann Lee <@relay.example,@other.example:{local}@{domain}>",
+  ]
+}
+
+test "a listed address is known in any spelling, and no other is" (
+  contacts: DrawnContacts,
+  other: DrawnAddress,
+  spelling: Spelling,
+) {
+  office = office_with(contacts)
+  known =
+    contacts.flat_map(contact => contact.addresses + contact.alternates).map(entry => entry.address)
+  for address in known + [other] {
+    for field in fields_for(address, spelling) {
+      mail = mail_from(field)
+      expect mail.doubt is none
+      expect mail.borrowed_names(office) == if known.has(address) { [] } else { ["Ann Lee"] }
+    }
+  }
+}
+
+test "a contact who's listed with needless quotes is known" {
+  office = contacts_file.parse(
+    `{"contacts": [{"name": "Ann", "addresses": ["\"a.lee\"@x"]}], "trusted_domains": []}`
+  )
+  expect mail_from(each(`Ann <"a.lee"@x>`, "Ann <a.lee@x>")).borrowed_names(office).is_empty()
+}
+
+// Any text may be a local part here, so that this doesn't depend on which pieces were thought of.
+test "whatever is accepted as an address can be written in a From field" (
+  local: Text,
+  quote: Bool,
+) {
+  written = "{if quote { spellings.quoted(local) } else { local }}@acme.example"
+  address = Address.parse(written) else return
+  mail = mail_from("Ann Lee <{written}>")
+  expect mail.senders.map(sender => sender.address) == [address]
+  expect mail.doubt is none
 }
