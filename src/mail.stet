@@ -83,7 +83,7 @@ fn scan_layout(value: [u8]) -> Layout? {
     byte = value[at]
     size = if byte is '"' | '(' { try quoting.enclosed_size(value[at..]) } else { 1 }
     if byte == '(' {
-      if first_comment is none { first_comment = copy value[at + 1..at + size - 1] }
+      if first_comment is none { first_comment = quoting.contents(value[at..at + size]) }
     } else if not byte.is_space() {
       place = try next_place(place, byte)
     }

@@ -1,7 +1,7 @@
 import json
 import ./contacts_file
 import ./directory { Directory }
-import ./spellings { DrawnAddress, Spelling }
+import ./spellings { DrawnAddress, DrawnName, Gap, NameForm, Spelling }
 
 fn mail_from(value: Str) -> Mail { read("From: {value}\nSubject: Hello\n\nBody\n") }
 
@@ -18,6 +18,7 @@ test "reads the name in each of its forms" {
       "=?utf-8?B?QW5uIExlZQ==?= <x@y.example>",
       "=?iso-8859-1?Q?Ann_?= =?utf-8?Q?Lee?= <x@y.example>",
       "x@y.example (Ann Lee)",
+      `x@y.example (\Ann\ Lee)`,
       "<x@y.example> (=?utf-8?Q?Ann_Lee?=)",
     )
   )
@@ -148,4 +149,24 @@ test "whatever is accepted as an address can be written in a From field" (
   mail = mail_from("Ann Lee <{written}>")
   expect mail.senders.map(sender => sender.address) == [address]
   expect mail.doubt is none
+}
+
+type DrawnNames = List<DrawnName> where it.size <= 3
+
+test "a stranger is flagged for a contact's name in any form, and for no other name" (
+  names: DrawnNames,
+  other: DrawnName,
+  gap: Gap,
+  is_varied: Bool,
+) {
+  entries = names.map(name => `{"addresses": [], "name": ` + json.encode(name.text()) + "}")
+  office = contacts_file.parse(`{"trusted_domains": [], "contacts": [` + entries.join(",") + "]}")
+  for used in names + [other] {
+    expected = names.filter(name => name == used).map(name => name.text())
+    for form in NameForm.all {
+      mail = mail_from(used.mailbox("x@y.example", form, gap, is_varied))
+      expect mail.borrowed_names(office) == expected
+      expect mail.doubt is none
+    }
+  }
 }

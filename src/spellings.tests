@@ -1,5 +1,6 @@
-// Helpers that write one address in each of the ways that mail allows. They don't call the code
-// that reads addresses.
+// Helpers that write one address or name in each of the ways that mail allows. They don't call the
+// code that reads it.
+import codec
 import unicode
 
 // The pieces are few, so that two drawn addresses are often the same or nearly so.
@@ -65,6 +66,94 @@ pub fn DrawnAddress.spelled(self, spelling: Spelling) -> Text {
   "{@local_part(spelling)}@{@domain(spelling)}"
 }
 
+// No two words are the same once they're folded. An atom can be written without quotes.
+table Word | text: Str | variant: Str  | is_atom: Bool {
+  ann      | "Ann"     | "aNN"         | true
+  lee      | "Lee"     | "LEE"         | true
+  initial  | "Q."      | "q."          | true
+  irish    | "O'Neil"  | "o'neil"      | true
+  accented | "José"    | "JOSE\u{301}" | true
+  sharp_s  | "Strauß"  | "STRAUSS"     | true
+  russian  | "Иван"    | "ИВАН"        | true
+  comma    | "Lee,"    | "lee,"        | false
+  nickname | `"Al"`    | `"AL"`        | false
+  team     | "(Sales)" | "(sales)"     | false
+  unclosed | "(a;b:"   | "(A;B:"       | false
+  slash    | "a\\b"    | "A\\B"        | false
+  address  | "<a@b>"   | "<A@B>"       | false
+}
+
+type Words = List<Word> where 1 <= it.size <= 3
+
+// Two of these are the same name exactly when they're equal.
+pub data DrawnName { words: Words }
+
+pub fn DrawnName.text(self) -> Text { @words.map(word => "{word.text}").join(" ") }
+
+pub table Gap | text: Str {
+  space       | " "
+  several     | " \t "
+  folded      | "\r\n "
+  no_break    | "\u{a0}"
+}
+
+pub type NameForm =
+  | words
+  | quoted_whole
+  | escaped
+  | base64
+  | q_encoded
+  | one_encoded_word_each
+  | encoded_in_quotes
+  | comment
+  | escaped_comment
+  | encoded_comment
+  | comment_after_brackets
+
+// Returns a mailbox that has this name and the given address.
+pub fn DrawnName.mailbox(self, address: Str, form: NameForm, gap: Gap, is_varied: Bool) -> Text {
+  shown = @words.map(word => "{if is_varied { word.variant } else { word.text }}")
+  name = shown.join(gap.text)
+  unfolded = name.replace("\r\n", "")
+  match form {
+    :words => {
+      var words = List<Text>()
+      for at, word in shown {
+        words.push(if @words[at].is_atom { word } else { quoted(word) })
+      }
+
+      "{words.join(gap.text)} <{address}>"
+    }
+    :quoted_whole => "{quoted(name)}<{address}>"
+    :escaped => "\"{all_escaped(unfolded)}\" <{address}>"
+    :base64 => "{base64_word(name)} <{address}>"
+    :q_encoded => "{q_word(name)} <{address}>"
+    :one_encoded_word_each =>
+      "{name.char_list().map(c => base64_word("{c}")).join("\r\n ")} <{address}>"
+    :encoded_in_quotes => "\"{q_word(name)}\" <{address}>"
+    :comment => "{address} {comment(name)}"
+    :escaped_comment => "{address}({all_escaped(unfolded)})"
+    :encoded_comment => "{address} ({q_word(name)})"
+    :comment_after_brackets => "<{address}> {comment(name)}"
+  }
+}
+
+fn base64_word(text: Str) -> Text { "=?UTF-8?B?{codec.base64(text)}?=" }
+
+fn q_word(text: Str) -> Text {
+  encoded = text.bytes.map(byte => match byte {
+    ' ' => "_"
+    'a'..='z' | 'A'..='Z' => "{Char(byte)}"
+    else => "={Int(byte).hex(2).upper_ascii()}"
+  })
+
+  "=?utf-8?q?{encoded.join("")}?="
+}
+
+fn comment(text: Str) -> Text {
+  "({text.replace("\\", "\\\\").replace("(", "\\(").replace(")", "\\)")})"
+}
+
 pub fn quoted(text: Str) -> Text { "\"{text.replace("\\", "\\\\").replace("\"", "\\\"")}\"" }
 
-pub fn all_escaped(text: Str) -> Text { text.char_list().map(c => "\\{c}").join("") }
+fn all_escaped(text: Str) -> Text { text.char_list().map(c => "\\{c}").join("") }
