@@ -26,10 +26,11 @@
 - Folding a name ignores case, space at either end, the kind and number of spaces between words, and
   whether an accented letter is one character or two. Accents and punctuation count.
 - A domain is the same in any case, with or without a final dot, and in Punycode or Unicode.
-- Before the @, only ASCII case is ignored. `ann+bills@` and `a.nn@` aren't `ann@`.
+- Before the @, only ASCII case, quotes and escapes are ignored. `"Ann"@` is `ann@`, but `ann+bills@`
+  and `a.nn@` aren't.
 - A skeleton is made from the domain in lowercase, so the capital I in `paypaI.com` is reported as "i".
 - Every sender in every From field is checked. Reply-To, Sender and the mbox's own From line aren't.
-- If a From field has one sender and no name, its first comment is the name: `ann@x.example (Ann Lee)`.
+- A sender with no name is named by its first comment that isn't blank: `ann@x.example (Ann Lee)`.
 - If several contacts share a name, or several trusted domains a skeleton, each gets its own reason.
 - A message is listed to be checked by hand if it names no sender, names a group, has an unclosed
   quote, comment or bracket, has text after an `<address>`, or has an address that isn't

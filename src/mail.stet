@@ -48,50 +48,74 @@ fn doubt_about(senders: [Sender]) -> Doubt? {
 data FromField { senders: List<Sender>, doubt: Doubt? }
 
 fn read_from_field(value: [u8]) -> FromField {
-  groups = mime.parse_groups_lossy(value)
-  var senders = groups.flat_map(group => group.mailboxes).map(mailbox => Sender {
+  pieces = split_after_addresses(value)
+    else return FromField { senders: senders_in(mime.parse_groups_lossy(value)), doubt: :malformed }
+
+  var senders = List<Sender>(), doubt: Doubt? = none
+  for piece in pieces {
+    groups = mime.parse_groups_lossy(piece.text)
+    if groups.any(group => group.name is not none) { doubt = :group }
+    senders.append(senders_in(groups))
+
+    // Mail programs still show the name in the old form, `ann@acme.example (Ann Lee)`.
+    if edit senders.last() is some(sender) and sender.name.is_blank() {
+      sender.name = piece.first_comment else ""
+    }
+  }
+
+  FromField { senders, doubt }
+}
+
+fn senders_in(groups: [mime.Group]) -> List<Sender> {
+  groups.flat_map(group => group.mailboxes).map(mailbox => Sender {
     name: mailbox.name,
     written_address: mailbox.address,
     address: Address.parse(mailbox.address),
   })
-
-  layout = scan_layout(value) else return FromField { senders, doubt: :malformed }
-
-  // Mail programs still show the name in the old form, `ann@acme.example (Ann Lee)`.
-  if senders.size == 1 and senders[0].name.is_blank() {
-    senders[0].name = mime.decode_header_text(layout.first_comment else [])
-  }
-
-  FromField {
-    senders,
-    doubt: if groups.any(group => group.name is not none) { :group } else { none },
-  }
 }
 
-// What the mailbox parser doesn't report about a field.
-data Layout { first_comment: List<u8>? }
+// A part of a field that has at most one address. The mailbox parser doesn't report comments, so
+// this keeps the first that isn't blank.
+data Piece { text: List<u8> = [], first_comment: Text? = none }
+
+fn Piece.add_comment(edit self, comment: [u8]) {
+  @text.extend(comment)
+  if @first_comment is not none { return }
+  said = mime.decode_header_text(quoting.contents(comment))
+  if not said.is_blank() { @first_comment = said }
+}
 
 // Where a byte is, in relation to the angle brackets of its mailbox.
 type Place = before | inside | after
 
+// A comma before an address doesn't end a piece, since `Lee, Ann <ann@acme.example>` is one sender.
+//
 // Returns none if a quote, a comment or an angle bracket isn't closed, or if more follows a
 // mailbox's address. The parser reads `<evil@x.example> <ann@acme.example>` as Ann's address, where
 // a mail program might reply to the other.
-fn scan_layout(value: [u8]) -> Layout? {
-  var first_comment: List<u8>? = none, place = Place.before, at = 0
-  while at < value.size {
-    byte = value[at]
-    size = if byte is '"' | '(' { try quoting.enclosed_size(value[at..]) } else { 1 }
+fn split_after_addresses(value: [u8]) -> List<Piece>? {
+  var pieces = List<Piece>(), piece = Piece {}
+  var has_address = false, place = Place.before, rest = value
+  while rest.first() is some(byte) {
+    size = if byte is '"' | '(' { try quoting.enclosed_size(rest) } else { 1 }
+    if byte != '(' and not byte.is_space() { place = try next_place(place, byte) }
+    if byte is '@' | '<' { has_address = true }
+
     if byte == '(' {
-      if first_comment is none { first_comment = quoting.contents(value[at..at + size]) }
-    } else if not byte.is_space() {
-      place = try next_place(place, byte)
+      piece.add_comment(rest[..size])
+    } else if byte is ',' | ';' and has_address and place == :before {
+      pieces.push(replace(edit piece, Piece {}))
+      has_address = false
+    } else {
+      piece.text.extend(rest[..size])
     }
 
-    at += size
+    rest = rest[size..]
   }
 
-  if place == :inside { none } else { Layout { first_comment } }
+  if place == :inside { return none }
+  pieces.push(piece)
+  pieces
 }
 
 table next_place(place: Place, byte: u8) -> Place? {

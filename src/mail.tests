@@ -48,6 +48,12 @@ test "returns every sender of every From field, and none from the body" {
   expect mail.doubt is none
 }
 
+test "a sender with no name is named by its own first comment that isn't blank" {
+  mail = mail_from("a@x (A) (more), b@x, Lee, Cy <c@x> (C); (D) d@x, <e@x> ( ) (E), f@x, (F)")
+  expect mail.listed() == ["A/a@x", "/b@x", "Lee, Cy/c@x", "D/d@x", "E/e@x", "F/f@x"]
+  expect mail.doubt is none
+}
+
 test "doubts a message with no sender" {
   expect read(each("", "Subject: Hello\n\n", "From:\n\n", "\nFrom: a@x\n")).doubt == :no_sender
 }
@@ -151,6 +157,15 @@ test "whatever is accepted as an address can be written in a From field" (
   expect mail.doubt is none
 }
 
+// Another sender of the same message.
+table Neighbor | text: Str   | joiner: Str {
+  nobody       | ""          | ""
+  bare         | "n@z"       | ","
+  named        | "Zed <n@z>" | ", "
+  commented    | "n@z (Zed)" | ",\r\n "
+  other_field  | "n@z (Zed)" | "\nFROM: "
+}
+
 type DrawnNames = List<DrawnName> where it.size <= 3
 
 test "a stranger is flagged for a contact's name in any form, and for no other name" (
@@ -158,13 +173,16 @@ test "a stranger is flagged for a contact's name in any form, and for no other n
   other: DrawnName,
   gap: Gap,
   is_varied: Bool,
+  before: Neighbor,
+  after: Neighbor,
 ) {
   entries = names.map(name => `{"addresses": [], "name": ` + json.encode(name.text()) + "}")
   office = contacts_file.parse(`{"trusted_domains": [], "contacts": [` + entries.join(",") + "]}")
   for used in names + [other] {
     expected = names.filter(name => name == used).map(name => name.text())
     for form in NameForm.all {
-      mail = mail_from(used.mailbox("x@y.example", form, gap, is_varied))
+      mailbox = used.mailbox("x@y.example", form, gap, is_varied)
+      mail = mail_from("{before.text}{before.joiner}{mailbox}{after.joiner}{after.text}")
       expect mail.borrowed_names(office) == expected
       expect mail.doubt is none
     }
