@@ -78,8 +78,10 @@ fn senders_in(groups: [mime.Group]) -> List<Sender> {
 // this keeps the first that isn't blank.
 data Piece { text: List<u8> = [], first_comment: Text? = none }
 
-fn Piece.add_comment(edit self, comment: [u8]) {
-  @text.extend(comment)
+// A comment counts as a space (RFC 5322, 3.2.2), where the parser would join what's around it. But
+// some programs write parentheses in an encoded word, and the parser keeps those in the name.
+fn Piece.add_comment(edit self, comment: [u8], is_encoded: Bool) {
+  if is_encoded { @text.extend(comment) } else { @text.push(' ') }
   if @first_comment is not none { return }
   said = mime.decode_header_text(quoting.contents(comment))
   if not said.is_blank() { @first_comment = said }
@@ -96,13 +98,15 @@ type Place = before | inside | after
 fn split_after_addresses(value: [u8]) -> List<Piece>? {
   var pieces = List<Piece>(), piece = Piece {}
   var has_address = false, place = Place.before, rest = value
+  var after_encoded_word = value
   while rest.first() is some(byte) {
     size = if byte is '"' | '(' { try quoting.enclosed_size(rest) } else { 1 }
     if byte != '(' and not byte.is_space() { place = try next_place(place, byte) }
     if byte is '@' | '<' { has_address = true }
+    if skip_encoded_word(rest) is some(after) { after_encoded_word = after }
 
     if byte == '(' {
-      piece.add_comment(rest[..size])
+      piece.add_comment(rest[..size], is_encoded: rest.size > after_encoded_word.size)
     } else if byte is ',' | ';' and has_address and place == :before {
       pieces.push(replace(edit piece, Piece {}))
       has_address = false
@@ -116,6 +120,19 @@ fn split_after_addresses(value: [u8]) -> List<Piece>? {
   if place == :inside { return none }
   pieces.push(piece)
   pieces
+}
+
+const ends_encoded_part = ascii_set("? \t")
+
+// If `text` starts with `=?charset?encoding?text?=`, returns what follows that.
+fn skip_encoded_word(text: [u8]) -> [u8]? {
+  var rest = try text.strip_prefix("=?")
+  for _ in 0..3 {
+    end = try rest.find_in(ends_encoded_part)
+    rest = try rest[end..].strip_prefix("?")
+  }
+
+  rest.strip_prefix("=")
 }
 
 table next_place(place: Place, byte: u8) -> Place? {

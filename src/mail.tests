@@ -54,6 +54,20 @@ test "a sender with no name is named by its own first comment that isn't blank" 
   expect mail.doubt is none
 }
 
+test "a comment counts as a space, unless it's inside an encoded word" {
+  name = each("Ann(x)Lee", "=?utf-8?q?Ann?=(x)Lee", "=?utf-8?q?Ann?=(x)Lee(y?=)")
+  expect mail_from("{name} <x@y>").listed() == ["Ann Lee/x@y"]
+  expect mail_from("=?utf-8?q?Ann_(Sales)?= <x@y>").listed() == ["Ann (Sales)/x@y"]
+  expect mail_from("=?a?b?c(x)d <x@y>").listed() == ["=?a?b?c d/x@y"]
+}
+
+test "a comment can't join two pieces into a contact's address" {
+  address = each("an(x)n@acme.example", "ann@acme.ex(x)ample")
+  mail = mail_from("Ann Lee <{address}>")
+  expect mail.listed() == ["Ann Lee/?"]
+  expect mail.doubt == :bad_address
+}
+
 test "doubts a message with no sender" {
   expect read(each("", "Subject: Hello\n\n", "From:\n\n", "\nFrom: a@x\n")).doubt == :no_sender
 }

@@ -99,6 +99,7 @@ pub table Gap | text: Str {
 
 pub type NameForm =
   | words
+  | words_between_comments
   | quoted_whole
   | escaped
   | base64
@@ -114,16 +115,12 @@ pub type NameForm =
 pub fn DrawnName.mailbox(self, address: Str, form: NameForm, gap: Gap, is_varied: Bool) -> Text {
   shown = @words.map(word => "{if is_varied { word.variant } else { word.text }}")
   name = shown.join(gap.text)
+  words =
+    List.filled_by(shown.size, at => if @words[at].is_atom { shown[at] } else { quoted(shown[at]) })
   unfolded = name.replace("\r\n", "")
   match form {
-    :words => {
-      var words = List<Text>()
-      for at, word in shown {
-        words.push(if @words[at].is_atom { word } else { quoted(word) })
-      }
-
-      "{words.join(gap.text)} <{address}>"
-    }
+    :words => "{words.join(gap.text)} <{address}>"
+    :words_between_comments => "(a){words.join(`(b \) (c) <d@e>, ")`)}(f)<{address}>(g)"
     :quoted_whole => "{quoted(name)}<{address}>"
     :escaped => "\"{all_escaped(unfolded)}\" <{address}>"
     :base64 => "{base64_word(name)} <{address}>"
