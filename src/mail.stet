@@ -12,6 +12,7 @@ pub table Doubt | message: Str {
   malformed     | "its From field is malformed"
   group         | "its From field names a group"
   bad_address   | "a sender's address can't be read"
+  stray_from    | "its header is malformed, and has another From line"
 }
 
 pub data Mail { subject: Text?, date: Text?, senders: List<Sender>, doubt: Doubt? }
@@ -25,24 +26,38 @@ pub fn read(message: [u8]) -> Mail {
 
   headers = mime.Headers.parse(message)
   var senders = List<Sender>(), doubt: Doubt? = none
-  for value in headers.get_all("from") {
+  values = headers.get_all("from")
+  for value in values {
     field = read_from_field(value)
     senders.extend(field.senders)
     doubt = doubt else field.doubt
   }
 
-  Mail {
-    subject: headers.get_text("subject"),
-    date: headers.get_text("date"),
-    doubt: doubt else doubt_about(senders),
-    senders,
-  }
+  doubt = doubt else doubt_about(senders)
+  if doubt is none and count_from_lines(message) > values.size { doubt = :stray_from }
+
+  Mail { subject: headers.get_text("subject"), date: headers.get_text("date"), senders, doubt }
 }
 
 fn doubt_about(senders: [Sender]) -> Doubt? {
   if senders.is_empty() { return :no_sender }
   if senders.any(sender => sender.address is none) { return :bad_address }
   none
+}
+
+// Counts the lines before the first empty one that some program could take for a From field. The
+// parser may end a header at a line that isn't a field, and doesn't end a line at a lone CR.
+fn count_from_lines(message: [u8]) -> Int {
+  var count = 0
+  for line in message.split('\n') {
+    if line == "" or line == "\r" { break }
+    for part in line.split('\r') {
+      (name, value) = part.cut(':')
+      if value is not none and name.trim_end().equals_no_case_ascii("from") { count += 1 }
+    }
+  }
+
+  count
 }
 
 data FromField { senders: List<Sender>, doubt: Doubt? }

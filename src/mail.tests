@@ -72,6 +72,17 @@ test "doubts a message with no sender" {
   expect read(each("", "Subject: Hello\n\n", "From:\n\n", "\nFrom: a@x\n")).doubt == :no_sender
 }
 
+test "doubts a message whose malformed header hides a From line" {
+  hidden = each("stray\nFrom: Ann Lee <x@y>\nstray", "To: b@x\rFROM : Ann Lee <x@y>")
+  expect read("From: a@x\n{hidden}\n\nBody\n").doubt == :stray_from
+}
+
+test "doesn't doubt a From line in the body or in a folded field" {
+  end = each("\n", "\r\n")
+  expect read("From: a@x{end}Subject: Fwd{end} From: b@x{end}{end}From: c@x{end}").doubt is none
+  expect read("From: a@x{end}from").doubt is none
+}
+
 test "doubts a field that mail programs could read differently" {
   value = each(
     "Ann Lee <x@y.example",
