@@ -44,3 +44,15 @@ test "lookalikes that differ always have a confusion, and each one is real" (swa
     expect skeleton(pair.used.char_list()) == skeleton(pair.genuine.char_list())
   }
 }
+
+test "no confusion is left out" (swaps: List<Swap>) {
+  // The hyphens keep one swap from running into the next.
+  lookalike = swaps.map(swap => swap.used).join("-")
+  trusted = swaps.map(swap => swap.genuine).join("-")
+  var expected = List<Text>()
+  for swap in swaps {
+    if swap.used != swap.genuine { _ = expected.push_unique("{swap.used}/{swap.genuine}") }
+  }
+
+  expect confused(lookalike, trusted) == expected
+}

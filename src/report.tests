@@ -78,3 +78,82 @@ test "warns of a message whose sender is in doubt" {
   expect warning(3, mail.read("To: a@x\n"))
     == "check message 3 by hand, as it names no sender: (no subject)"
 }
+
+// What a From field is made of. Text that's drawn a character at a time seldom gets past its
+// syntax.
+table Syntax     | text: Str {
+  name           | "Ann Lee"
+  local          | "ann"
+  at_sign        | "@"
+  trusted        | "acme"
+  lookalike      | "acrne"
+  ending         | ".example"
+  dot            | "."
+  ace_prefix     | "xn--"
+  punycode       | "mller-kva"
+  address        | "x@acm3.example"
+  bracketed      | " <x@m\u{443}ller.example>"
+  open_angle     | "<"
+  close_angle    | ">"
+  open_comment   | "("
+  close_comment  | ")"
+  quote          | "\""
+  backslash      | "\\"
+  comma          | ","
+  semicolon      | ";"
+  colon          | ":"
+  open_literal   | "["
+  close_literal  | "]"
+  space          | " "
+  fold           | "\r\n "
+  lone_cr        | "\r"
+  from           | "\nFrom: "
+  subject        | "\nSubject: "
+  date           | "\nDate: "
+  utf8_word      | "=?utf-8?q?"
+  utf16_word     | "=?utf-16?b?"
+  chinese_word   | "=?gb18030?q?"
+  japanese_word  | "=?iso-2022-jp?q?"
+  encoded_escape | "=1B"
+  encoded_lf     | "=0A"
+  word_end       | "?="
+  invisible      | "\u{200b}"
+  accent         | "\u{301}"
+  right_to_left  | "\u{202e}"
+}
+
+type Fragment = syntax(Syntax) | byte(u8) | text(Text)
+
+fn Fragment.bytes(self) -> List<u8> {
+  match self {
+    :syntax(piece) => copy piece.text.bytes
+    :byte(byte) => [byte]
+    :text(text) => copy text.bytes
+  }
+}
+
+// Checks rules 6 and 7 on a message that starts with this From field.
+fn expect_safe_outcome(from: [u8]) {
+  message = mail.read(concat(["From: ", from, "\n\nBody\n"]))
+  entry = describe(1, message, contacts_file.parse(contacts))
+  by_hand = warning(1, message)
+  if by_hand is none { expect from.has('@') and not message.senders.is_empty() }
+  for line in (entry else []) + [by_hand else ""] {
+    expect line.chars.all(c => not c.is_unsafe_to_print())
+  }
+}
+
+test "no bytes in a From field stop the check" (from: List<u8>) { expect_safe_outcome(from) }
+
+test "no jumble of a From field's syntax stops the check" (parts: List<Fragment>) {
+  expect_safe_outcome(parts.flat_map(part => part.bytes()))
+}
+
+test "no jumble beside a forgery gets it passed as clean" (parts: List<Fragment>, is_first: Bool) {
+  // A line break could end the header, and so leave the forgery in the body.
+  jumble = parts.flat_map(part => part.bytes()).replace("\n", "")
+  forgery = each("Ann Lee <x@y.example>", "x@acm3.example")
+  fields = if is_first { [concat([forgery]), jumble] } else { [jumble, concat([forgery])] }
+  message = mail.read(concat(["From: ", fields[0], "\nFrom: ", fields[1], "\n\n"]))
+  expect describe(1, message, contacts_file.parse(contacts)) is not none
+}
