@@ -50,6 +50,8 @@ fn decoded_label(label: Str) -> List<Char>? {
 pub type Address { pub readonly local: Text, pub readonly domain: Domain }
 
 pub fn Address.parse(written: Str) -> Address? {
+  claim never panics
+
   (written_local, some(domain)) = written.cut_last('@') else return none
   local = try read_local_part(written_local)
   Address { local: local.lower_ascii(), domain: try Domain.parse(domain) }

@@ -19,6 +19,8 @@ pub data Mail { subject: Text?, date: Text?, senders: List<Sender>, doubt: Doubt
 
 // Mail programs disagree on which sender to show if there are several, so this returns them all.
 pub fn read(message: [u8]) -> Mail {
+  claim terminates
+
   // A message has no doubt only if it has a sender, and every sender's address could be read.
   claim if result.doubt is none {
     not result.senders.is_empty() and result.senders.all(sender => sender.address is not none)
@@ -96,6 +98,8 @@ data Piece { text: List<u8> = [], first_comment: Text? = none }
 // A comment counts as a space (RFC 5322, 3.2.2), where the parser would join what's around it. But
 // some programs write parentheses in an encoded word, and the parser keeps those in the name.
 fn Piece.add_comment(edit self, comment: [u8], is_encoded: Bool) {
+  require comment.size >= 2
+
   if is_encoded { @text.extend(comment) } else { @text.push(' ') }
   if @first_comment is not none { return }
   said = mime.decode_header_text(quoting.contents(comment))

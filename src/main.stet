@@ -1,6 +1,10 @@
 // lookalike CONTACTS MBOX
 //
 // Prints each message whose sender borrows a contact's name or imitates a trusted domain.
+
+// A panic on one message would leave the rest unchecked.
+must only panic explicitly
+
 import cli
 import io
 import system

@@ -35,7 +35,9 @@ pub fn decode(encoded: Str) -> List<Char>? {
 }
 
 // Returns the variable-length number at the start of `digits`, and how many digits it has.
-fn read_number(digits: [u8], bias: Int) -> (u32, Size)? {
+fn read_number(digits: [u8], bias: Size) -> (u32, Size)? {
+  claim if result is some((_, size)) { 1 <= size <= digits.size }
+
   var number: u32 = 0, weight: u32 = 1
   for at, byte in digits {
     digit = try digit_value(byte)
@@ -57,7 +59,9 @@ fn digit_value(byte: u8) -> Int? {
 }
 
 // This is `adapt`, in section 6.1 of the RFC.
-fn adapted_bias(delta: u32, slots: Int, is_first: Bool) -> Int {
+fn adapted_bias(delta: u32, slots: Int, is_first: Bool) -> Size {
+  require slots > 0
+
   var scaled = Int(delta) / if is_first { first_damping } else { 2 }
   scaled += scaled / slots
 

@@ -1,7 +1,10 @@
 // The quoted strings and comments of RFC 5322, in which a backslash escapes the next character.
 
 // Returns the size of the quoted string or the comment that starts `text`, if it's closed.
-pub fn enclosed_size(text: [u8]) -> Int? {
+pub fn enclosed_size(text: [u8]) -> Size? {
+  require not text.is_empty()
+  claim if result is some(size) { 2 <= size <= text.size }
+
   is_comment = text[0] == '('
   closer: u8 = if is_comment { ')' } else { '"' }
   var depth = 1, at = 1
@@ -17,6 +20,8 @@ pub fn enclosed_size(text: [u8]) -> Int? {
 
 // Returns what a whole quoted string or comment says, without its ends or its escapes.
 pub fn contents(enclosed: [u8]) -> List<u8> {
+  require enclosed.size >= 2
+
   var said = List<u8>(), is_escaped = false
   for byte in enclosed[1..enclosed.size - 1] {
     is_escaped = byte == '\\' and not is_escaped

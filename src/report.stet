@@ -5,9 +5,12 @@ import ./address { Domain }
 import ./confusions { Confusion }
 import ./directory { Contact, Directory }
 import ./mail { Mail, Sender }
+import ./skeleton { skeleton }
 
 // Returns the lines that describe a suspicious message, or none if no sender of it is flagged.
 pub fn describe(number: Int, message: Mail, office: Directory) -> List<Text>? {
+  claim never panics
+  claim terminates
   claim (result is not none)
     == any sender in message.senders { office.check(sender.name, sender.address).is_flagged() }
   claim if result is some(lines) {
@@ -35,6 +38,7 @@ pub fn describe(number: Int, message: Mail, office: Directory) -> List<Text>? {
 
 // Returns a warning if the message's senders may not all have been checked.
 pub fn warning(number: Int, message: Mail) -> Text? {
+  claim never panics
   claim (result is none) == (message.doubt is none)
   claim if result is some(line) { line.char_list().all(c => not c.is_unsafe_to_print()) }
 
@@ -76,6 +80,8 @@ fn borrowed_name(contact: Contact) -> Text {
 }
 
 fn imitation(lookalike: Domain, trusted: Domain) -> Text {
+  proved require skeleton(lookalike.chars) == skeleton(trusted.chars)
+
   swaps = confusions.between(lookalike.chars, trusted.chars).map(pair => describe_confusion(pair))
   "{lookalike.text()} imitates the trusted domain {trusted.text()}, with {swaps.join(", ")}"
 }

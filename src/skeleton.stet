@@ -2,6 +2,7 @@
 import unicode
 
 pub fn skeleton(domain: [Char]) -> List<Char> {
+  claim result == domain.flat_map(c => shape(c))
   claim every c in result { is_reduced(c) }
   claim if domain.all(c => is_reduced(c)) { result == domain }
 
