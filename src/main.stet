@@ -26,7 +26,41 @@ Options is cli.Cli { contacts as "CONTACTS", mbox as "MBOX" }
 // A message may count as both suspicious and doubtful.
 data Tally { messages: Int = 0, suspicious: Int = 0, doubtful: Int = 0 }
 
+fn Tally.is_clean(self) -> Bool { @suspicious == 0 and @doubtful == 0 }
+
 fn check_mbox(path: Path?, office: Directory) -> Tally {
+  // Every message, to the end of the file, is read and is judged against this office.
+  claim if succeeds {
+    last mbox.Reader.next returned none
+      and after mbox.Reader.next returned some(stored) { mail.read(stored.bytes) called }
+      and after mail.read returned message { report.describe(_, message, office) called }
+      and after mail.read returned message { report.warning(_, message) called }
+  }
+
+  // Each entry and each warning is printed, and nothing but an entry is written to the report.
+  claim if succeeds {
+    after report.describe returned some(lines) {
+      io.write_stdout("{lines.join("\n")}\n\n") returned _
+    }
+  }
+
+  claim if succeeds {
+    after report.warning returned some(line) { io.print_error("lookalike: {line}") called }
+  }
+
+  claim before io.write_stdout(text) {
+    last report.describe returned some(lines) and text == "{lines.join("\n")}\n\n"
+  }
+
+  // A message that needs a look is never counted as clean.
+  claim if succeeds and result.is_clean() {
+    every mail.read(_) returned message {
+      message.doubt is none and every sender in message.senders {
+        not office.check(sender.name, sender.address).is_flagged()
+      }
+    }
+  }
+
   var input = io.reader_or_stdin(path), reader = mbox.Reader.new(), tally = Tally {}
 
   // Otherwise a sender could stop the check with a huge message, or hide the next one in their own.
@@ -34,6 +68,8 @@ fn check_mbox(path: Path?, office: Directory) -> Tally {
   reader.trusts_content_length = false
 
   while reader.next(() => input.next()) is some(stored) {
+    invariant tally.suspicious >= 0 and tally.doubtful >= 0
+
     tally.messages += 1
     message = mail.read(stored.bytes)
     if report.describe(tally.messages, message, office) is some(lines) {
@@ -58,6 +94,11 @@ fn Tally.summary(self) -> Text {
 fn give_up(message: Str) -> u8 { io.report(2, "lookalike: {system.unquoted_line(message)}") }
 
 fn main() -> u8 {
+  // Apart from --help, only a finished check of clean mail exits with 0.
+  claim if result == 0 {
+    cli.read failed _ or any check_mbox(_, _) returned tally { tally.is_clean() }
+  }
+
   options = cli.read<Options>("lookalike") catch e { return cli.report(e) }
   office = contacts_file.parse(io.read(options.contacts.path())) catch e {
     return match e {
@@ -75,5 +116,5 @@ fn main() -> u8 {
   }
 
   io.print_error("lookalike: {tally.summary()}")
-  if tally.suspicious > 0 or tally.doubtful > 0 { 1 } else { 0 }
+  if tally.is_clean() { 0 } else { 1 }
 }
