@@ -50,6 +50,16 @@ awk -v separator="$separator" 'BEGIN {
   long_from '' '(' ''
 } | expect_summary '5 messages, 4 suspicious, 1 to check by hand'
 
+{
+  long_from 'Ann' '(x)' 'Lee <x@y.example>'
+  long_from 'x@y.example' '()' '(Ann Lee)'
+  long_from '' 'a@b (c),' 'x@y.example (Ann Lee)'
+  long_from '' 'a,' 'b <x@acm3.example>'
+  long_from '' '=?' ' <x@acm3.example>'
+  long_from '' '"a".' 'x@acm3.example'
+  long_from 'x@acm3.example' '\nFrom: a@b' ''
+} | expect_summary '7 messages, 7 suspicious'
+
 # The mbox reader would refuse this 300 MB message by default, and leave the next one unchecked.
 {
   printf '%s\nFrom: a@b\n\n' "$separator"
