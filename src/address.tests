@@ -41,6 +41,10 @@ test "an address's case doesn't count, but its tags and dots do" {
   expect address_text("Ann.Lee+Bills@ACME.example") == "ann.lee+bills@acme.example"
 }
 
+test "before the @, a capital past ASCII makes another address" {
+  expect address_text("\u{212a}im.É@a") == "\u{212a}im.É@a"  // The Kelvin sign's lowercase is k.
+}
+
 test "the domain is what follows the last @" {
   expect Address.parse(`"ann@acme.example"@evil.example`)?.domain == Domain.parse("evil.example")
 }

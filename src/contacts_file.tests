@@ -23,6 +23,12 @@ test "reads contacts, their alternates and the trusted domains" {
   expect office.trusted_domains.map(domain => domain.text()) == ["a.example", "b.example"]
 }
 
+test "no trusted domain is lost" (numbers: List<u8>) {
+  domains = numbers.map(number => "d{number}.example")
+  office = parse(file_with(domains: domains.map(domain => "\"{domain}\"").join(",")))
+  expect Set.of(office.trusted_domains.map(domain => domain.text())) == Set.of(domains)
+}
+
 test "a domain that's listed twice counts once" {
   office = parse(file_with(domains: `"müller.example", "XN--MLLER-KVA.example"`))
   expect office.trusted_domains.size == 1

@@ -49,6 +49,10 @@ test "any other difference makes it another name" {
   expect accusations(name, "x@evil.example").is_empty()
 }
 
+test "a name with another word or a full stop is another name" {
+  expect accusations(each("Ann Lee Jr", "Dr Ann Lee", "Ann Lee."), "x@evil.example").is_empty()
+}
+
 test "a lookalike domain is flagged, even if a contact has an address there" {
   expect accusations("", "x@acm3.example") == ["acme.example"]
   expect accusations("", "x@acrne.example") == ["acme.example"]

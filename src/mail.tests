@@ -98,6 +98,16 @@ test "doubts a field that mail programs could read differently" {
   expect mail_from(each("Ann Lee: x@y.example;", "Ann Lee:;")).doubt == :group
 }
 
+test "a sound From field doesn't clear the doubt about another" {
+  expect mail_from(each("<a@x> junk\nFrom: b@x", "b@x\nFrom: <a@x> junk")).doubt == :malformed
+}
+
+test "whatever can be read of a doubtful field is kept" {
+  expect mail_from("Ann Lee <a@x>, B <b@x").listed() == ["Ann Lee/a@x"]
+  expect mail_from("G: a@x, b@x (B); C <c@x>").listed() == ["/a@x", "B/b@x", "C/c@x"]
+  expect mail_from("<> (Ann Lee), b@x").listed() == ["Ann Lee/?", "/b@x"]
+}
+
 test "doubts an address that can't be read, and keeps the name beside it" {
   value = each("Ann Lee", "Ann Lee x@y.example", "Ann Lee, <x@y.example>", "x@y.example junk")
   expect mail_from(value).doubt == :bad_address

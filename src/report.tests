@@ -55,6 +55,12 @@ test "says nothing of a message with no flagged sender" {
   expect described("From: Ann Lee <ann@acme.example>, Bob <bob@else.example>\n") is none
 }
 
+test "gives all of the confused characters" {
+  expect reason_for("x@4crn3.exarnp1e")
+      ?.ends_with(`with "4" for "a", "rn" for "m", "3" for "e", "1" for "l"`)
+    == true
+}
+
 test "identifies characters that can't be told apart by eye" {
   expect reason_for("x@\u{430}cme.example")
     == "  Reason: \u{430}cme.example imitates the trusted domain acme.example, "
