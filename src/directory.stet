@@ -59,7 +59,12 @@ pub fn Directory.new(contacts: [Contact], trusted_domains: [Domain]) -> Director
 // The contacts whose name a sender borrows, and the trusted domains that its domain imitates.
 pub data Verdict { impersonated: List<Contact> = [], imitated: List<Domain> = [] }
 
-pub fn Verdict.is_flagged(self) -> Bool { not (@impersonated.is_empty() and @imitated.is_empty()) }
+pub fn Verdict.is_flagged(self) -> Bool {
+  // The claims about the report rest on this, so one reason of either kind has to be enough.
+  claim result == (@impersonated.size + @imitated.size > 0)
+
+  not (@impersonated.is_empty() and @imitated.is_empty())
+}
 
 // `address` is none if the sender gave none that could be read.
 pub fn Directory.check(self, name: Str, address: Address?) -> Verdict {
