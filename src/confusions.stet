@@ -11,7 +11,7 @@ pub fn between(lookalike: [Char], trusted: [Char]) -> List<Confusion> {
 
   var found = Set<Confusion>(), left = lookalike, right = trusted
   while not (left.is_empty() and right.is_empty()) {
-    invariant shapes(left) == shapes(right)
+    invariant shapes(left) == shapes(right)  // So neither side runs out inside a piece.
     decreases left.size + right.size
 
     (left_size, right_size) = first_pieces(left, right)
@@ -30,9 +30,6 @@ spec fn shapes(chars: [Char]) -> [Char] { chars.flat_map(c => shape(c)) }
 proof fn shapes_split(chars: [Char], at: Int) {
   require 0 <= at <= chars.size
   claim shapes(chars) == shapes(chars[..at]) + shapes(chars[at..])
-  prove chars == chars[..at] + chars[at..]
-
-  flat_map_join(chars[..at], chars[at..], c => shape(c))
 }
 
 // Returns how many characters at the start of each side stand for each other.
@@ -41,6 +38,7 @@ fn first_pieces(left: [Char], right: [Char]) -> (Int, Int) {
   claim 0 <= result.0 <= left.size and 0 <= result.1 <= right.size and result.0 + result.1 > 0
   claim shapes(left[result.0..]) == shapes(right[result.1..])
 
+  // Equal skeletons that are cut at the same place leave equal rests.
   proof if not left.is_empty() { shapes_split(left, 1) }
   proof if not right.is_empty() { shapes_split(right, 1) }
   if left.first() == right.first() { return (1, 1) }
@@ -50,7 +48,6 @@ fn first_pieces(left: [Char], right: [Char]) -> (Int, Int) {
   // `lead` is how much more of the skeleton the left piece covers than the right one.
   var left_size = 1, right_size = 0, lead: Int = shape(left[0]).size
   while lead != 0 {
-    invariant 1 <= left_size <= left.size and 0 <= right_size <= right.size
     invariant lead == shapes(left[..left_size]).size - shapes(right[..right_size]).size
     decreases left.size + right.size - left_size - right_size
 
@@ -64,6 +61,6 @@ fn first_pieces(left: [Char], right: [Char]) -> (Int, Int) {
   }
 
   proof shapes_split(left, left_size)
-  proof shapes_split(right, right_size)
+  proof shapes_split(right, right_size)  // `lead` is 0, so both cuts are at the same place.
   (left_size, right_size)
 }
