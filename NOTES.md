@@ -5,9 +5,13 @@
    equals a trusted one's, so trusting `paypal.com` catches `paypa1.com` but not `mail.paypa1.com`.
    For now, list each subdomain that a supplier really sends from.
 2. **Should a lookalike display name be flagged?** The spec folds only case and space, so "Ann Lee"
-   with a Cyrillic A or an invisible character in it isn't flagged, and nor is "Lee, Ann".
+   with a Cyrillic A or an invisible character in it isn't flagged, and nor is "Lee, Ann". If a
+   contact is "Ann Lee (Sales)", an unquoted `Ann Lee (Sales)` isn't either, as that ends in a comment.
 3. **Should one contact be able to use another's name?** The spec says that a contact's address is
    never flagged, so "Ann Lee" from Bob's address isn't, although that address isn't Ann's.
+4. **Should a domain also be compared as it's written?** It has one skeleton, which is made from its
+   lowercase. So `ACME.example` with a Greek capital mu isn't flagged, since a small mu passes for u.
+   Nor is `acm3.example。`, whose ideographic full stop stays in the skeleton as a final dot.
 
 ## Rules that must always hold
 1. Mail from one of a contact's addresses or verified alternates is never flagged.
@@ -18,6 +22,8 @@
 5. A stranger who uses a contact's name, or a lookalike of a trusted domain, is always flagged.
 6. A message whose sender can't be read is never passed as clean.
 7. Nothing in a message can forge a line of the report, or send a command to the terminal.
+8. Each reason that's found is in the report.
+9. No message can stop the check of those that follow it.
 
 ## Other rules
 - A trusted domain is never said to imitate another, even if the two look alike.

@@ -50,13 +50,30 @@ Once a sender's name and address have been read, these hold for any contacts and
   isn't trusted and has a trusted one's skeleton.
 - A message gets an entry in the report exactly when one of its senders is flagged. It gets a
   warning if it has no sender, or one whose address can't be read.
+- An entry has a line for each contact and each trusted domain that any of its senders is flagged
+  for, and gives no other reason.
 - No line of an entry or a warning holds a line break or another control character.
 
-It's also proved that reducing a skeleton again changes nothing.
+It's also proved that:
+- Reducing a skeleton again changes nothing.
+- Every message that the mbox reader returns is judged, and its entry and warning are printed, unless
+  the check fails. Apart from `--help`, it exits with 0 only if it reached the end of the mbox with no
+  sender flagged and no warning.
+- No index, sum or division in this program's own code can crash it, apart from two counts that would
+  have to pass 2^63. Reading an address, judging a sender and wording the report can't panic in a
+  library either.
+- Reading a message's header and describing it always come to an end. How soon isn't proved.
+
+The proofs take it that the claims of Stet's libraries hold, and that memory doesn't run out.
 
 ## What's only tested
-- Reading the mbox, the From field and the contacts file, and noticing a malformed From field.
+- Reading the mbox and the contacts file, and that the libraries for those and for mail headers don't
+  crash. From fields are drawn as arbitrary bytes, and as jumbles of their own syntax.
+- Reading the From field, and noticing a malformed one. Addresses are drawn, listed in one spelling
+  and sent from in another. Names are drawn, and written as words, quoted strings, encoded words and
+  comments, alone and beside other senders.
 - Which spellings are the same address or domain, how names are folded, and which characters
-  look alike.
-- Finding the confused characters, the report's wording, printing it and the exit codes.
-- That it doesn't crash, and copes with a large office, a 300 MB message and hostile headers.
+  look alike. The tests have their own copy of the list of lookalikes, so change both together.
+- Finding the confused characters, the report's wording, the summary, and which of the exit codes 1
+  and 2 is given.
+- That it copes with a large office, a 300 MB message and hostile headers.
