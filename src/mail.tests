@@ -77,6 +77,14 @@ test "doubts a message whose malformed header hides a From line" {
   expect read("From: a@x\n{hidden}\n\nBody\n").doubt == :stray_from
 }
 
+test "a stray line after a From field doesn't replace its sender" {
+  (field, stray, sender) =
+    each(("x@acm3.example", ".test", "/x@acm3.example"), ("x@y (Ann Lee)", "<z@y>", "Ann Lee/x@y"))
+  mail = mail_from("{field}\n{stray}")
+  expect mail.listed().has(sender)
+  expect mail.doubt is not none
+}
+
 test "doesn't doubt a From line in the body or in a folded field" {
   end = each("\n", "\r\n")
   expect read("From: a@x{end}Subject: Fwd{end} From: b@x{end}{end}From: c@x{end}").doubt is none
