@@ -163,3 +163,12 @@ test "no jumble beside a forgery gets it passed as clean" (parts: List<Fragment>
   message = mail.read(concat(["From: ", fields[0], "\nFrom: ", fields[1], "\n\n"]))
   expect describe(1, message, contacts_file.parse(contacts)) is not none
 }
+
+test "no later line of the header hides a forgery" (parts: List<Fragment>) {
+  // An indented line would be part of the From field.
+  later = parts.flat_map(part => part.bytes())
+  forgery = each("Ann Lee <x@y.example>", "x@y.example (Ann Lee)", "x@acm3.example")
+  end = each("\n", "\r\n", "\r")
+  message = mail.read(concat(["From: {forgery}{end}", later.trim_start(), "\nTo: a@b\n\n"]))
+  expect describe(1, message, contacts_file.parse(contacts)) is not none
+}
