@@ -42,7 +42,9 @@
 - A message is listed to be checked by hand if it names no sender, names a group, has an unclosed
   quote, comment or bracket, has text after an `<address>`, or has an address that isn't
   `local@domain`, such as `MAILER-DAEMON`. So is one whose header hides another From line behind a
-  lone CR or a line that isn't a field. Whatever can be read of it is still checked.
+  lone CR or a line that isn't a field, or whose From field runs into one of those. Whatever can be
+  read of it is still checked.
+- A From field that runs into a stray line is checked both with that line and without it.
 - A contacts file with an unknown field, a blank name, or a malformed address or domain is refused.
 - Content-Length is ignored, since a sender could use it to hide the next message. So in an mbox that
   doesn't quote "From " lines, a body that holds a whole separator line counts as two messages.

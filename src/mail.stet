@@ -13,6 +13,7 @@ pub table Doubt | message: Str {
   group         | "its From field names a group"
   bad_address   | "a sender's address can't be read"
   stray_from    | "its header is malformed, and has another From line"
+  stray_line    | "its From field runs into a line that isn't indented"
 }
 
 pub data Mail { subject: Text?, date: Text?, senders: List<Sender>, doubt: Doubt? }
@@ -35,10 +36,37 @@ pub fn read(message: [u8]) -> Mail {
     doubt = doubt else field.doubt
   }
 
+  fields = headers.fields().filter(field => is_from(field.name))
+  has_stray_line = fields.any(field => own_lines(field.value).size < field.value.size)
+  if has_stray_line { senders.append(other_senders(fields, senders)) }
+
   doubt = doubt else doubt_about(senders)
   if doubt is none and count_from_lines(message) > values.size { doubt = :stray_from }
+  if doubt is none and has_stray_line { doubt = :stray_line }
 
   Mail { subject: headers.get_text("subject"), date: headers.get_text("date"), senders, doubt }
+}
+
+fn is_from(field_name: [u8]) -> Bool { field_name.trim_end().equals_no_case_ascii("from") }
+
+// Returns the senders that a mail program might show in place of those that the parser `found`. It
+// joins a stray line to the field above, and others don't.
+fn other_senders(fields: [mime.Field], found: [Sender]) -> List<Sender> {
+  readings =
+    fields.map(field => mime.Field { ..field, value: own_lines(field.value) }.unfolded_value())
+  senders = readings.flat_map(reading => read_from_field(reading).senders)
+  Set.of(senders.filter(sender => sender.address is not none)).difference(Set.of(found)).keys()
+}
+
+// Returns a field's value as far as the first line that isn't indented. A lone CR ends a line too.
+fn own_lines(value: [u8]) -> [u8] {
+  for at in 1..value.size {
+    if value[at - 1] is '\r' | '\n' and value[at] is not ' ' | '\t' | '\r' | '\n' {
+      return value[..at]
+    }
+  }
+
+  value
 }
 
 fn doubt_about(senders: [Sender]) -> Doubt? {
@@ -55,7 +83,7 @@ fn count_from_lines(message: [u8]) -> Int {
     if line == "" or line == "\r" { break }
     for part in line.split('\r') {
       (name, value) = part.cut(':')
-      if value is not none and name.trim_end().equals_no_case_ascii("from") { count += 1 }
+      if value is not none and is_from(name) { count += 1 }
     }
   }
 
