@@ -70,6 +70,12 @@ test "identifies characters that can't be told apart by eye" {
   expect reason_for("x@q.example")?.ends_with("with a missing U+0301") == true
 }
 
+test "names a lookalike domain even if the rest of the address can't be read" {
+  from = each(`"a"b@acm3.example`, "<an(x)n@acm3.example>", "Pay <x@acm3.example")
+  expect reason_for(from)
+    == `  Reason: acm3.example imitates the trusted domain acme.example, with "3" for "e"`
+}
+
 test "a sender can't add a line or an escape sequence" {
   header = "From: =?utf-8?Q?Ann=0ALee?= <x\u{202e}@y>\nSubject: =?utf-8?Q?a=1B[2J=0Db?=\n"
   expect described(header) == [
