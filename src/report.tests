@@ -178,3 +178,13 @@ test "no later line of the header hides a forgery" (parts: List<Fragment>) {
   message = mail.read(concat(["From: {forgery}{end}", later.trim_start(), "\nTo: a@b\n\n"]))
   expect describe(1, message, contacts_file.parse(contacts)) is not none
 }
+
+test "a lookalike domain is named, whatever comes before its @" (parts: List<Fragment>) {
+  // These would take the domain out of the address, into a comment, a quote or another line.
+  encloses = ascii_set("<>()[]\"\\\n")
+  local = parts.flat_map(part => part.bytes()).filter(byte => not encloses.has(byte))
+  (open, close) = each(("<", ">"), ("Pay <", ""), ("", ""))
+  message = mail.read(concat(["From: {open}", local, "@4crn3.example{close}\n\n"]))
+  entry = describe(1, message, contacts_file.parse(contacts)) else []
+  expect entry.any(line => line.starts_with("  Reason: 4crn3.example imitates"))
+}
