@@ -42,8 +42,8 @@
 - A message is listed to be checked by hand if it names no sender, names a group, has an unclosed
   quote, comment or bracket, has text after an `<address>`, or has an address that isn't
   `local@domain`, such as `MAILER-DAEMON`. So is one whose header hides another From line behind a
-  lone CR or a line that isn't a field, or whose From field runs into one of those. Whatever can be
-  read of it is still checked.
+  lone CR or a line that isn't a field, or whose From field runs into one of those. The names and
+  domains that can be read are still checked, even if what comes before an @ can't be.
 - A From field that runs into a stray line is checked both with that line and without it.
 - A contacts file with an unknown field, a blank name, or a malformed address or domain is refused.
 - Content-Length is ignored, since a sender could use it to hide the next message. So in an mbox that

@@ -1,6 +1,6 @@
 // The office's contacts and trusted domains, and the rules that judge a sender against them.
 import unicode
-import ./address { Address, Domain }
+import ./address { Address, Domain, Origin }
 import ./skeleton { skeleton }
 
 pub data Contact { name: Text, addresses: List<Address>, verified_alternates: List<Address> }
@@ -66,9 +66,8 @@ pub fn Verdict.is_flagged(self) -> Bool {
   not (@impersonated.is_empty() and @imitated.is_empty())
 }
 
-// `address` is none if the sender gave none that could be read.
-pub fn Directory.check(self, name: Str, address: Address?) -> Verdict {
-  spec is_contact = address is some(sender) and any contact in @contacts { contact.owns(sender) }
+pub fn Directory.check(self, name: Str, origin: Origin) -> Verdict {
+  spec is_contact = origin is :whole(sender) and any contact in @contacts { contact.owns(sender) }
 
   // A contact is never flagged.
   claim if is_contact { not result.is_flagged() }
@@ -77,18 +76,18 @@ pub fn Directory.check(self, name: Str, address: Address?) -> Verdict {
   claim every contact in result.impersonated {
     @contacts.has(contact)
       and folded_name(name) == folded_name(contact.name)
-      and not (address is some(sender) and contact.owns(sender))
+      and not (origin is :whole(sender) and contact.owns(sender))
   }
 
   claim every trusted in result.imitated {
     @trusted_domains.has(trusted)
-      and address is some(sender)
-      and skeleton(sender.domain.chars) == skeleton(trusted.chars)
-      and sender.domain != trusted
+      and origin.domain() is some(domain)
+      and skeleton(domain.chars) == skeleton(trusted.chars)
+      and domain != trusted
   }
 
   // A supplier isn't accused because another supplier's domain happens to look like its own.
-  claim if address is some(sender) and @trusted_domains.has(sender.domain) {
+  claim if origin.domain() is some(domain) and @trusted_domains.has(domain) {
     result.imitated.is_empty()
   }
 
@@ -99,16 +98,16 @@ pub fn Directory.check(self, name: Str, address: Address?) -> Verdict {
     }
   }
 
-  claim if not is_contact and address is some(sender) and not @trusted_domains.has(sender.domain) {
+  claim if not is_contact and origin.domain() is some(domain) and not @trusted_domains.has(domain) {
     every trusted in @trusted_domains {
-      if skeleton(sender.domain.chars) == skeleton(trusted.chars) { result.imitated.has(trusted) }
+      if skeleton(domain.chars) == skeleton(trusted.chars) { result.imitated.has(trusted) }
     }
   }
 
-  if address is some(sender) and @known_addresses.has(sender) { return Verdict {} }
+  if origin is :whole(sender) and @known_addresses.has(sender) { return Verdict {} }
   Verdict {
     impersonated: @contacts_by_name.get(folded_name(name)) else [],
-    imitated: if address is some(sender) { @imitated_by(sender.domain) } else { [] },
+    imitated: if origin.domain() is some(domain) { @imitated_by(domain) } else { [] },
   }
 }
 

@@ -23,7 +23,7 @@ fn office() -> Directory {
 
 // Returns the names of the contacts that a sender impersonates, and then the domains it imitates.
 fn accusations(name: Str, address: Str) -> List<Text> {
-  verdict = office().check(name, Address.parse(address))
+  verdict = office().check(name, Origin.read(address))
   verdict.impersonated.map(contact => contact.name) + verdict.imitated.map(domain => domain.text())
 }
 
@@ -74,5 +74,5 @@ test "every contact and domain that fits is named" {
 }
 
 test "an empty directory flags nobody" {
-  expect not Directory([], []).check("Ann Lee", Address.parse("x@acm3.example")).is_flagged()
+  expect not Directory([], []).check("Ann Lee", Origin.read("x@acm3.example")).is_flagged()
 }

@@ -1,10 +1,9 @@
 // Reads who a message says that it's from.
 import extra/mime
-import ./address { Address }
+import ./address { Origin }
 import ./quoting
 
-// `address` is none if `written_address` isn't an address.
-pub data Sender { name: Text, written_address: Text, address: Address? }
+pub data Sender { name: Text, written_address: Text, origin: Origin }
 
 // Why a message's senders may not be the ones that a mail program would show.
 pub table Doubt | message: Str {
@@ -24,7 +23,7 @@ pub fn read(message: [u8]) -> Mail {
 
   // A message has no doubt only if it has a sender, and every sender's address could be read.
   claim if result.doubt is none {
-    not result.senders.is_empty() and result.senders.all(sender => sender.address is not none)
+    not result.senders.is_empty() and result.senders.all(sender => sender.origin is :whole(_))
   }
 
   headers = mime.Headers.parse(message)
@@ -55,7 +54,7 @@ fn other_senders(fields: [mime.Field], found: [Sender]) -> List<Sender> {
   readings =
     fields.map(field => mime.Field { ..field, value: own_lines(field.value) }.unfolded_value())
   senders = readings.flat_map(reading => read_from_field(reading).senders)
-  Set.of(senders.filter(sender => sender.address is not none)).difference(Set.of(found)).keys()
+  Set.of(senders.filter(sender => sender.origin is :whole(_))).difference(Set.of(found)).keys()
 }
 
 // Returns a field's value as far as the first line that isn't indented. A lone CR ends a line too.
@@ -71,7 +70,7 @@ fn own_lines(value: [u8]) -> [u8] {
 
 fn doubt_about(senders: [Sender]) -> Doubt? {
   if senders.is_empty() { return :no_sender }
-  if senders.any(sender => sender.address is none) { return :bad_address }
+  if senders.any(sender => sender.origin is not :whole(_)) { return :bad_address }
   none
 }
 
@@ -94,7 +93,7 @@ data FromField { senders: List<Sender>, doubt: Doubt? }
 
 fn read_from_field(value: [u8]) -> FromField {
   pieces = split_after_addresses(value)
-    else return FromField { senders: senders_in(mime.parse_groups_lossy(value)), doubt: :malformed }
+    else return FromField { senders: senders_in(malformed_groups(value)), doubt: :malformed }
 
   var senders = List<Sender>(), doubt: Doubt? = none
   for piece in pieces {
@@ -111,11 +110,16 @@ fn read_from_field(value: [u8]) -> FromField {
   FromField { senders, doubt }
 }
 
+// The parser would leave out a mailbox whose bracket isn't closed, but mail programs show it.
+fn malformed_groups(value: [u8]) -> List<mime.Group> {
+  mime.parse_groups_strict(value) catch _ { mime.parse_groups_lossy(concat([value, ">"])) }
+}
+
 fn senders_in(groups: [mime.Group]) -> List<Sender> {
   groups.flat_map(group => group.mailboxes).map(mailbox => Sender {
     name: mailbox.name,
     written_address: mailbox.address,
-    address: Address.parse(mailbox.address),
+    origin: Origin.read(mailbox.address),
   })
 }
 

@@ -1,4 +1,5 @@
 import json
+import ./address { Address }
 import ./contacts_file
 import ./directory { Directory }
 import ./spellings { DrawnAddress, DrawnName, Gap, NameForm, Spelling }
@@ -6,7 +7,10 @@ import ./spellings { DrawnAddress, DrawnName, Gap, NameForm, Spelling }
 fn mail_from(value: Str) -> Mail { read("From: {value}\nSubject: Hello\n\nBody\n") }
 
 fn Mail.listed(self) -> List<Text> {
-  @senders.map(sender => "{sender.name}/{sender.address?.text() else "?"}")
+  @senders.map(sender => match sender.origin {
+    :whole(address) => "{sender.name}/{address.text()}"
+    :only_domain(_) | :unreadable => "{sender.name}/?"
+  })
 }
 
 test "reads the name in each of its forms" {
@@ -111,7 +115,7 @@ test "a sound From field doesn't clear the doubt about another" {
 }
 
 test "whatever can be read of a doubtful field is kept" {
-  expect mail_from("Ann Lee <a@x>, B <b@x").listed() == ["Ann Lee/a@x"]
+  expect mail_from("Ann Lee <a@x>, B <b@x").listed() == ["Ann Lee/a@x", "B/b@x"]
   expect mail_from("G: a@x, b@x (B); C <c@x>").listed() == ["/a@x", "B/b@x", "C/c@x"]
   expect mail_from("<> (Ann Lee), b@x").listed() == ["Ann Lee/?", "/b@x"]
 }
@@ -125,7 +129,7 @@ test "doubts an address that can't be read, and keeps the name beside it" {
 // Returns the names of the contacts that the message's senders are said to impersonate.
 fn Mail.borrowed_names(self, office: Directory) -> List<Text> {
   @senders
-    .flat_map(sender => office.check(sender.name, sender.address).impersonated)
+    .flat_map(sender => office.check(sender.name, sender.origin).impersonated)
     .map(contact => contact.name)
 }
 
@@ -196,7 +200,7 @@ test "whatever is accepted as an address can be written in a From field" (
   written = "{if quote { spellings.quoted(local) } else { local }}@acme.example"
   address = Address.parse(written) else return
   mail = mail_from("Ann Lee <{written}>")
-  expect mail.senders.map(sender => sender.address) == [address]
+  expect mail.senders.map(sender => sender.origin) == [:whole(address)]
   expect mail.doubt is none
 }
 

@@ -56,7 +56,7 @@ fn check_mbox(path: Path?, office: Directory) -> Tally {
   claim if succeeds and result.is_clean() {
     every mail.read(_) returned message {
       message.doubt is none and every sender in message.senders {
-        not office.check(sender.name, sender.address).is_flagged()
+        not office.check(sender.name, sender.origin).is_flagged()
       }
     }
   }

@@ -57,7 +57,7 @@ test "clean mail exits with 0" with scenarios {
 
 test "a message that can't be checked isn't clean, and doesn't stop the rest" with scenarios {
   with_tool(() => {
-    expect check("{separator}From: Ann Lee <x@y\nSubject: Pay\n\n{separator}From: a@b\n")
+    expect check("{separator}From: Bob <x@y\nSubject: Pay\n\n{separator}From: a@b\n")
       == CommandResult {
         exit_code: 1,
         stderr: "lookalike: check message 1 by hand, as its From field is malformed: Pay\n"

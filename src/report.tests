@@ -76,6 +76,12 @@ test "names a lookalike domain even if the rest of the address can't be read" {
     == `  Reason: acm3.example imitates the trusted domain acme.example, with "3" for "e"`
 }
 
+test "an unclosed bracket neither hides a borrowed name nor accuses a contact" {
+  expect reason_for("Ann Lee <x@y")
+    == "  Reason: borrows the name of the contact Ann Lee <ann@acme.example>"
+  expect reason_for("Ann Lee <ann@acme.example") is none
+}
+
 test "a sender can't add a line or an escape sequence" {
   header = "From: =?utf-8?Q?Ann=0ALee?= <x\u{202e}@y>\nSubject: =?utf-8?Q?a=1B[2J=0Db?=\n"
   expect described(header) == [
