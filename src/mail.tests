@@ -4,6 +4,8 @@ import ./contacts_file
 import ./directory { Directory }
 import ./spellings { DrawnAddress, DrawnName, Gap, NameForm, Spelling }
 
+const latin_1_type = "Content-Type: text/plain; charset=iso-8859-1\n"
+
 fn mail_from(value: Str) -> Mail { read("From: {value}\nSubject: Hello\n\nBody\n") }
 
 fn Mail.listed(self) -> List<Text> {
@@ -38,6 +40,15 @@ test "decodes other charsets, the subject and the date" {
   expect mail.listed() == ["Иван/x@y.example"]
   expect mail.subject == "café"
   expect mail.date == "Tue, 5 Jan 2027 09:00:00 +0000"
+}
+
+test "a byte that isn't UTF-8 doesn't garble the sender" {
+  header = concat(["From: José <x@\u{430}cme> (", [0xff], ")\n", latin_1_type])
+  expect read(header).listed().has("José/x@\u{430}cme")
+}
+
+test "doubts an address that isn't UTF-8, and names no charset" {
+  expect read(concat(["From: x@acm", [0xe9], "\n"])).doubt == :bad_address
 }
 
 test "an address inside a name or a comment isn't the sender's" {
