@@ -47,7 +47,7 @@ test "a byte that isn't UTF-8 doesn't garble the sender" {
   expect read(header).listed().has("José/x@\u{430}cme")
 }
 
-test "doubts an address that isn't UTF-8, and names no charset" {
+test "doubts an address that isn't UTF-8" {
   expect read(concat(["From: x@acm", [0xe9], "\n"])).doubt == :bad_address
 }
 

@@ -4,6 +4,7 @@ const contacts = `
   {
     "contacts": [
       {"name": "Ann Lee", "addresses": ["ann@acme.example"]},
+      {"name": "José", "addresses": []},
       {"name": "The Bank", "addresses": []}
     ],
     "trusted_domains": ["acme.example", "müller.example", "q\u0301.example"]
@@ -193,4 +194,35 @@ test "a lookalike domain is named, whatever comes before its @" (parts: List<Fra
   message = mail.read(concat(["From: {open}", local, "@4crn3.example{close}\n\n"]))
   entry = describe(1, message, contacts_file.parse(contacts)) else []
   expect entry.any(line => line.starts_with("  Reason: 4crn3.example imitates"))
+}
+
+// A Content-Type field, whose charset the parser uses for a From field that isn't UTF-8.
+table ContentType | field: Str {
+  missing         | ""
+  utf8            | "Content-Type: text/plain; charset=utf-8\n"
+  latin           | "Content-Type: text/plain; charset=iso-8859-1\n"
+  russian         | "Content-Type: text/plain; charset=koi8-r\n"
+  japanese        | "Content-Type: text/plain; charset=shift_jis\n"
+  chinese         | "Content-Type: text/plain; charset=gbk\n"
+}
+
+type HighByte = u8 where it >= 128
+
+test "no bytes or charset beside a forgery hide it" (bytes: List<HighByte>, kind: ContentType) {
+  (before, after) = each(
+    ("José <x@y.example> (", ")"),
+    ("José <x", "@y.example>"),
+    ("", " <x@\u{430}cme.example>"),
+    ("x@\u{430}cme.example (", ")"),
+  )
+  message =
+    mail.read(concat(["From: {before}", bytes.map(byte => u8(byte)), "{after}\n{kind.field}"]))
+  expect describe(1, message, contacts_file.parse(contacts)) is not none
+}
+
+test "an address that isn't UTF-8 is never clean" (bytes: List<HighByte>, kind: ContentType) {
+  (before, after) = each(("x", "@y.example"), ("x@y", ".example"))
+  address = concat([before, bytes.map(byte => u8(byte)), after])
+  if address.utf8() is not none { return }
+  expect warning(1, mail.read(concat(["From: ", address, "\n{kind.field}"]))) is not none
 }
