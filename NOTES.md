@@ -45,6 +45,8 @@
   lone CR or a line that isn't a field, or whose From field runs into one of those. The names and
   domains that can be read are still checked, even if what comes before an @ can't be.
 - A From field that runs into a stray line is checked both with that line and without it.
+- A From field that isn't UTF-8 is checked both in the Content-Type's charset and as it was sent, so
+  its sender may be reported twice. An address that isn't UTF-8 counts as one that can't be read.
 - A contacts file with an unknown field, a blank name, or a malformed address or domain is refused.
 - Content-Length is ignored, since a sender could use it to hide the next message. So in an mbox that
   doesn't quote "From " lines, a body that holds a whole separator line counts as two messages.

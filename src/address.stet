@@ -10,10 +10,15 @@ const label_bytes = ascii_set_where(c => c is 'a'..='z' | '0'..='9' | '-' | '_')
 const needs_quotes = ascii_set(" \t\"(),:;<>@[]\\")
 const line_breaks = ascii_set("\r\n")
 
+// The mail parser puts this in place of bytes that it can't decode.
+const undecoded = "\u{fffd}"
+
 // `chars` is in lowercase and NFC, with Punycode decoded and no final dot.
 pub type Domain { pub readonly chars: List<Char> }
 
 pub fn Domain.parse(written: Str) -> Domain? {
+  if written.contains(undecoded) { return none }
+
   // `lower` keeps İ apart from i, as IDNA does. It mustn't be left to choose a final sigma.
   name = unicode.nfc(unicode.lower(written.trim_suffix(".").replace("Σ", "σ")))
   var chars = List<Char>()
@@ -53,6 +58,7 @@ pub fn Address.parse(written: Str) -> Address? {
   claim never panics
 
   (written_local, some(domain)) = written.cut_last('@') else return none
+  if written_local.contains(undecoded) { return none }
   local = try read_local_part(written_local)
   Address { local: local.lower_ascii(), domain: try Domain.parse(domain) }
 }

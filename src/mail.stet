@@ -36,25 +36,32 @@ pub fn read(message: [u8]) -> Mail {
   }
 
   fields = headers.fields().filter(field => is_from(field.name))
-  has_stray_line = fields.any(field => own_lines(field.value).size < field.value.size)
-  if has_stray_line { senders.append(other_senders(fields, senders)) }
+  senders.append(other_senders(fields, values, senders))
 
   doubt = doubt else doubt_about(senders)
   if doubt is none and count_from_lines(message) > values.size { doubt = :stray_from }
-  if doubt is none and has_stray_line { doubt = :stray_line }
+  if doubt is none and fields.any(field => own_lines(field.value).size < field.value.size) {
+    doubt = :stray_line
+  }
 
   Mail { subject: headers.get_text("subject"), date: headers.get_text("date"), senders, doubt }
 }
 
 fn is_from(field_name: [u8]) -> Bool { field_name.trim_end().equals_no_case_ascii("from") }
 
-// Returns the senders that a mail program might show in place of those that the parser `found`. It
-// joins a stray line to the field above, and others don't.
-fn other_senders(fields: [mime.Field], found: [Sender]) -> List<Sender> {
+// Returns the senders that a mail program might show in place of those `found` in `values`. The
+// parser joins a stray line to the field above it, and reads all of a field in the Content-Type's
+// charset if any of it isn't UTF-8. Other programs take the field as it was sent.
+fn other_senders(fields: [mime.Field], values: [List<u8>], found: [Sender]) -> List<Sender> {
   readings =
     fields.map(field => mime.Field { ..field, value: own_lines(field.value) }.unfolded_value())
-  senders = readings.flat_map(reading => read_from_field(reading).senders)
-  Set.of(senders.filter(sender => sender.origin is :whole(_))).difference(Set.of(found)).keys()
+  if readings == values { return [] }
+
+  // A name in ISO-2022-JP is full of ASCII punctuation, which splits off senders that aren't there.
+  senders = readings
+    .flat_map(reading => read_from_field(reading).senders)
+    .filter(sender => sender.origin is :whole(_) or not sender.written_address.is_ascii())
+  Set.of(senders).difference(Set.of(found)).keys()
 }
 
 // Returns a field's value as far as the first line that isn't indented. A lone CR ends a line too.

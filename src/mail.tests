@@ -51,6 +51,17 @@ test "doubts an address that isn't UTF-8" {
   expect read(concat(["From: x@acm", [0xe9], "\n"])).doubt == :bad_address
 }
 
+test "a name in the Content-Type's charset is read, and casts no doubt" {
+  (charset, written, name) = each(
+    ("iso-8859-1", concat(["Jos", [0xe9]]), "José"),
+    ("shift_jis", concat(["\"", [0x90, 0x5c, 0x95, 0x5c], "\""]), "申表"),
+    ("iso-2022-jp", concat(["\u{1b}$B;3ED\u{1b}(B"]), "山田"),
+  )
+  mail = read(concat(["From: ", written, " <x@y>\nContent-Type: text/plain; charset={charset}\n"]))
+  expect mail.listed().first() == "{name}/x@y"
+  expect mail.doubt is none
+}
+
 test "an address inside a name or a comment isn't the sender's" {
   quoted = mail_from(`"Ann \" <ann@acme.example>" <x@y.example> (a (b) <ann@acme.example>)`)
   expect quoted.listed() == [`Ann " <ann@acme.example>/x@y.example`]
