@@ -77,6 +77,16 @@ test "names a lookalike domain even if the rest of the address can't be read" {
     == `  Reason: acm3.example imitates the trusted domain acme.example, with "3" for "e"`
 }
 
+test "a disguised dot doesn't hide a lookalike domain" {
+  from = each("x@acm3.example\u{3002}", "x@acm3.example.\u{200b}")
+  expect reason_for(from)
+    == `  Reason: acm3.example imitates the trusted domain acme.example, with "3" for "e"`
+}
+
+test "a disguised dot doesn't get Punycode passed as clean" {
+  expect warning(1, mail.read("From: x@xn--acm-dma\u{3002}example\n")) is not none
+}
+
 test "an unclosed bracket neither hides a borrowed name nor accuses a contact" {
   expect reason_for("Ann Lee <x@y")
     == "  Reason: borrows the name of the contact Ann Lee <ann@acme.example>"
