@@ -236,3 +236,30 @@ test "an address that isn't UTF-8 is never clean" (bytes: List<HighByte>, kind: 
   if address.utf8() is not none { return }
   expect warning(1, mail.read(concat(["From: ", address, "\n{kind.field}"]))) is not none
 }
+
+// IDNA takes each of these for a dot, and drops each Invisible.
+table Dot     | text: Str {
+  ascii       | "."
+  ideographic | "\u{3002}"
+  fullwidth   | "\u{ff0e}"
+  halfwidth   | "\u{ff61}"
+}
+
+table Invisible | text: Str {
+  nothing       | ""
+  zero_width    | "\u{200b}"
+  soft_hyphen   | "\u{ad}"
+}
+
+test "no spelling of a lookalike domain passes as clean" (
+  dot: Dot,
+  final_dot: Dot?,
+  hidden: [Invisible; 4],
+) {
+  label = each("acm3", "\u{430}cme", "xn--acm-dma", "\u{ff58}n--acm-dma")
+  domain = "{hidden[0].text}{label}{hidden[1].text}{dot.text}example"
+    + "{hidden[2].text}{final_dot?.text else ""}{hidden[3].text}"
+  message = mail.read("From: x@{domain}\n")
+  is_flagged = describe(1, message, contacts_file.parse(contacts)) is not none
+  expect is_flagged or (label.contains("--") and warning(1, message) is not none)
+}
