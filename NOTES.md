@@ -11,7 +11,6 @@
    never flagged, so "Ann Lee" from Bob's address isn't, although that address isn't Ann's.
 4. **Should a domain also be compared as it's written?** It has one skeleton, which is made from its
    lowercase. So `ACME.example` with a Greek capital mu isn't flagged, since a small mu passes for u.
-   Nor is `acm3.example。`, whose ideographic full stop stays in the skeleton as a final dot.
 
 ## Rules that must always hold
 1. Mail from one of a contact's addresses or verified alternates is never flagged.
@@ -32,6 +31,8 @@
 - Folding a name ignores case, space at either end, the kind and number of spaces between words, and
   whether an accented letter is one character or two. Accents and punctuation count.
 - A domain is the same in any case, with or without a final dot, and in Punycode or Unicode.
+- A domain can't be read if styled or invisible characters disguise a final dot, a doubled dot or
+  Punycode's `xn--`. Dots at its ends are dropped to check it, so `acm3.example。` is still flagged.
 - Before the @, only ASCII case, quotes and escapes are ignored. `"Ann"@` is `ann@`, but `ann+bills@`
   and `a.nn@` aren't.
 - A skeleton is made from the domain in lowercase, so the capital I in `paypaI.com` is reported as "i".

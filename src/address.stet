@@ -2,6 +2,7 @@
 import unicode
 import ./punycode
 import ./quoting
+import ./skeleton { shape, skeleton }
 
 // The limit in DNS. A longer label isn't Punycode, and would take quadratic time to decode.
 const max_label_bytes = 63
@@ -23,11 +24,12 @@ pub fn Domain.parse(written: Str) -> Domain? {
   name = unicode.nfc(unicode.lower(written.trim_suffix(".").replace("Σ", "σ")))
   var chars = List<Char>()
   for label in name.split('.') {
-    if not is_label(label) { return none }
+    if not is_label(label) or hides_punycode(label) { return none }
     if not chars.is_empty() { chars.push('.') }
     chars.extend(decoded_label(label) else label.char_list())
   }
 
+  if hides_empty_label(chars) { return none }
   Domain { chars }
 }
 
@@ -40,6 +42,17 @@ fn is_label(label: Str) -> Bool {
   } else {
     not c.is_space()
   })
+}
+
+// IDNA reads styled letters and dots as ASCII, and drops invisible characters, before it looks for
+// Punycode or a final dot. A domain that relies on that would have a skeleton that matches nothing.
+fn hides_punycode(label: Str) -> Bool {
+  not label.is_ascii() and Text.from_chars(skeleton(label.char_list())).contains("xn--")
+}
+
+fn hides_empty_label(chars: [Char]) -> Bool {
+  chars.any(c => Int(c) >= 128)
+    and Text.from_chars(skeleton(chars)).split('.').any(label => label.is_empty())
 }
 
 // What this returns is never normalized, and never all ASCII. Either would let a stranger's label,
@@ -77,7 +90,8 @@ pub fn Origin.read(written: Str) -> Origin {
 
   if Address.parse(written) is some(address) { return :whole(address) }
   (_, some(domain)) = written.cut_last('@') else return :unreadable
-  :only_domain(Domain.parse(domain) else return :unreadable)
+  without_dots = unicode.trim_where(domain, c => shape(c).all(part => part == '.'))
+  :only_domain(Domain.parse(domain) else Domain.parse(without_dots) else return :unreadable)
 }
 
 pub fn Origin.domain(self) -> read Domain? {

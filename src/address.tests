@@ -37,6 +37,11 @@ test "refuses what isn't a domain" {
   expect Domain.parse(written) is none
 }
 
+test "a disguised dot may only be between labels, and then makes another domain" {
+  expect Domain.parse(each("a\u{3002}", "\u{3002}a", "a.\u{200b}", "a\u{2025}b")) is none
+  expect domain_text("a\u{3002}b") == "a\u{3002}b"
+}
+
 test "an address's case doesn't count, but its tags and dots do" {
   expect address_text("Ann.Lee+Bills@ACME.example") == "ann.lee+bills@acme.example"
 }
