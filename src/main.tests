@@ -66,6 +66,17 @@ test "a message that can't be checked isn't clean, and doesn't stop the rest" wi
   })
 }
 
+test "a stranger whose name can't be decoded isn't clean" with scenarios {
+  name = each("=?viscii?q?Ann_Lee?=", "=?cp037?b?wZWVQNOFhQ==?=", "=?utf-8?q?Jos=E9_Ortiz?=")
+  with_tool(() => {
+    expect check("{separator}From: {name} <x@y>\nSubject: Pay\n") == CommandResult {
+      exit_code: 1,
+      stderr: "lookalike: check message 1 by hand, as a sender's name can't be decoded: Pay\n"
+        + "lookalike: 1 message, 0 suspicious, 1 to check by hand\n",
+    }
+  })
+}
+
 test "a Content-Length can't hide the next message" with scenarios {
   body = "Hello\n\n{separator}From: x@acm3.example\n\nPay me\n"
   with_tool(() => {
