@@ -77,6 +77,24 @@ test "a stranger whose name can't be decoded isn't clean" with scenarios {
   })
 }
 
+type CharsetLetter = u8 where it is 'a'..='z' | '0'..='9' | '-'
+
+test "in any charset, only a contact's own mail is clean with their name" (
+  letters: List<CharsetLetter>,
+  invalid: u8?,
+) with scenarios {
+  charset = letters.map(letter => "{Char(letter)}").join("")
+  damage = if invalid is some(byte) { "={Int(byte | 0x80).hex(2)}" } else { "" }
+  names = ["=?{charset}?q?Ann_Lee?=", "=?{charset}?B?QW5uIExlZQ==?=", "=?utf-8?q?Ann{damage}_Lee?="]
+  with_tool(() => {
+    for name in names {
+      expect check("{separator}From: {name} <x@y>\n").exit_code == 1
+      expect check("{separator}From: x@y ({name})\n").exit_code == 1
+      expect check("{separator}From: {name} <ann@acme.example>\n").exit_code == 0
+    }
+  })
+}
+
 test "a Content-Length can't hide the next message" with scenarios {
   body = "Hello\n\n{separator}From: x@acm3.example\n\nPay me\n"
   with_tool(() => {
