@@ -45,6 +45,8 @@
   `local@domain`, such as `MAILER-DAEMON`. So is one whose header hides another From line behind a
   lone CR or a line that isn't a field, or whose From field runs into one of those. The names and
   domains that can be read are still checked, even if what comes before an @ can't be.
+- It's listed too if a sender who isn't a contact has a name in an unknown charset, or with bytes
+  that aren't valid in its charset.
 - A From field that runs into a stray line is checked both with that line and without it.
 - A From field that isn't UTF-8 is checked both in the Content-Type's charset and as it was sent, so
   its sender may be reported twice. An address that isn't UTF-8 counts as one that can't be read.

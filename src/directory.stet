@@ -66,6 +66,12 @@ pub fn Verdict.is_flagged(self) -> Bool {
   not (@impersonated.is_empty() and @imitated.is_empty())
 }
 
+pub fn Directory.is_contact(self, origin: Origin) -> Bool {
+  claim result == (origin is :whole(sender) and any contact in @contacts { contact.owns(sender) })
+
+  origin is :whole(sender) and @known_addresses.has(sender)
+}
+
 pub fn Directory.check(self, name: Str, origin: Origin) -> Verdict {
   spec is_contact = origin is :whole(sender) and any contact in @contacts { contact.owns(sender) }
 
@@ -104,7 +110,7 @@ pub fn Directory.check(self, name: Str, origin: Origin) -> Verdict {
     }
   }
 
-  if origin is :whole(sender) and @known_addresses.has(sender) { return Verdict {} }
+  if @is_contact(origin) { return Verdict {} }
   Verdict {
     impersonated: @contacts_by_name.get(folded_name(name)) else [],
     imitated: if origin.domain() is some(domain) { @imitated_by(domain) } else { [] },

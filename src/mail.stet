@@ -5,12 +5,25 @@ import ./quoting
 
 pub data Sender { name: Text, written_address: Text, origin: Origin }
 
+// The parser leaves an encoded word as it is if its charset is unknown, and puts U+FFFD in place of
+// invalid bytes. A mail program might show a contact's name for either.
+pub fn Sender.has_undecoded_name(self) -> Bool {
+  // An encoded word starts with `=?charset?b?` or `=?charset?q?`.
+  parts = @name.split('?').list()
+  for at in 3..parts.size {
+    if parts[at - 3].ends_with("=") and parts[at - 1] is "b" | "B" | "q" | "Q" { return true }
+  }
+
+  @name.contains("\u{fffd}")
+}
+
 // Why a message's senders may not be the ones that a mail program would show.
 pub table Doubt | message: Str {
   no_sender     | "it names no sender"
   malformed     | "its From field is malformed"
   group         | "its From field names a group"
   bad_address   | "a sender's address can't be read"
+  bad_name      | "a sender's name can't be decoded"
   stray_from    | "its header is malformed, and has another From line"
   stray_line    | "its From field runs into a line that isn't indented"
 }

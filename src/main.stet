@@ -34,7 +34,7 @@ fn check_mbox(path: Path?, office: Directory) -> Tally {
     last mbox.Reader.next returned none
       and after mbox.Reader.next returned some(stored) { mail.read(stored.bytes) called }
       and after mail.read returned message { report.describe(_, message, office) called }
-      and after mail.read returned message { report.warning(_, message) called }
+      and after mail.read returned message { report.warning(_, message, office) called }
   }
 
   // Each entry and each warning is printed, and nothing but an entry is written to the report.
@@ -57,6 +57,7 @@ fn check_mbox(path: Path?, office: Directory) -> Tally {
     every mail.read(_) returned message {
       message.doubt is none and every sender in message.senders {
         not office.check(sender.name, sender.origin).is_flagged()
+          and (office.is_contact(sender.origin) or not sender.has_undecoded_name())
       }
     }
   }
@@ -77,7 +78,7 @@ fn check_mbox(path: Path?, office: Directory) -> Tally {
       io.write_stdout("{lines.join("\n")}\n\n")
     }
 
-    if report.warning(tally.messages, message) is some(warning) {
+    if report.warning(tally.messages, message, office) is some(warning) {
       tally.doubtful += 1
       io.print_error("lookalike: {warning}")
     }

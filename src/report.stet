@@ -4,7 +4,7 @@ import unicode
 import ./address { Domain }
 import ./confusions { Confusion }
 import ./directory { Contact, Directory }
-import ./mail { Mail, Sender }
+import ./mail { Doubt, Mail, Sender }
 import ./skeleton { skeleton }
 
 // Returns the lines that describe a suspicious message, or none if no sender of it is flagged.
@@ -37,12 +37,20 @@ pub fn describe(number: Int, message: Mail, office: Directory) -> List<Text>? {
 }
 
 // Returns a warning if the message's senders may not all have been checked.
-pub fn warning(number: Int, message: Mail) -> Text? {
+pub fn warning(number: Int, message: Mail, office: Directory) -> Text? {
   claim never panics
-  claim (result is none) == (message.doubt is none)
+  claim (result is none)
+    == (message.doubt is none and every sender in message.senders {
+      office.is_contact(sender.origin) or not sender.has_undecoded_name()
+    })
+
   claim if result is some(line) { line.char_list().all(c => not c.is_unsafe_to_print()) }
 
-  doubt = try message.doubt
+  // A contact is never flagged, so their name doesn't have to be read.
+  has_bad_name = message.senders.any(
+    sender => sender.has_undecoded_name() and not office.is_contact(sender.origin)
+  )
+  doubt = message.doubt else if has_bad_name { Doubt.bad_name } else { return none }
   printf.replace_control_chars(
     "check message {number} by hand, as {doubt.message}: {subject(message)}"
   )

@@ -15,6 +15,8 @@ fn described(header: Str) -> List<Text>? {
   describe(7, mail.read(header), contacts_file.parse(contacts))
 }
 
+fn warned(message: Mail) -> Text? { warning(7, message, contacts_file.parse(contacts)) }
+
 fn reason_for(from: Str) -> Text? { (try described("From: {from}\n")).last() }
 
 test "gives the message, each flagged sender and each reason" {
@@ -84,7 +86,7 @@ test "a disguised dot doesn't hide a lookalike domain" {
 }
 
 test "a disguised dot doesn't get Punycode passed as clean" {
-  expect warning(1, mail.read("From: x@xn--acm-dma\u{3002}example\n")) is not none
+  expect warned(mail.read("From: x@xn--acm-dma\u{3002}example\n")) is not none
 }
 
 test "an unclosed bracket neither hides a borrowed name nor accuses a contact" {
@@ -103,9 +105,14 @@ test "a sender can't add a line or an escape sequence" {
 }
 
 test "warns of a message whose sender is in doubt" {
-  expect warning(3, mail.read("From: a@x\n")) is none
-  expect warning(3, mail.read("To: a@x\n"))
-    == "check message 3 by hand, as it names no sender: (no subject)"
+  expect warned(mail.read("From: a@x\n")) is none
+  expect warned(mail.read("To: a@x\n"))
+    == "check message 7 by hand, as it names no sender: (no subject)"
+}
+
+test "question marks in a name aren't taken for an encoded word" {
+  name = each("Who? Me? q?", "=?", "a=?b?c?d?=", "=?utf-8?q?Q=3F?=")
+  expect warned(mail.read("From: {name} <x@y>\n")) is none
 }
 
 // What a From field is made of. Text that's drawn a character at a time seldom gets past its
@@ -165,7 +172,7 @@ fn Fragment.bytes(self) -> List<u8> {
 fn expect_safe_outcome(from: [u8]) {
   message = mail.read(concat(["From: ", from, "\n\nBody\n"]))
   entry = describe(1, message, contacts_file.parse(contacts))
-  by_hand = warning(1, message)
+  by_hand = warned(message)
   if by_hand is none { expect from.has('@') and not message.senders.is_empty() }
   for line in (entry else []) + [by_hand else ""] {
     expect line.chars.all(c => not c.is_unsafe_to_print())
@@ -234,7 +241,7 @@ test "an address that isn't UTF-8 is never clean" (bytes: List<HighByte>, kind: 
   (before, after) = each(("x", "@y.example"), ("x@y", ".example"))
   address = concat([before, bytes.map(byte => u8(byte)), after])
   if address.utf8() is not none { return }
-  expect warning(1, mail.read(concat(["From: ", address, "\n{kind.field}"]))) is not none
+  expect warned(mail.read(concat(["From: ", address, "\n{kind.field}"]))) is not none
 }
 
 // IDNA takes each of these for a dot, and drops each Invisible.
@@ -261,5 +268,5 @@ test "no spelling of a lookalike domain passes as clean" (
     + "{hidden[2].text}{final_dot?.text else ""}{hidden[3].text}"
   message = mail.read("From: x@{domain}\n")
   is_flagged = describe(1, message, contacts_file.parse(contacts)) is not none
-  expect is_flagged or (label.contains("--") and warning(1, message) is not none)
+  expect is_flagged or (label.contains("--") and warned(message) is not none)
 }
