@@ -87,6 +87,14 @@ test "a comment counts as a space, unless it's inside an encoded word" {
   expect mail_from("=?a?b?c(x)d <x@y>").listed() == ["=?a?b?c d/x@y"]
 }
 
+test "a comment or a quote keeps the space between two encoded words" {
+  expect mail_from("=?utf-8?q?Ann?= (x) =?utf-8?q?Lee?= <x@y>").listed() == ["Ann Lee/x@y"]
+
+  // Mail programs differ on these, so both readings are checked.
+  expect mail_from(`"=?utf-8?q?Ann?=" "=?utf-8?q?Lee?=" <x@y>`).listed()
+    == ["AnnLee/x@y", "Ann Lee/x@y"]
+}
+
 test "a comment can't join two pieces into a contact's address" {
   address = each("an(x)n@acme.example", "ann@acme.ex(x)ample")
   mail = mail_from("Ann Lee <{address}>")
