@@ -2,7 +2,7 @@ import json
 import ./address { Address }
 import ./contacts_file
 import ./directory { Directory }
-import ./spellings { DrawnAddress, DrawnName, Gap, NameForm, Spelling }
+import ./spellings { DrawnAddress, DrawnName, Gap, NameForm, Spelling, WordSpelling }
 
 const latin_1_type = "Content-Type: text/plain; charset=iso-8859-1\n"
 
@@ -264,4 +264,15 @@ test "a stranger is flagged for a contact's name in any form, and for no other n
       expect mail.doubt is none
     }
   }
+}
+
+test "a stranger is flagged for a name whose words are in different forms" (
+  name: DrawnName,
+  forms: [WordSpelling; 3],
+) {
+  entry = `{"addresses": [], "name": ` + json.encode(name.text()) + "}"
+  office = contacts_file.parse(`{"trusted_domains": [], "contacts": [` + entry + "]}")
+  mail = mail_from("{name.mixed(forms)} <x@y.example>")
+  expect mail.borrowed_names(office) == [name.text()]
+  expect mail.doubt is none
 }

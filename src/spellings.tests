@@ -135,6 +135,41 @@ pub fn DrawnName.mailbox(self, address: Str, form: NameForm, gap: Gap, is_varied
   }
 }
 
+type WordForm = plain | quoted_word | encoded | quoted_encoded
+
+// Each of these stands for a space between two words.
+table Separator | text: Str {
+  space         | " "
+  folded        | "\r\n\t"
+  comment       | "(x)"
+  comments      | " (x) (y) "
+  empty_quotes  | ` "" `
+  quoted_space  | `" "`
+}
+
+pub data WordSpelling { form: WordForm, separator: Separator }
+
+// Writes each word in a form of its own.
+pub fn DrawnName.mixed(self, spellings: [WordSpelling; 3]) -> Text {
+  var name = ""
+  for at, word in @words {
+    WordSpelling { form, separator } = spellings[at]
+    if at > 0 { name.add(separator.text) }
+
+    // Space between two encoded words doesn't count (RFC 2047, 6.2), so it has to be encoded too.
+    needs_space =
+      at > 0 and spellings[at - 1].form == :encoded and separator is :space | :folded
+    name.add(match form {
+      :plain if word.is_atom => "{word.text}"
+      :plain | :quoted_word => quoted(word.text)
+      :encoded => q_word(if needs_space { " {word.text}" } else { "{word.text}" })
+      :quoted_encoded => quoted(base64_word(word.text))
+    })
+  }
+
+  name
+}
+
 fn base64_word(text: Str) -> Text { "=?UTF-8?B?{codec.base64(text)}?=" }
 
 fn q_word(text: Str) -> Text {
