@@ -39,6 +39,7 @@
 - Every sender in every From field is checked. Reply-To, Sender and the mbox's own From line aren't.
 - A sender with no name is named by its first comment that isn't blank: `ann@x.example (Ann Lee)`.
   Otherwise a comment counts as a space, so `Ann(x)Lee` is "Ann Lee".
+- Space between two encoded words doesn't count. If one is quoted, the name is checked both ways.
 - If several contacts share a name, or several trusted domains a skeleton, each gets its own reason.
 - A message is listed to be checked by hand if it names no sender, names a group, has an unclosed
   quote, comment or bracket, has text after an `<address>`, or has an address that isn't

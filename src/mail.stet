@@ -64,10 +64,12 @@ fn is_from(field_name: [u8]) -> Bool { field_name.trim_end().equals_no_case_asci
 
 // Returns the senders that a mail program might show in place of those `found` in `values`. The
 // parser joins a stray line to the field above it, and reads all of a field in the Content-Type's
-// charset if any of it isn't UTF-8. Other programs take the field as it was sent.
+// charset if any of it isn't UTF-8. Other programs take the field as it was sent, and some keep the
+// space between encoded words that are quoted.
 fn other_senders(fields: [mime.Field], values: [List<u8>], found: [Sender]) -> List<Sender> {
-  readings =
+  as_sent =
     fields.map(field => mime.Field { ..field, value: own_lines(field.value) }.unfolded_value())
+  readings = as_sent + (values + as_sent).filter_map(value => with_quoted_words_apart(value))
   if readings == values { return [] }
 
   // A name in ISO-2022-JP is full of ASCII punctuation, which splits off senders that aren't there.
@@ -86,6 +88,35 @@ fn own_lines(value: [u8]) -> [u8] {
   }
 
   value
+}
+
+// The parser drops spaces and quotes between two encoded words, but it keeps an encoded space.
+const dropped_between_words = ascii_set(" \t\"")
+const encoded_space = "=?us-ascii?q?_?="
+
+// Adds an encoded space between two encoded words that have both a space and a quote between them.
+// Returns none if there are no such words.
+fn with_quoted_words_apart(value: [u8]) -> List<u8>? {
+  var apart = List<u8>(), rest = value
+  while rest.cut_bytes("?=") is (word, some(after)) {
+    decreases rest.size
+
+    apart.extend(word)
+    apart.extend("?=")
+    gap = after[..after.skip(0, dropped_between_words)]
+    if gap.has('"') and gap.any(byte => byte != '"') and starts_encoded_word(after) {
+      apart.extend(encoded_space)
+    }
+
+    rest = after
+  }
+
+  apart.extend(rest)
+  if apart.size == value.size { none } else { apart }
+}
+
+fn starts_encoded_word(text: [u8]) -> Bool {
+  text[text.skip(0, dropped_between_words)..].starts_with("=?")
 }
 
 fn doubt_about(senders: [Sender]) -> Doubt? {
@@ -149,10 +180,19 @@ data Piece { text: List<u8> = [], first_comment: Text? = none }
 
 // A comment counts as a space (RFC 5322, 3.2.2), where the parser would join what's around it. But
 // some programs write parentheses in an encoded word, and the parser keeps those in the name.
-fn Piece.add_comment(edit self, comment: [u8], is_encoded: Bool) {
+fn Piece.add_comment(edit self, comment: [u8], following: [u8], is_encoded: Bool) {
   require comment.size >= 2
 
-  if is_encoded { @text.extend(comment) } else { @text.push(' ') }
+  is_between_encoded_words =
+    starts_encoded_word(following) and @text.trim_end_chars(dropped_between_words).ends_with("?=")
+  if is_encoded {
+    @text.extend(comment)
+  } else if is_between_encoded_words {
+    @text.extend(encoded_space)
+  } else {
+    @text.push(' ')
+  }
+
   if @first_comment is not none { return }
   said = mime.decode_header_text(quoting.contents(comment))
   if not said.is_blank() { @first_comment = said }
@@ -177,7 +217,7 @@ fn split_after_addresses(value: [u8]) -> List<Piece>? {
     if skip_encoded_word(rest) is some(after) { after_encoded_word = after }
 
     if byte == '(' {
-      piece.add_comment(rest[..size], is_encoded: rest.size > after_encoded_word.size)
+      piece.add_comment(rest[..size], rest[size..], is_encoded: rest.size > after_encoded_word.size)
     } else if byte is ',' | ';' and has_address and place == :before {
       pieces.push(replace(edit piece, Piece {}))
       has_address = false

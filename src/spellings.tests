@@ -157,8 +157,7 @@ pub fn DrawnName.mixed(self, spellings: [WordSpelling; 3]) -> Text {
     if at > 0 { name.add(separator.text) }
 
     // Space between two encoded words doesn't count (RFC 2047, 6.2), so it has to be encoded too.
-    needs_space =
-      at > 0 and spellings[at - 1].form == :encoded and separator is :space | :folded
+    needs_space = at > 0 and spellings[at - 1].form == :encoded and separator is :space | :folded
     name.add(match form {
       :plain if word.is_atom => "{word.text}"
       :plain | :quoted_word => quoted(word.text)
