@@ -95,6 +95,13 @@ test "an unclosed bracket neither hides a borrowed name nor accuses a contact" {
   expect reason_for("Ann Lee <ann@acme.example") is none
 }
 
+test "a subject that's folded with a tab reads as one line" {
+  subject = "Subject: Our new\n\tbank details\n"
+  expect described("From: The Bank <x@y>\n{subject}")?.first() == "Message 7: Our new bank details"
+  expect warned(mail.read(subject))
+    == "check message 7 by hand, as it names no sender: Our new bank details"
+}
+
 test "a sender can't add a line or an escape sequence" {
   header = "From: =?utf-8?Q?Ann=0ALee?= <x\u{202e}@y>\nSubject: =?utf-8?Q?a=1B[2J=0Db?=\n"
   expect described(header) == [
