@@ -277,3 +277,17 @@ test "no spelling of a lookalike domain passes as clean" (
   is_flagged = describe(1, message, contacts_file.parse(contacts)) is not none
   expect is_flagged or (label.contains("--") and warned(message) is not none)
 }
+
+table Fold | text: Str {
+  unfolded | " "
+  space    | "\r\n "
+  tab      | "\n\t"
+}
+
+test "how a header is folded doesn't change the report" (folds: [Fold; 4]) {
+  [a, b, c, d] = folds.map(fold => "{fold.text}") else panic("there are four")
+  folded = "From: \"Ann{a}Lee\" <x@y>,{b}root\nSubject: Pay{c}me\nDate: 5{d}Jan\n"
+  unfolded = "From: \"Ann Lee\" <x@y>, root\nSubject: Pay me\nDate: 5 Jan\n"
+  expect described(folded) == described(unfolded)
+  expect warned(mail.read(folded)) == warned(mail.read(unfolded))
+}
