@@ -54,4 +54,5 @@
 - A contacts file with an unknown field, a blank name, or a malformed address or domain is refused.
 - Content-Length is ignored, since a sender could use it to hide the next message. So in an mbox that
   doesn't quote "From " lines, a body that holds a whole separator line counts as two messages.
-- Messages are numbered from 1, in the order of the file. Control characters are printed as U+FFFD.
+- Messages are numbered from 1, in the order of the file.
+- A tab is printed as a space, and any other control character as U+FFFD.

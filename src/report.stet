@@ -22,9 +22,8 @@ pub fn describe(number: Int, message: Mail, office: Directory) -> List<Text>? {
   spec accused =
     message.senders.filter(sender => office.check(sender.name, sender.origin).is_flagged())
   claim if result is some(lines) {
-    lines[heading_size..] == accused
-      .flat_map(sender => describe_sender(sender, office))
-      .map(line => printf.replace_control_chars(line))
+    lines[heading_size..]
+      == accused.flat_map(sender => describe_sender(sender, office)).map(line => printable(line))
   }
 
   flagged = message.senders.filter(sender => office.check(sender.name, sender.origin).is_flagged())
@@ -33,7 +32,7 @@ pub fn describe(number: Int, message: Mail, office: Directory) -> List<Text>? {
   var lines: List<Text> = ["Message {number}: {subject(message)}"]
   if message.date is some(date) { lines.push("  Date: {date}") }
   lines.append(flagged.flat_map(sender => describe_sender(sender, office)))
-  lines.map(line => printf.replace_control_chars(line))
+  lines.map(line => printable(line))
 }
 
 // Returns a warning if the message's senders may not all have been checked.
@@ -51,9 +50,14 @@ pub fn warning(number: Int, message: Mail, office: Directory) -> Text? {
     sender => sender.has_undecoded_name() and not office.is_contact(sender.origin)
   )
   doubt = message.doubt else if has_bad_name { Doubt.bad_name } else { return none }
-  printf.replace_control_chars(
-    "check message {number} by hand, as {doubt.message}: {subject(message)}"
-  )
+  printable("check message {number} by hand, as {doubt.message}: {subject(message)}")
+}
+
+// A long header is often folded with a tab, which stands for a space.
+fn printable(line: Str) -> Text {
+  claim result.char_list().all(c => not c.is_unsafe_to_print())
+
+  printf.replace_control_chars(line.replace("\t", " "))
 }
 
 fn subject(message: Mail) -> Text { message.subject else "(no subject)" }
