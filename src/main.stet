@@ -95,9 +95,16 @@ fn Tally.summary(self) -> Text {
 fn give_up(message: Str) -> u8 { io.report(2, "lookalike: {system.unquoted_line(message)}") }
 
 fn main() -> u8 {
-  // Apart from --help, only a finished check of clean mail exits with 0.
-  claim if result == 0 {
-    cli.read failed _ or any check_mbox(_, _) returned tally { tally.is_clean() }
+  // Apart from --help, it exits with 0 exactly when a finished check found nothing.
+  claim (result == 0)
+    == (cli.report returned 0 or any check_mbox(_, _) returned tally { tally.is_clean() })
+
+  // The check is of the mbox that was named, against the contacts that were read.
+  claim before check_mbox(path, checked_against) {
+    last cli.read<Options> returned chosen
+      and path == chosen.mbox.path()
+      and last contacts_file.parse returned parsed
+      and checked_against == parsed
   }
 
   options = cli.read<Options>("lookalike") catch e { return cli.report(e) }
