@@ -60,6 +60,15 @@ awk -v separator="$separator" 'BEGIN {
   long_from 'x@acm3.example' '\nFrom: a@b' ''
 } | expect_summary '7 messages, 7 suspicious'
 
+# These are read in a second way, or have their names searched for encoded words.
+{
+  long_from '' '"=?utf-8?q?a?=" ' '<x@acm3.example>'
+  long_from '' '=?utf-8?q?a?=(x)' '<x@acm3.example>'
+  long_from '=?utf-8?q?a?=' ' ""()' '=?utf-8?q?a?= <x@acm3.example>'
+  long_from 'x@acm3.example' "$(printf '\343\200\202')" ''  # ideographic full stops
+  long_from 'x@acm3.example' '\r.a' ''
+} | expect_summary '5 messages, 5 suspicious, 2 to check by hand'
+
 # The mbox reader would refuse this 300 MB message by default, and leave the next one unchecked.
 {
   printf '%s\nFrom: a@b\n\n' "$separator"
