@@ -81,27 +81,6 @@ pub fn Address.text(self) -> Text {
   "{if is_plain { @local } else { quoting.quoted(@local) }}@{@domain.text()}"
 }
 
-// As much of a sender's address as can be read.
-pub type Origin = whole(Address) | only_domain(Domain) | unreadable
-
-pub fn Origin.read(written: Str) -> Origin {
-  claim never panics
-  claim if Address.parse(written) is some(address) { result == :whole(address) }
-
-  if Address.parse(written) is some(address) { return :whole(address) }
-  (_, some(domain)) = written.cut_last('@') else return :unreadable
-  without_dots = unicode.trim_where(domain, c => shape(c).all(part => part == '.'))
-  :only_domain(Domain.parse(domain) else Domain.parse(without_dots) else return :unreadable)
-}
-
-pub fn Origin.domain(self) -> read Domain? {
-  match self {
-    :whole(address) => address.domain
-    :only_domain(domain) => domain
-    :unreadable => none
-  }
-}
-
 // A local part is words with dots between them, and any word may be quoted.
 fn read_local_part(written: [u8]) -> Text? {
   if written.is_empty() or written.find_in(line_breaks) is not none { return none }
@@ -122,5 +101,26 @@ fn read_local_part(written: [u8]) -> Text? {
     if rest[size] != '.' { return none }
     local.push('.')
     rest = rest[size + 1..]
+  }
+}
+
+// As much of a sender's address as can be read.
+pub type Origin = whole(Address) | only_domain(Domain) | unreadable
+
+pub fn Origin.read(written: Str) -> Origin {
+  claim never panics
+  claim if Address.parse(written) is some(address) { result == :whole(address) }
+
+  if Address.parse(written) is some(address) { return :whole(address) }
+  (_, some(domain)) = written.cut_last('@') else return :unreadable
+  without_dots = unicode.trim_where(domain, c => shape(c).all(part => part == '.'))
+  :only_domain(Domain.parse(domain) else Domain.parse(without_dots) else return :unreadable)
+}
+
+pub fn Origin.domain(self) -> read Domain? {
+  match self {
+    :whole(address) => address.domain
+    :only_domain(domain) => domain
+    :unreadable => none
   }
 }

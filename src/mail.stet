@@ -17,7 +17,8 @@ pub fn Sender.has_undecoded_name(self) -> Bool {
   @name.contains("\u{fffd}")
 }
 
-// Why a message's senders may not be the ones that a mail program would show.
+// Why a message's senders may not be the ones that a mail program would show. `bad_name` doesn't
+// apply to a contact, so it's left to `report.warning`, which knows who they are.
 pub table Doubt | message: Str {
   no_sender     | "it names no sender"
   malformed     | "its From field is malformed"
@@ -88,35 +89,6 @@ fn own_lines(value: [u8]) -> [u8] {
   }
 
   value
-}
-
-// The parser drops spaces and quotes between two encoded words, but it keeps an encoded space.
-const dropped_between_words = ascii_set(" \t\"")
-const encoded_space = "=?us-ascii?q?_?="
-
-// Adds an encoded space between two encoded words that have both a space and a quote between them.
-// Returns none if there are no such words.
-fn with_quoted_words_apart(value: [u8]) -> List<u8>? {
-  var apart = List<u8>(), rest = value
-  while rest.cut_bytes("?=") is (word, some(after)) {
-    decreases rest.size
-
-    apart.extend(word)
-    apart.extend("?=")
-    gap = after[..after.skip(0, dropped_between_words)]
-    if gap.has('"') and gap.any(byte => byte != '"') and starts_encoded_word(after) {
-      apart.extend(encoded_space)
-    }
-
-    rest = after
-  }
-
-  apart.extend(rest)
-  if apart.size == value.size { none } else { apart }
-}
-
-fn starts_encoded_word(text: [u8]) -> Bool {
-  text[text.skip(0, dropped_between_words)..].starts_with("=?")
 }
 
 fn doubt_about(senders: [Sender]) -> Doubt? {
@@ -233,6 +205,17 @@ fn split_after_addresses(value: [u8]) -> List<Piece>? {
   pieces
 }
 
+table next_place(place: Place, byte: u8) -> Place? {
+  :before | '<'        => :inside
+  :before | '>'        => none
+  :before | _          => :before
+  :inside | '<'        => none
+  :inside | '>'        => :after
+  :inside | _          => :inside
+  :after  | ',' or ';' => :before
+  :after  | _          => none
+}
+
 const ends_encoded_part = ascii_set("? \t")
 
 // If `text` starts with `=?charset?encoding?text?=`, returns what follows that.
@@ -246,13 +229,31 @@ fn skip_encoded_word(text: [u8]) -> [u8]? {
   rest.strip_prefix("=")
 }
 
-table next_place(place: Place, byte: u8) -> Place? {
-  :before | '<'        => :inside
-  :before | '>'        => none
-  :before | _          => :before
-  :inside | '<'        => none
-  :inside | '>'        => :after
-  :inside | _          => :inside
-  :after  | ',' or ';' => :before
-  :after  | _          => none
+// The parser drops spaces and quotes between two encoded words, but it keeps an encoded space.
+const dropped_between_words = ascii_set(" \t\"")
+const encoded_space = "=?us-ascii?q?_?="
+
+// Adds an encoded space between two encoded words that have both a space and a quote between them.
+// Returns none if there are no such words.
+fn with_quoted_words_apart(value: [u8]) -> List<u8>? {
+  var apart = List<u8>(), rest = value
+  while rest.cut_bytes("?=") is (word, some(after)) {
+    decreases rest.size
+
+    apart.extend(word)
+    apart.extend("?=")
+    gap = after[..after.skip(0, dropped_between_words)]
+    if gap.has('"') and gap.any(byte => byte != '"') and starts_encoded_word(after) {
+      apart.extend(encoded_space)
+    }
+
+    rest = after
+  }
+
+  apart.extend(rest)
+  if apart.size == value.size { none } else { apart }
+}
+
+fn starts_encoded_word(text: [u8]) -> Bool {
+  text[text.skip(0, dropped_between_words)..].starts_with("=?")
 }
