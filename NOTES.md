@@ -4,13 +4,28 @@
 1. **Should a subdomain of a lookalike be flagged?** The spec flags a domain only when its skeleton
    equals a trusted one's, so trusting `paypal.com` catches `paypa1.com` but not `mail.paypa1.com`.
    For now, list each subdomain that a supplier really sends from.
-2. **Should a lookalike display name be flagged?** The spec folds only case and space, so "Ann Lee"
-   with a Cyrillic A or an invisible character in it isn't flagged, and nor is "Lee, Ann". If a
-   contact is "Ann Lee (Sales)", an unquoted `Ann Lee (Sales)` isn't either, as that ends in a comment.
+2. **Should a lookalike display name be flagged?** The spec folds only case and space, so these pass
+   as clean. Catching them means flagging names that aren't quite a contact's.
+   - "Ann Lee" with a Cyrillic A, or with an invisible character in the mail or the contacts file.
+   - "Lee, Ann", `'Ann Lee'`, and a name that is or holds Ann's address.
+   - An unquoted `Ann Lee (Sales)`, if that's a contact's whole name, since it ends in a comment.
+   - "YILMAZ" for "Yılmaz", since Unicode's case folding keeps the Turkish ı apart from I.
 3. **Should one contact be able to use another's name?** The spec says that a contact's address is
    never flagged, so "Ann Lee" from Bob's address isn't, although that address isn't Ann's.
-4. **Should a domain also be compared as it's written?** It has one skeleton, which is made from its
-   lowercase. So `ACME.example` with a Greek capital mu isn't flagged, since a small mu passes for u.
+4. **Should more letters count as lookalikes?** A domain has one skeleton, which is made from its
+   lowercase. So the Greek capitals for H, M, N and Y are missed, since their small forms pass for
+   other letters, and catching them takes a second skeleton. The list is also chosen by hand, and
+   lacks such letters as Greek Ζ and Cyrillic ҫ. Unicode's list of confusables could replace it.
+5. **Should an address outside the brackets be checked?** `x@acm3.example <z@y.example>` is read as
+   mail from z, as is a route such as `<@a,x@acm3.example:z@y.example>`, and passes as clean. Some
+   programs take the first address. Listing these by hand would also list honest mail whose name has
+   an unquoted @.
+6. **Should every malformed From field be flagged?** Some forgeries are only listed on standard error,
+   with no reason, as it isn't clear what their name or domain is. Examples are `Ann Lee x@y`, the
+   group `Ann Lee: x@y;`, `<x@y> (Ann Lee) junk`, `<x@acm3.example> <z@y>` and `x@acm3.ex(x)ample`.
+7. **Should a From field's size be limited?** There's no limit, and 10 MB of addresses takes about
+   1 GB of memory. So rule 9 relies on the mail server to limit headers. The alternative is to list a
+   message with a huge From field to be checked by hand, without reading the field.
 
 ## Rules that must always hold
 1. Mail from one of a contact's addresses or verified alternates is never flagged.
@@ -18,7 +33,8 @@
 3. A domain is said to imitate a trusted one only if their skeletons are equal and they differ.
 4. A name is said to be borrowed only if it's a contact's name, apart from case and spacing, and the
    address isn't that contact's.
-5. A stranger who uses a contact's name, or a lookalike of a trusted domain, is always flagged.
+5. A stranger who uses a contact's name, or a lookalike of a trusted domain, is always flagged, if
+   that name or domain can be read.
 6. A message whose sender can't be read is never passed as clean.
 7. Nothing in a message can forge a line of the report, or send a command to the terminal.
 8. Each reason that's found is in the report.
@@ -44,8 +60,8 @@
 - A message is listed to be checked by hand if it names no sender, names a group, has an unclosed
   quote, comment or bracket, has text after an `<address>`, or has an address that isn't
   `local@domain`, such as `MAILER-DAEMON`. So is one whose header hides another From line behind a
-  lone CR or a line that isn't a field, or whose From field runs into one of those. The names and
-  domains that can be read are still checked, even if what comes before an @ can't be.
+  lone CR or a line that isn't a field, or whose From field runs into one of those. A name is still
+  checked if its address can't be read, and a domain if what comes before its @ can't.
 - It's listed too if a sender who isn't a contact has a name in an unknown charset, or with bytes
   that aren't valid in its charset.
 - A From field that runs into a stray line is checked both with that line and without it.
@@ -54,5 +70,7 @@
 - A contacts file with an unknown field, a blank name, or a malformed address or domain is refused.
 - Content-Length is ignored, since a sender could use it to hide the next message. So in an mbox that
   doesn't quote "From " lines, a body that holds a whole separator line counts as two messages.
+- A separator with no time and year, such as `From root`, is taken for a line of the body. The message
+  after it isn't checked.
 - Messages are numbered from 1, in the order of the file.
 - A tab is printed as a space, and any other control character as U+FFFD.

@@ -47,18 +47,20 @@ Once a sender's name and address have been read, these hold for any contacts and
 - A domain is flagged only if it differs from a trusted one and has the same skeleton, and never if
   it's trusted itself.
 - Any sender who isn't a contact is flagged if their name folds to a contact's, or if their domain
-  isn't trusted and has a trusted one's skeleton.
+  isn't trusted and has a trusted one's skeleton. That holds even if the rest of the address can't
+  be read.
 - A message gets an entry in the report exactly when one of its senders is flagged. It gets a
-  warning if it has no sender, or one whose address can't be read.
+  warning if it has no sender, one whose address can't be read, or a stranger whose name is found
+  not to have been decoded.
 - An entry has a line for each contact and each trusted domain that any of its senders is flagged
   for, and gives no other reason.
 - No line of an entry or a warning holds a line break or another control character.
 
 It's also proved that:
 - Reducing a skeleton again changes nothing.
-- Every message that the mbox reader returns is judged, and its entry and warning are printed, unless
-  the check fails. Apart from `--help`, it exits with 0 only if it reached the end of the mbox with no
-  sender flagged and no warning.
+- Every message that the mbox reader returns is judged against the contacts that were read, and its
+  entry and warning are printed, unless the check fails. Once its command line has been accepted, it
+  exits with 0 only if it reached the end of the mbox with no sender flagged and no warning.
 - No index, sum or division in this program's own code can crash it, apart from two counts that would
   have to pass 2^63. Reading an address, judging a sender and wording the report can't panic in a
   library either.
@@ -69,11 +71,13 @@ The proofs take it that the claims of Stet's libraries hold, and that memory doe
 ## What's only tested
 - Reading the mbox and the contacts file, and that the libraries for those and for mail headers don't
   crash. From fields are drawn as arbitrary bytes, and as jumbles of their own syntax.
-- Reading the From field, and noticing a malformed one. Addresses are drawn, listed in one spelling
-  and sent from in another. Names are drawn, and written as words, quoted strings, encoded words and
-  comments, alone and beside other senders.
+- Reading the From field, and noticing a malformed one or a name that wasn't decoded. Addresses are
+  drawn, listed in one spelling and sent from in another. Names are drawn, and written as words,
+  quoted strings, encoded words, comments and mixtures of those, alone and beside other senders.
+  Forgeries are tried beside drawn stray lines, bytes, charsets and disguised dots.
 - Which spellings are the same address or domain, how names are folded, and which characters
   look alike. The tests have their own copy of the list of lookalikes, so change both together.
-- Finding the confused characters, the report's wording, the summary, and which of the exit codes 1
-  and 2 is given.
+- Finding the confused characters, the report's wording and numbering, and the summary.
+- That sound mail gets no warning and exits with 0, that a wrong command line doesn't, and which of
+  the exit codes 1 and 2 is given.
 - That it copes with a large office, a 300 MB message and hostile headers.
