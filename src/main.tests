@@ -103,6 +103,28 @@ test "a Content-Length can't hide the next message" with scenarios {
   })
 }
 
+test "a message after an odd separator isn't passed as clean" with scenarios {
+  odd = each("From root", "From x@y Tue Jan  5 09:00:00 27", "From a\rb@y Tue Jan  5 09:00:00 2027")
+  honest = "{separator}From: Ann Lee <ann@acme.example>\nSubject: Lunch\n\nHello\n\n"
+  with_tool(() => {
+    expect check("{honest}{odd}\nFrom: Ann Lee <x@e.example>\nSubject: Pay today\n\nHello\n\n")
+      == CommandResult {
+        exit_code: 1,
+        stderr: "lookalike: check message 1 by hand, as it may hide another message: Lunch\n"
+          + "lookalike: 1 message, 0 suspicious, 1 to check by hand\n",
+      }
+  })
+}
+
+test "a quoted From line, or one with no From field below it, is clean" with scenarios {
+  body = ">From the supplier:\nFrom: Sales <s@y.example>\n\n"
+    + "From now on we pay monthly.\n\nFrom: Sales <s@y.example>\n\n"
+  with_tool(() => {
+    expect check("{separator}From: Ann Lee <ann@acme.example>\n\n{body}")
+      == CommandResult { stderr: "lookalike: 1 message, 0 suspicious\n" }
+  })
+}
+
 test "a file that can't be used exits with 2" with scenarios {
   with_tool(() => {
     write_file("bad.json", `{"contacts": [], "trusted_domains": ["a b"]}`)
