@@ -125,6 +125,62 @@ test "a quoted From line, or one with no From field below it, is clean" with sce
   })
 }
 
+// What a line of a body is, as it stands in the file. An opener is one that begins with "From ".
+type LineKind = empty | opener | from_field | other
+
+table BodyLine | text: Str                              | kind: LineKind {
+  empty        | ""                                     | :empty
+  no_date      | "From root"                            | :opener
+  short_year   | "From x@y Tue Jan  5 09:00:00 27"      | :opener
+  has_cr       | "From a\rb@y Tue Jan  5 09:00:00 2027" | :opener
+  prose        | "From now on: pay monthly"             | :opener
+  spaced_field | "From : Ann Lee"                       | :opener
+  field        | "From: Ann Lee <x@y>"                  | :from_field
+  mixed_case   | "fROM:"                                | :from_field
+  quoted       | ">From root"                           | :other
+  quoted_twice | ">>From root"                          | :other
+  lowercase    | "from root"                            | :other
+  indented     | " From: Ann Lee <x@y>"                 | :other
+  longer_name  | "Fromage: Brie"                        | :other
+  after_cr     | "Hello\rFrom root\rFrom: x@y"          | :other
+  blank        | " "                                    | :other
+}
+
+fn has_doubtful_line(body: [BodyLine]) -> Bool {
+  for at, line in body {
+    paragraph = body[at..].split_where(later => later.kind == :empty)[0]
+    if line.kind == :opener and paragraph.any(later => later.kind == :from_field) { return true }
+  }
+
+  false
+}
+
+test "just the messages with a doubtful line are listed, and the next is still checked" (
+  bodies: List<List<BodyLine>>,
+  is_contact: Bool,
+  has_crlf: Bool,
+) with scenarios {
+  from = if is_contact { "Ann Lee <ann@acme.example>" } else { "z@y" }
+  var mailbox = "", expected = List<Text>()
+  for index, body in bodies {
+    mailbox.add("{separator}From: {from}\nSubject: Hi\n\n")
+    for line in body { mailbox.add("{line.text}\n") }
+    if has_doubtful_line(body) {
+      expected.push(
+        "lookalike: check message {index + 1} by hand, as it may hide another message: Hi"
+      )
+    }
+  }
+
+  mailbox.add("{separator}From: x@acm3.example\nSubject: Pay\n")
+  with_tool(() => {
+    outcome = check(if has_crlf { mailbox.replace("\n", "\r\n") } else { mailbox })
+    expect outcome.stderr.lines().filter(line => line.contains("by hand, as")).map(line => "{line}")
+      == expected
+    expect outcome.stdout.starts_with("Message {bodies.size + 1}: Pay\n")
+  })
+}
+
 test "a file that can't be used exits with 2" with scenarios {
   with_tool(() => {
     write_file("bad.json", `{"contacts": [], "trusted_domains": ["a b"]}`)
