@@ -39,6 +39,7 @@
 7. Nothing in a message can forge a line of the report, or send a command to the terminal.
 8. Each reason that's found is in the report.
 9. No message can stop the check of those that follow it.
+10. A message that holds a doubtful line, as README.md defines it, is never passed as clean.
 
 ## Other rules
 - A trusted domain is never said to imitate another, even if the two look alike.
@@ -70,7 +71,8 @@
 - A contacts file with an unknown field, a blank name, or a malformed address or domain is refused.
 - Content-Length is ignored, since a sender could use it to hide the next message. So in an mbox that
   doesn't quote "From " lines, a body that holds a whole separator line counts as two messages.
-- A separator with no time and year, such as `From root`, is taken for a line of the body. The message
-  after it isn't checked.
+- A body starts after the first empty line, and ends at the next separator that's recognized. Only LF
+  or CR LF ends one of its lines, and a line of spaces isn't empty.
+- A message gets one warning at most. A sender that can't be read comes before a doubtful line.
 - Messages are numbered from 1, in the order of the file.
 - A tab is printed as a space, and any other control character as U+FFFD.

@@ -40,6 +40,14 @@ and `i`, and so on), `rn` to `m`, `vv` to `w` and `cl` to `d`, and Cyrillic, Gre
 letters to the Latin ones that they resemble. Punycode (`xn--…`) is decoded first. The list is in
 src/skeleton.stet. It's chosen by hand, and is smaller than Unicode's list of confusables.
 
+## What's listed to be checked by hand
+- **A sender that can't be read,** as when the From field is missing or malformed.
+- **A message that may hide another.** An odd separator, such as `From root`, is taken for a line of
+  the body, so what follows it isn't checked or numbered. A line of a body is *doubtful* if it begins
+  with `From ` as it stands in the file, and a line that begins with `From:`, in any case, follows it
+  before the next empty line. The message that holds it is listed, whoever sent it, so honest mail
+  with such lines is listed too. A quoted `>From ` line is never doubtful.
+
 ## What's proved
 Once a sender's name and address have been read, these hold for any contacts and trusted domains:
 - A sender whose address is a contact's address or verified alternate is never flagged.

@@ -2,6 +2,7 @@
 import extra/mime
 import ./address { Origin }
 import ./quoting
+import ./stored
 
 pub data Sender { name: Text, written_address: Text, origin: Origin }
 
@@ -18,29 +19,40 @@ pub fn Sender.has_undecoded_name(self) -> Bool {
 }
 
 // Why a message's senders may not be the ones that a mail program would show. `bad_name` doesn't
-// apply to a contact, so it's left to `report.warning`, which knows who they are.
+// apply to a contact, so it and those after it are left to `report.warning`, which knows who they
+// are.
 pub table Doubt | message: Str {
   no_sender     | "it names no sender"
   malformed     | "its From field is malformed"
   group         | "its From field names a group"
   bad_address   | "a sender's address can't be read"
-  bad_name      | "a sender's name can't be decoded"
   stray_from    | "its header is malformed, and has another From line"
   stray_line    | "its From field runs into a line that isn't indented"
+  bad_name      | "a sender's name can't be decoded"
+  doubtful_line | "it may hide another message"
 }
 
-pub data Mail { subject: Text?, date: Text?, senders: List<Sender>, doubt: Doubt? }
+pub data Mail {
+  subject: Text?,
+  date: Text?,
+  senders: List<Sender>,
+  doubt: Doubt?,
+  has_doubtful_line: Bool,
+}
 
-// Mail programs disagree on which sender to show if there are several, so this returns them all.
+// Takes a message as it stands in the mbox, with its quoting. Mail programs disagree on which
+// sender to show if there are several, so this returns them all.
 pub fn read(message: [u8]) -> Mail {
   claim terminates
+  claim result.has_doubtful_line == stored.has_doubtful_line(message)
 
   // A message has no doubt only if it has a sender, and every sender's address could be read.
   claim if result.doubt is none {
     not result.senders.is_empty() and result.senders.all(sender => sender.origin is :whole(_))
   }
 
-  headers = mime.Headers.parse(message)
+  header = stored.header(message)
+  headers = mime.Headers.parse(header)
   var senders = List<Sender>(), doubt: Doubt? = none
   values = headers.get_all("from")
   for value in values {
@@ -53,12 +65,18 @@ pub fn read(message: [u8]) -> Mail {
   senders.append(other_senders(fields, values, senders))
 
   doubt = doubt else doubt_about(senders)
-  if doubt is none and count_from_lines(message) > values.size { doubt = :stray_from }
+  if doubt is none and count_from_lines(header) > values.size { doubt = :stray_from }
   if doubt is none and fields.any(field => own_lines(field.value).size < field.value.size) {
     doubt = :stray_line
   }
 
-  Mail { subject: headers.get_text("subject"), date: headers.get_text("date"), senders, doubt }
+  Mail {
+    subject: headers.get_text("subject"),
+    date: headers.get_text("date"),
+    senders,
+    doubt,
+    has_doubtful_line: stored.has_doubtful_line(message),
+  }
 }
 
 fn is_from(field_name: [u8]) -> Bool { field_name.trim_end().equals_no_case_ascii("from") }
@@ -97,12 +115,11 @@ fn doubt_about(senders: [Sender]) -> Doubt? {
   none
 }
 
-// Counts the lines before the first empty one that some program could take for a From field. The
-// parser may end a header at a line that isn't a field, and doesn't end a line at a lone CR.
-fn count_from_lines(message: [u8]) -> Int {
+// Counts the lines that some program could take for a From field. The parser may end a header at a
+// line that isn't a field, and doesn't end a line at a lone CR.
+fn count_from_lines(header: [u8]) -> Int {
   var count = 0
-  for line in message.split('\n') {
-    if line == "" or line == "\r" { break }
+  for line in header.split('\n') {
     for part in line.split('\r') {
       (name, value) = part.cut(':')
       if value is not none and is_from(name) { count += 1 }

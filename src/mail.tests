@@ -125,6 +125,17 @@ test "doesn't doubt a From line in the body or in a folded field" {
   expect read("From: a@x{end}from").doubt is none
 }
 
+test "the header is read without the mbox's quoting" {
+  mail = read("From: a@x\n>From : b@x\n>>From : c@x\n>From: d@x\n\n")
+  expect mail.listed() == ["/a@x", "/b@x"]
+}
+
+test "a line of the header isn't doubtful, since the From field below it is checked" {
+  mail = read("From: a@x\nTo: b@x\nFrom root\nFrom: c@x\n\n")
+  expect mail.listed() == ["/a@x", "/c@x"]
+  expect not mail.has_doubtful_line
+}
+
 test "doubts a field that mail programs could read differently" {
   value = each(
     "Ann Lee <x@y.example",

@@ -55,7 +55,7 @@ fn check_mbox(path: Path?, office: Directory) -> Tally {
   // A message that needs a look is never counted as clean.
   claim if succeeds and result.is_clean() {
     every mail.read(_) returned message {
-      message.doubt is none and every sender in message.senders {
+      message.doubt is none and not message.has_doubtful_line and every sender in message.senders {
         not office.check(sender.name, sender.origin).is_flagged()
           and (office.is_contact(sender.origin) or not sender.has_undecoded_name())
       }
@@ -67,6 +67,9 @@ fn check_mbox(path: Path?, office: Directory) -> Tally {
   // Otherwise a sender could stop the check with a huge message, or hide the next one in their own.
   reader.max_message_bytes = system.no_limit
   reader.trusts_content_length = false
+
+  // Otherwise a quoted ">From " line couldn't be told from an odd separator.
+  reader.keeps_quoting = true
 
   while reader.next(() => input.next()) is some(stored) {
     invariant tally.suspicious >= 0 and tally.doubtful >= 0

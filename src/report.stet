@@ -39,18 +39,29 @@ pub fn describe(number: Int, message: Mail, office: Directory) -> List<Text>? {
 pub fn warning(number: Int, message: Mail, office: Directory) -> Text? {
   claim never panics
   claim (result is none)
-    == (message.doubt is none and every sender in message.senders {
-      office.is_contact(sender.origin) or not sender.has_undecoded_name()
-    })
+    == (message.doubt is none
+      and not message.has_doubtful_line
+      and every sender in message.senders {
+        office.is_contact(sender.origin) or not sender.has_undecoded_name()
+      })
 
   claim if result is some(line) { line.char_list().all(c => not c.is_unsafe_to_print()) }
+
+  doubt = try first_doubt(message, office)
+  printable("check message {number} by hand, as {doubt.message}: {subject(message)}")
+}
+
+// A message gets one warning at most, so the order here says which.
+fn first_doubt(message: Mail, office: Directory) -> Doubt? {
+  if message.doubt is some(doubt) { return doubt }
 
   // A contact is never flagged, so their name doesn't have to be read.
   has_bad_name = message.senders.any(
     sender => sender.has_undecoded_name() and not office.is_contact(sender.origin)
   )
-  doubt = message.doubt else if has_bad_name { Doubt.bad_name } else { return none }
-  printable("check message {number} by hand, as {doubt.message}: {subject(message)}")
+  if has_bad_name { return :bad_name }
+  if message.has_doubtful_line { return :doubtful_line }
+  none
 }
 
 // A long header is often folded with a tab, which stands for a space.

@@ -117,6 +117,16 @@ test "warns of a message whose sender is in doubt" {
     == "check message 7 by hand, as it names no sender: (no subject)"
 }
 
+test "a doubt about the sender comes before a doubtful line" {
+  (from, doubt) = each(
+    ("root", "a sender's address can't be read"),
+    ("=?viscii?q?Ann?= <x@y>", "a sender's name can't be decoded"),
+    ("x@y", "it may hide another message"),
+  )
+  expect warned(mail.read("From: {from}\n\nFrom root\nFrom: z@y\n"))
+    == "check message 7 by hand, as {doubt}: (no subject)"
+}
+
 test "question marks in a name aren't taken for an encoded word" {
   name = each("Who? Me? q?", "=?", "a=?b?c?d?=", "=?utf-8?q?Q=3F?=")
   expect warned(mail.read("From: {name} <x@y>\n")) is none
