@@ -4,6 +4,7 @@ const contacts = `
   {
     "contacts": [
       {"name": "Ann Lee", "addresses": ["ann@acme.example"]},
+      {"name": "Bob Ray (Accounts)", "addresses": ["bob@acme.example"]},
       {"name": "José", "addresses": []},
       {"name": "The Bank", "addresses": []}
     ],
@@ -56,6 +57,25 @@ test "names every contact and every trusted domain that a sender could pass for"
 
 test "says nothing of a message with no flagged sender" {
   expect described("From: Ann Lee <ann@acme.example>, Bob <bob@else.example>\n") is none
+}
+
+test "a contact's name with parentheses is flagged, with quotes or without" {
+  name = each(`"Bob Ray (Accounts)"`, "Bob Ray (Accounts)", `"Bob Ray" (Accounts)`)
+  expect described("From: {name} <x@e.example>\n") == [
+    "Message 7: (no subject)",
+    "  From: Bob Ray (Accounts) <x@e.example>",
+    "  Reason: borrows the name of the contact Bob Ray (Accounts) <bob@acme.example>",
+  ]
+}
+
+test "parentheses that don't make a contact's name are left out" {
+  expect described("From: Ann Lee (Sales) <x@e.example>\n") == [
+    "Message 7: (no subject)",
+    "  From: Ann Lee <x@e.example>",
+    "  Reason: borrows the name of the contact Ann Lee <ann@acme.example>",
+  ]
+  expect described("From: Bob Ray (Sales) <x@e.example>\n") is none
+  expect described("From: bob  ray (ACCOUNTS) <bob@acme.example>\n") is none
 }
 
 test "gives all of the confused characters" {
