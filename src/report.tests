@@ -321,3 +321,66 @@ test "how a header is folded doesn't change the report" (folds: [Fold; 4]) {
   expect described(folded) == described(unfolded)
   expect warned(mail.read(folded)) == warned(mail.read(unfolded))
 }
+
+// A part of a name, as it's written, as a mail program shows it, and without its comments.
+table NamePart    | written: Str                    | shown: Str          | outside: Str {
+  word            | "Ray"                           | "Ray"               | "Ray"
+  quoted          | `"Ray (Jr)"`                    | "Ray (Jr)"          | "Ray (Jr)"
+  encoded         | "=?utf-8?q?Jos=C3=A9_(Jr)?= Q." | "José (Jr) Q."      | "José (Jr) Q."
+  comma           | "Ray, CPA"                      | "Ray, CPA"          | "Ray, CPA"
+  comment         | "(Accounts)"                    | "(Accounts)"        | ""
+  attached        | "Ray(EU)"                       | "Ray(EU)"           | "Ray"
+  before_comma    | "Q. (EU), CPA"                  | "Q. (EU), CPA"      | "Q. , CPA"
+  empty           | "()"                            | "()"                | ""
+  folded          | "(Head\r\n office)"             | "(Head office)"     | ""
+  nested          | "(EU (North))"                  | "(EU (North))"      | ""
+  specials        | `(a@b, <c>; d: "e)`             | `(a@b, <c>; d: "e)` | ""
+  escapes         | `(\a\)\\)`                      | `(a)\)`             | ""
+  encoded_comment | "(=?utf-8?q?Caf=C3=A9?=)"       | "(Café)"            | ""
+}
+
+// What may surround a mailbox in its From field. Some make it malformed, or read in a second way.
+table Setting   | before: Str                               | after: Str {
+  alone         | ""                                        | ">"
+  comment_after | ""                                        | "> (x)"
+  others        | "n@z (Zed), Cy (x) <n@z>, "               | ">, (x) n@z"
+  same_address  | "x@y (Zed), Cy (x) <x@y>, "               | ">, Cy (x) <x@y>, x@y (Zed)"
+  group         | "Team (x): "                              | ">;"
+  unclosed      | "(x); "                                   | ""
+  junk_beside   | "<n@z> junk (x), "                        | ">"
+  quoted_words  | `"=?utf-8?q?C?=" "=?utf-8?q?y?=" <n@z>, ` | ">"
+}
+
+data NameWithParts { before: List<NamePart>, after: List<NamePart> }
+
+fn NameWithParts.text(self, form: fn(NamePart) -> Text) -> Text {
+  (@before.map(form) + ["Bob"] + @after.map(form)).join(" ")
+}
+
+fn single_spaced(text: Str) -> Text { unicode.words(text).join(" ") }
+
+test "a name is reported once, for each contact that it matches with its parentheses or without" (
+  name: NameWithParts,
+  setting: Setting,
+  lists_whole: Bool,
+  lists_outside: Bool,
+) {
+  var listed = List<Text>()
+  if lists_whole { listed.push(name.text(part => "{part.shown}")) }
+  if lists_outside {
+    _ = listed.push_unique(single_spaced(name.text(part => "{part.outside}")))
+  }
+
+  office = Directory(
+    listed.map(text => Contact { name: text, addresses: [], verified_alternates: [] }),
+    [],
+  )
+
+  (written_address, address) = each(("x@y", "x@y"), ("x(z)@y", "x@y"), ("root", "root"))
+  mailbox = "{name.text(part => "{part.written}")} <{written_address}"
+  entry = describe(1, mail.read("From: {setting.before}{mailbox}{setting.after}\n"), office)
+  expect (entry is none) == listed.is_empty()
+  lines = entry else return
+  expect single_spaced(lines[1]) == "From: {listed[0]} <{address}>"
+  expect lines[2..] == listed.map(text => "  Reason: borrows the name of the contact {text}")
+}
