@@ -8,7 +8,6 @@
    as clean. Catching them means flagging names that aren't quite a contact's.
    - "Ann Lee" with a Cyrillic A, or with an invisible character in the mail or the contacts file.
    - "Lee, Ann", `'Ann Lee'`, and a name that is or holds Ann's address.
-   - An unquoted `Ann Lee (Sales)`, if that's a contact's whole name, since it ends in a comment.
    - "YILMAZ" for "Yılmaz", since Unicode's case folding keeps the Turkish ı apart from I.
 3. **Should one contact be able to use another's name?** The spec says that a contact's address is
    never flagged, so "Ann Lee" from Bob's address isn't, although that address isn't Ann's.
@@ -34,7 +33,7 @@
 4. A name is said to be borrowed only if it's a contact's name, apart from case and spacing, and the
    address isn't that contact's.
 5. A stranger who uses a contact's name, or a lookalike of a trusted domain, is always flagged, if
-   that name or domain can be read.
+   that name or domain can be read. That holds for a whole name with quotes around it or without.
 6. A message whose sender can't be read is never passed as clean.
 7. Nothing in a message can forge a line of the report, or send a command to the terminal.
 8. Each reason that's found is in the report.
@@ -56,6 +55,8 @@
 - Every sender in every From field is checked. Reply-To, Sender and the mbox's own From line aren't.
 - A sender with no name is named by its first comment that isn't blank: `ann@x.example (Ann Lee)`.
   Otherwise a comment counts as a space, so `Ann(x)Lee` is "Ann Lee".
+- A name is also checked with all of its comments before the `<`, as they're written. If that's a
+  contact's name, it's the one that's printed, and its reason comes first.
 - Space between two encoded words doesn't count. If one is quoted, the name is checked both ways.
 - If several contacts share a name, or several trusted domains a skeleton, each gets its own reason.
 - A message is listed to be checked by hand if it names no sender, names a group, has an unclosed
@@ -64,7 +65,7 @@
   lone CR or a line that isn't a field, or whose From field runs into one of those. A name is still
   checked if its address can't be read, and a domain if what comes before its @ can't.
 - It's listed too if a sender who isn't a contact has a name in an unknown charset, or with bytes
-  that aren't valid in its charset.
+  that aren't valid in its charset. That includes the name's comments.
 - A From field that runs into a stray line is checked both with that line and without it.
 - A From field that isn't UTF-8 is checked both in the Content-Type's charset and as it was sent, so
   its sender may be reported twice. An address that isn't UTF-8 counts as one that can't be read.

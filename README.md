@@ -34,6 +34,10 @@ It's JSON, and only `verified_alternates` may be left out.
     }
 
 ## What counts as a lookalike
+A name is borrowed if it's a contact's, apart from case and spacing. One with parentheses is checked
+both with them and without, so a stranger can't use `Bob Ray (Accounts)` if either that or `Bob Ray`
+is a contact.
+
 Two domains look alike if they reduce to the same *skeleton*. That ignores case, accents, invisible
 characters and styles such as fullwidth. It joins each digit to a letter (`0` to `o`, `1` to `l`
 and `i`, and so on), `rn` to `m`, `vv` to `w` and `cl` to `d`, and Cyrillic, Greek and Armenian

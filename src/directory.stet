@@ -72,7 +72,14 @@ pub fn Directory.is_contact(self, origin: Origin) -> Bool {
   origin is :whole(sender) and @known_addresses.has(sender)
 }
 
-pub fn Directory.check(self, name: Str, origin: Origin) -> Verdict {
+pub fn Directory.has_name(self, name: Str) -> Bool {
+  claim result == any contact in @contacts { folded_name(name) == folded_name(contact.name) }
+
+  @contacts_by_name.get(folded_name(name)) is some(group) and not group.is_empty()
+}
+
+// `names` are the ways in which a mail program might show the sender's name.
+pub fn Directory.check(self, names: [Text], origin: Origin) -> Verdict {
   spec is_contact = origin is :whole(sender) and any contact in @contacts { contact.owns(sender) }
 
   // A contact is never flagged.
@@ -81,7 +88,7 @@ pub fn Directory.check(self, name: Str, origin: Origin) -> Verdict {
   // Nobody is accused without cause.
   claim every contact in result.impersonated {
     @contacts.has(contact)
-      and folded_name(name) == folded_name(contact.name)
+      and (any name in names { folded_name(name) == folded_name(contact.name) })
       and not (origin is :whole(sender) and contact.owns(sender))
   }
 
@@ -99,8 +106,10 @@ pub fn Directory.check(self, name: Str, origin: Origin) -> Verdict {
 
   // No stranger gets through with a contact's name, or with a lookalike of a trusted domain.
   claim every contact in @contacts {
-    if not is_contact and folded_name(name) == folded_name(contact.name) {
-      result.impersonated.has(contact)
+    every name in names {
+      if not is_contact and folded_name(name) == folded_name(contact.name) {
+        result.impersonated.has(contact)
+      }
     }
   }
 
@@ -112,9 +121,15 @@ pub fn Directory.check(self, name: Str, origin: Origin) -> Verdict {
 
   if @is_contact(origin) { return Verdict {} }
   Verdict {
-    impersonated: @contacts_by_name.get(folded_name(name)) else [],
+    impersonated: @contacts_named(names),
     imitated: if origin.domain() is some(domain) { @imitated_by(domain) } else { [] },
   }
+}
+
+fn Directory.contacts_named(self, names: [Text]) -> List<Contact> {
+  Set.of(names.map(name => folded_name(name)))
+    .keys()
+    .flat_map(key => @contacts_by_name.get(key) else [])
 }
 
 fn Directory.imitated_by(self, domain: Domain) -> List<Domain> {

@@ -23,7 +23,7 @@ fn office() -> Directory {
 
 // Returns the names of the contacts that a sender impersonates, and then the domains it imitates.
 fn accusations(name: Str, address: Str) -> List<Text> {
-  verdict = office().check(name, Origin.read(address))
+  verdict = office().check([name], Origin.read(address))
   verdict.impersonated.map(contact => contact.name) + verdict.imitated.map(domain => domain.text())
 }
 
@@ -73,6 +73,11 @@ test "every contact and domain that fits is named" {
     == ["Sam Roe", "SAM ROE", "mail.example", "mall.example"]
 }
 
+test "a contact is named once, however many of a sender's names match" {
+  verdict = office().check(["Zed", "ANN LEE", "José Strauß", "Ann Lee"], Origin.read("x@y"))
+  expect verdict.impersonated.map(contact => contact.name) == ["Ann Lee", "José Strauß"]
+}
+
 test "an empty directory flags nobody" {
-  expect not Directory([], []).check("Ann Lee", Origin.read("x@acm3.example")).is_flagged()
+  expect not Directory([], []).check(["Ann Lee"], Origin.read("x@acm3.example")).is_flagged()
 }

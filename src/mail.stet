@@ -4,18 +4,26 @@ import ./address { Origin }
 import ./quoting
 import ./stored
 
-pub data Sender { name: Text, written_address: Text, origin: Origin }
+// `name` leaves out any comments, but some mail programs show those. So `whole_names` has the name
+// with them, once for each way of reading the field that gives a different one.
+pub data Sender { name: Text, whole_names: List<Text> = [], written_address: Text, origin: Origin }
+
+pub fn Sender.names(self) -> List<Text> { @whole_names + [@name] }
+
+pub fn Sender.has_undecoded_name(self) -> Bool {
+  is_undecoded(@name) or @whole_names.any(name => is_undecoded(name))
+}
 
 // The parser leaves an encoded word as it is if its charset is unknown, and puts U+FFFD in place of
 // invalid bytes. A mail program might show a contact's name for either.
-pub fn Sender.has_undecoded_name(self) -> Bool {
+fn is_undecoded(name: Str) -> Bool {
   // An encoded word starts with `=?charset?b?` or `=?charset?q?`.
-  parts = @name.split('?').list()
+  parts = name.split('?').list()
   for at in 3..parts.size {
     if parts[at - 3].ends_with("=") and parts[at - 1] is "b" | "B" | "q" | "Q" { return true }
   }
 
-  @name.contains("\u{fffd}")
+  name.contains("\u{fffd}")
 }
 
 // Why a message's senders may not be the ones that a mail program would show. `bad_name` doesn't
@@ -62,7 +70,7 @@ pub fn read(message: [u8]) -> Mail {
   }
 
   fields = headers.fields().filter(field => is_from(field.name))
-  senders.append(other_senders(fields, values, senders))
+  add_readings(edit senders, other_senders(fields, values, senders))
 
   doubt = doubt else doubt_about(senders)
   if doubt is none and count_from_lines(header) > values.size { doubt = :stray_from }
@@ -96,6 +104,22 @@ fn other_senders(fields: [mime.Field], values: [List<u8>], found: [Sender]) -> L
     .flat_map(reading => read_from_field(reading).senders)
     .filter(sender => sender.origin is :whole(_) or not sender.written_address.is_ascii())
   Set.of(senders).difference(Set.of(found)).keys()
+}
+
+// A reading that differs only in its comments is the same sender, so that it's reported once.
+fn add_readings(edit senders: List<Sender>, take others: List<Sender>) {
+  if others.is_empty() { return }
+
+  var positions = Map<(Text, Text), Int>()
+  for at, sender in senders { positions[(sender.name, sender.written_address)] = at }
+  for other in take others {
+    at = positions.get_or_insert((other.name, other.written_address), senders.size)
+    if edit senders.get(at) is some(sender) {
+      sender.whole_names.extend(other.whole_names)
+    } else {
+      senders.push(other)
+    }
+  }
 }
 
 // Returns a field's value as far as the first line that isn't indented. A lone CR ends a line too.
@@ -132,6 +156,76 @@ fn count_from_lines(header: [u8]) -> Int {
 data FromField { senders: List<Sender>, doubt: Doubt? }
 
 fn read_from_field(value: [u8]) -> FromField {
+  var field = read_mailboxes(value)
+  shown = with_comments_quoted(value) else return field
+
+  // The senders are paired by address, since quoting can add or drop one that has no @.
+  var twins = read_mailboxes(shown).senders.group_by(sender => sender.written_address)
+  for edit sender in reverse field.senders {
+    edit same_address = twins.get(sender.written_address) else continue
+    twin = same_address.pop() else continue
+    if twin.name != sender.name { sender.whole_names.push(twin.name) }
+  }
+
+  field
+}
+
+// How much of a mailbox has gone by, apart from comments and space.
+type Progress = nothing | words | in_brackets | address
+
+// Quotes each comment that comes before a mailbox's <, so that it's read as part of the name.
+// Returns none if that changes nothing.
+fn with_comments_quoted(value: [u8]) -> List<u8>? {
+  if not value.has('(') { return none }
+
+  // `name` replaces `value[start..at]` if a < follows. `shown` has replaced `value[..copied]`.
+  var shown = List<u8>(), name = List<u8>(), copied = 0, start = 0, at = 0
+  var progress = Progress.nothing, encoded_end = 0
+  while value.get(at) is some(byte) {
+    invariant 0 <= copied <= start <= at <= value.size
+
+    size = if byte is '"' | '(' { quoting.enclosed_size(value[at..]) else break } else { 1 }
+    token = value[at..at + size]
+    if skip_encoded_word(value[at..]) is some(after) { encoded_end = value.size - after.size }
+
+    match byte {
+      '>' if progress == :in_brackets => {
+        start = at + 1
+        progress = :address
+      }
+      _ if progress == :in_brackets => {}
+      '(' => name.extend(quoting.quoted_comment(token))
+      // The parser keeps these in a name, but may not once there's a quoted comment beside them.
+      ',' | ';' | ':' if progress == :words and (byte == ',' or at < encoded_end) =>
+        name.extend(['"', byte, '"'])
+      ',' | ';' | ':' => {
+        name.clear()
+        start = at + 1
+        progress = :nothing
+      }
+      '<' => {
+        shown.extend(value[copied..start])
+        shown.extend(name)
+        name.clear()
+        copied = at
+        start = at
+        progress = :in_brackets
+      }
+      else => {
+        name.extend(token)
+        if progress == :nothing and not byte.is_space() { progress = :words }
+        if token.has('@') { progress = :address }
+      }
+    }
+
+    at += size
+  }
+
+  shown.extend(value[copied..])
+  if shown == value { none } else { shown }
+}
+
+fn read_mailboxes(value: [u8]) -> FromField {
   pieces = split_after_addresses(value)
     else return FromField { senders: senders_in(malformed_groups(value)), doubt: :malformed }
 

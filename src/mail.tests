@@ -170,7 +170,7 @@ test "doubts an address that can't be read, and keeps the name beside it" {
 // Returns the names of the contacts that the message's senders are said to impersonate.
 fn Mail.borrowed_names(self, office: Directory) -> List<Text> {
   @senders
-    .flat_map(sender => office.check(sender.name, sender.origin).impersonated)
+    .flat_map(sender => office.check(sender.names(), sender.origin).impersonated)
     .map(contact => contact.name)
 }
 

@@ -56,7 +56,7 @@ fn check_mbox(path: Path?, office: Directory) -> Tally {
   claim if succeeds and result.is_clean() {
     every mail.read(_) returned message {
       message.doubt is none and not message.has_doubtful_line and every sender in message.senders {
-        not office.check(sender.name, sender.origin).is_flagged()
+        not office.check(sender.names(), sender.origin).is_flagged()
           and (office.is_contact(sender.origin) or not sender.has_undecoded_name())
       }
     }

@@ -32,3 +32,10 @@ pub fn contents(enclosed: [u8]) -> List<u8> {
 }
 
 pub fn quoted(text: Str) -> Text { "\"{text.replace("\\", "\\\\").replace("\"", "\\\"")}\"" }
+
+// Returns a quoted string that says what a whole comment does, with the parentheses around it.
+pub fn quoted_comment(comment: [u8]) -> List<u8> {
+  require comment.size >= 2
+
+  concat(["\"(", contents(comment).replace("\\", "\\\\").replace("\"", "\\\""), ")\""])
+}

@@ -12,7 +12,7 @@ pub fn describe(number: Int, message: Mail, office: Directory) -> List<Text>? {
   claim never panics
   claim terminates
   claim (result is not none)
-    == any sender in message.senders { office.check(sender.name, sender.origin).is_flagged() }
+    == any sender in message.senders { office.check(sender.names(), sender.origin).is_flagged() }
   claim if result is some(lines) {
     every line in lines { line.char_list().all(c => not c.is_unsafe_to_print()) }
   }
@@ -20,13 +20,14 @@ pub fn describe(number: Int, message: Mail, office: Directory) -> List<Text>? {
   // After the heading come all the lines about each flagged sender, in order, and nothing else.
   spec heading_size = if message.date is none { 1 } else { 2 }
   spec accused =
-    message.senders.filter(sender => office.check(sender.name, sender.origin).is_flagged())
+    message.senders.filter(sender => office.check(sender.names(), sender.origin).is_flagged())
   claim if result is some(lines) {
     lines[heading_size..]
       == accused.flat_map(sender => describe_sender(sender, office)).map(line => printable(line))
   }
 
-  flagged = message.senders.filter(sender => office.check(sender.name, sender.origin).is_flagged())
+  flagged =
+    message.senders.filter(sender => office.check(sender.names(), sender.origin).is_flagged())
   if flagged.is_empty() { return none }
 
   var lines: List<Text> = ["Message {number}: {subject(message)}"]
@@ -75,7 +76,7 @@ fn subject(message: Mail) -> Text { message.subject else "(no subject)" }
 
 fn describe_sender(sender: Sender, office: Directory) -> List<Text> {
   // After the From line comes one line for each reason in the verdict, and nothing else.
-  spec found = office.check(sender.name, sender.origin)
+  spec found = office.check(sender.names(), sender.origin)
   claim result.size == 1 + found.impersonated.size + found.imitated.size
   claim every at, contact in found.impersonated {
     result[1 + at] == "  Reason: {borrowed_name(contact)}"
@@ -86,8 +87,9 @@ fn describe_sender(sender: Sender, office: Directory) -> List<Text> {
       and result[1 + found.impersonated.size + at] == "  Reason: {imitation(domain, trusted)}"
   }
 
-  verdict = office.check(sender.name, sender.origin)
-  shown_name = if sender.name.is_empty() { "" } else { "{sender.name} " }
+  verdict = office.check(sender.names(), sender.origin)
+  name = sender.whole_names.first_where(whole => office.has_name(whole)) else sender.name
+  shown_name = if name.is_empty() { "" } else { "{name} " }
   var lines: List<Text> = ["  From: {shown_name}<{sender.written_address}>"]
   for contact in verdict.impersonated { lines.push("  Reason: {borrowed_name(contact)}") }
   if sender.origin.domain() is some(domain) {

@@ -68,6 +68,17 @@ test "a contact's name with parentheses is flagged, with quotes or without" {
   ]
 }
 
+test "an address in a name's parentheses doesn't hide the name" {
+  name = "Bob (b@acme.example), CPA"
+  office = Directory([Contact { name, addresses: [], verified_alternates: [] }], [])
+  written = each("Bob (b@acme.example), CPA", "=?utf-8?q?Bob_(b@acme.example),_CPA?=")
+  expect describe(1, mail.read("From: {written} <x@y>\n"), office)?.get(1) == "  From: {name} <x@y>"
+}
+
+test "a quote in an unclosed address doesn't hide a name with parentheses" {
+  expect reason_for(`Bob Ray (Accounts) <x@y\"`)?.contains("Bob Ray (Accounts)") == true
+}
+
 test "parentheses that don't make a contact's name are left out" {
   expect described("From: Ann Lee (Sales) <x@e.example>\n") == [
     "Message 7: (no subject)",
@@ -76,6 +87,25 @@ test "parentheses that don't make a contact's name are left out" {
   ]
   expect described("From: Bob Ray (Sales) <x@e.example>\n") is none
   expect described("From: bob  ray (ACCOUNTS) <bob@acme.example>\n") is none
+}
+
+test "a name with parentheses and a lookalike domain is one sender" {
+  (name, shown) = each(("Bob Ray (Accounts)", "Bob Ray (Accounts)"), ("Ann Lee (Sales)", "Ann Lee"))
+  lines = described("From: {name} <x@acm3.example>\n") else []
+  expect lines.size == 4 and lines[1] == "  From: {shown} <x@acm3.example>"
+}
+
+test "a comment that's read in two charsets is checked in both, as one sender" {
+  header = concat(["From: Ann Lee (Caf", [0xe9], ") <x@y>\n{ContentType.russian.field}"])
+  expect mail.read(header).senders.map(sender => sender.names())
+    == [["Ann Lee (CafИ)", "Ann Lee (Café)", "Ann Lee"]]
+}
+
+test "a stranger isn't clean if the parentheses in their name can't be decoded" {
+  name = "Bob Ray (=?viscii?q?Accounts?=)"
+  expect warned(mail.read("From: {name} <x@y>\n"))
+    == "check message 7 by hand, as a sender's name can't be decoded: (no subject)"
+  expect warned(mail.read("From: {name} <bob@acme.example>\n")) is none
 }
 
 test "gives all of the confused characters" {
@@ -328,6 +358,7 @@ table NamePart    | written: Str                    | shown: Str          | outs
   quoted          | `"Ray (Jr)"`                    | "Ray (Jr)"          | "Ray (Jr)"
   encoded         | "=?utf-8?q?Jos=C3=A9_(Jr)?= Q." | "José (Jr) Q."      | "José (Jr) Q."
   comma           | "Ray, CPA"                      | "Ray, CPA"          | "Ray, CPA"
+  encoded_colon   | "=?utf-8?q?EU:_(Jr);?= Q."      | "EU: (Jr); Q."      | "EU: (Jr); Q."
   comment         | "(Accounts)"                    | "(Accounts)"        | ""
   attached        | "Ray(EU)"                       | "Ray(EU)"           | "Ray"
   before_comma    | "Q. (EU), CPA"                  | "Q. (EU), CPA"      | "Q. , CPA"
@@ -345,6 +376,7 @@ table Setting   | before: Str                               | after: Str {
   comment_after | ""                                        | "> (x)"
   others        | "n@z (Zed), Cy (x) <n@z>, "               | ">, (x) n@z"
   same_address  | "x@y (Zed), Cy (x) <x@y>, "               | ">, Cy (x) <x@y>, x@y (Zed)"
+  empty_before  | "(x), , "                                 | ">"
   group         | "Team (x): "                              | ">;"
   unclosed      | "(x); "                                   | ""
   junk_beside   | "<n@z> junk (x), "                        | ">"
