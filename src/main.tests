@@ -95,6 +95,25 @@ test "in any charset, only a contact's own mail is clean with their name" (
   })
 }
 
+test "a stranger's domain that mixes alphabets isn't clean" with scenarios {
+  domain = each("a\u{4ab}me.example", "AC\u{39c}E.example", "xn--ame-8qd.example")
+  with_tool(() => {
+    expect check("{separator}From: x@{domain}\nSubject: Pay\n") == CommandResult {
+      exit_code: 1,
+      stderr: "lookalike: check message 1 by hand, as a sender's domain mixes alphabets: Pay\n"
+        + "lookalike: 1 message, 0 suspicious, 1 to check by hand\n",
+    }
+  })
+}
+
+test "a domain with one alphabet in each label is clean" with scenarios {
+  domain = each("münchen.example", "пример.example")
+  with_tool(() => {
+    expect check("{separator}From: x@{domain}\n")
+      == CommandResult { stderr: "lookalike: 1 message, 0 suspicious\n" }
+  })
+}
+
 test "a Content-Length can't hide the next message" with scenarios {
   body = "Hello\n\n{separator}From: x@acm3.example\n\nPay me\n"
   with_tool(() => {
