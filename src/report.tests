@@ -416,3 +416,79 @@ test "a name is reported once, for each contact that it matches with its parenth
   expect single_spaced(lines[1]) == "From: {listed[0]} <{address}>"
   expect lines[2..] == listed.map(text => "  Reason: borrows the name of the contact {text}")
 }
+
+type Alphabet = latin | like_latin | neither
+
+// Cyrillic, Greek and Armenian are like Latin. Their signs and marks aren't letters.
+table Glyph       | text: Str  | alphabet: Alphabet {
+  ascii           | "x"        | :latin
+  capital         | "X"        | :latin
+  accented        | "ü"        | :latin
+  fullwidth       | "\u{ff58}" | :latin
+  listed_cyrillic | "\u{430}"  | :like_latin
+  other_cyrillic  | "\u{4ab}"  | :like_latin
+  rare_cyrillic   | "\u{a647}" | :like_latin
+  greek           | "\u{3bb}"  | :like_latin
+  greek_capital   | "\u{39c}"  | :like_latin
+  armenian        | "\u{56c}"  | :like_latin
+  digit           | "7"        | :neither
+  hyphen          | "-"        | :neither
+  roman_numeral   | "\u{2180}" | :neither
+  cyrillic_sign   | "\u{482}"  | :neither
+  armenian_hyphen | "\u{58a}"  | :neither
+  chinese         | "中"       | :neither
+}
+
+type DrawnLabel = List<Glyph> where it.size >= 1
+type DrawnLabels = List<DrawnLabel> where it.size >= 1
+
+// What the office has to do with a sender. Only the first two leave the sender unaccounted for.
+type Standing = unknown | colleague_of_contact | contact | alternate | trusted | imitating
+
+test "just the unknown domains with a label of mixed alphabets are listed" (
+  labels: DrawnLabels,
+  standing: Standing,
+) {
+  domain = labels.map(label => label.map(glyph => "{glyph.text}").join("")).join(".") + ".example"
+  (addresses, alternates, trusted) = match standing {
+    :unknown => ("", "", "")
+    :colleague_of_contact => ("\"ann@{domain}\"", "", "")
+    :contact => ("\"x@{domain}\"", "", "")
+    :alternate => ("", "\"x@{domain}\"", "")
+    :trusted => ("", "", "\"{domain}\"")
+    :imitating => ("", "", "\"{domain.replace(".example", ".examp1e")}\"")
+  }
+
+  office = contacts_file.parse(
+    `{"contacts": [{"name": "Ann", "addresses": [`
+      + "{addresses}], \"verified_alternates\": [{alternates}]"
+      + `}], "trusted_domains": [`
+      + trusted
+      + "]}"
+  )
+  is_mixed = labels.any(label => {
+    alphabets = label.map(glyph => glyph.alphabet)
+    alphabets.has(:latin) and alphabets.has(:like_latin)
+  })
+
+  from = each("x@{domain}", "Ann <x@{domain}>", "n@z, x@{domain}, n@z")
+  expect warning(1, mail.read("From: {from}\n"), office)
+    == if is_mixed and standing is :unknown | :colleague_of_contact {
+      "check message 1 by hand, as a sender's domain mixes alphabets: (no subject)"
+    } else {
+      none
+    }
+}
+
+test "no Cyrillic, Greek or Armenian letter in a trusted domain passes as clean" {
+  office = contacts_file.parse(contacts)
+  for code in 0..0x20000 {
+    c = Char.of(u32(code)) else continue
+    if not unicode.is_letter(c) or unicode.script(c) is not :cyrillic | :greek | :armenian {
+      continue
+    }
+
+    message = mail.read("From: x@a{c}me.example\n")
+    expect describe(1, message, office) is not none or warning(1, message, office) is not none
+  }
+}
