@@ -74,6 +74,9 @@
   doesn't quote "From " lines, a body that holds a whole separator line counts as two messages.
 - A body starts after the first empty line, and ends at the next separator that's recognized. Only LF
   or CR LF ends one of its lines, and a line of spaces isn't empty.
-- A message gets one warning at most. A sender that can't be read comes before a doubtful line.
+- A message gets one warning at most. A sender that can't be read comes first, then a doubtful line,
+  and then a domain that mixes alphabets.
+- For mixed alphabets, only an ASCII dot ends a label, and a letter's alphabet is its Unicode script.
+  A subdomain of a trusted domain isn't exempt, and nor is a stranger at a contact's domain.
 - Messages are numbered from 1, in the order of the file.
 - A tab is printed as a space, and any other control character as U+FFFD.

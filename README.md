@@ -51,6 +51,9 @@ src/skeleton.stet. It's chosen by hand, and is smaller than Unicode's list of co
   with `From ` as it stands in the file, and a line that begins with `From:`, in any case, follows it
   before the next empty line. The message that holds it is listed, whoever sent it, so honest mail
   with such lines is listed too. A quoted `>From ` line is never doubtful.
+- **A domain that mixes alphabets.** One of its labels, with any Punycode decoded, has both a Latin
+  letter and a Cyrillic, Greek or Armenian one, as in `aҫme.example`. That doesn't apply to a
+  contact's address, a trusted domain, or a domain that's reported as imitating one.
 
 ## What's proved
 Once a sender's name and address have been read, these hold for any contacts and trusted domains:

@@ -35,6 +35,20 @@ pub fn Domain.parse(written: Str) -> Domain? {
 
 pub fn Domain.text(self) -> Text { Text.from_chars(@chars) }
 
+// Whether some label has both a Latin letter and a Cyrillic, Greek or Armenian one.
+pub fn Domain.mixes_alphabets(self) -> Bool {
+  if @chars.all(c => Int(c) < 128) { return false }
+  @chars
+    .split_where(c => c == '.')
+    .any(label => label.any(c => is_latin(c)) and label.any(c => is_like_latin(c)))
+}
+
+fn is_latin(c: Char) -> Bool { unicode.is_letter(c) and unicode.script(c) == :latin }
+
+fn is_like_latin(c: Char) -> Bool {
+  unicode.is_letter(c) and unicode.script(c) is :cyrillic | :greek | :armenian
+}
+
 // Almost any character past ASCII is let in, so that a forged domain gets as far as its skeleton.
 fn is_label(label: Str) -> Bool {
   not label.is_empty() and label.chars.all(c => if Int(c) < 128 {

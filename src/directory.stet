@@ -136,3 +136,18 @@ fn Directory.imitated_by(self, domain: Domain) -> List<Domain> {
   alike = @trusted_by_skeleton.get(skeleton(domain.chars)) else return []
   if alike.has(domain) { [] } else { alike }
 }
+
+// No list of lookalikes is complete, so a domain that mixes alphabets may be one that was missed.
+pub fn Directory.doubts_domain(self, origin: Origin) -> Bool {
+  // With a trusted domain's skeleton, it's either trusted or is reported as an imitation.
+  claim result
+    == (origin.domain() is some(domain)
+      and domain.mixes_alphabets()
+      and not @is_contact(origin)
+      and every trusted in @trusted_domains { skeleton(trusted.chars) != skeleton(domain.chars) })
+
+  domain = origin.domain() else return false
+  if not domain.mixes_alphabets() or @is_contact(origin) { return false }
+  alike = @trusted_by_skeleton.get(skeleton(domain.chars)) else return true
+  alike.is_empty()
+}

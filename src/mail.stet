@@ -38,6 +38,7 @@ pub table Doubt | message: Str {
   stray_line    | "its From field runs into a line that isn't indented"
   bad_name      | "a sender's name can't be decoded"
   doubtful_line | "it may hide another message"
+  mixed_domain  | "a sender's domain mixes alphabets"
 }
 
 pub data Mail {

@@ -58,6 +58,7 @@ fn check_mbox(path: Path?, office: Directory) -> Tally {
       message.doubt is none and not message.has_doubtful_line and every sender in message.senders {
         not office.check(sender.names(), sender.origin).is_flagged()
           and (office.is_contact(sender.origin) or not sender.has_undecoded_name())
+          and not office.doubts_domain(sender.origin)
       }
     }
   }

@@ -43,8 +43,20 @@ pub fn warning(number: Int, message: Mail, office: Directory) -> Text? {
     == (message.doubt is none
       and not message.has_doubtful_line
       and every sender in message.senders {
-        office.is_contact(sender.origin) or not sender.has_undecoded_name()
+        (office.is_contact(sender.origin) or not sender.has_undecoded_name())
+          and not office.doubts_domain(sender.origin)
       })
+
+  // A stranger whose domain mixes alphabets is flagged or warned of, unless it's trusted itself.
+  claim if result is none {
+    every sender in message.senders {
+      if sender.origin.domain() is some(domain) and domain.mixes_alphabets() {
+        office.is_contact(sender.origin)
+          or office.trusted_domains.has(domain)
+          or office.check(sender.names(), sender.origin).is_flagged()
+      }
+    }
+  }
 
   claim if result is some(line) { line.char_list().all(c => not c.is_unsafe_to_print()) }
 
@@ -62,6 +74,7 @@ fn first_doubt(message: Mail, office: Directory) -> Doubt? {
   )
   if has_bad_name { return :bad_name }
   if message.has_doubtful_line { return :doubtful_line }
+  if message.senders.any(sender => office.doubts_domain(sender.origin)) { return :mixed_domain }
   none
 }
 

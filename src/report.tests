@@ -167,14 +167,22 @@ test "warns of a message whose sender is in doubt" {
     == "check message 7 by hand, as it names no sender: (no subject)"
 }
 
-test "a doubt about the sender comes before a doubtful line" {
+test "an unreadable sender comes before a doubtful line, and that before mixed alphabets" {
   (from, doubt) = each(
     ("root", "a sender's address can't be read"),
     ("=?viscii?q?Ann?= <x@y>", "a sender's name can't be decoded"),
     ("x@y", "it may hide another message"),
   )
-  expect warned(mail.read("From: {from}\n\nFrom root\nFrom: z@y\n"))
+  expect warned(mail.read("From: x@a\u{4ab}me.example, {from}\n\nFrom root\nFrom: z@y\n"))
     == "check message 7 by hand, as {doubt}: (no subject)"
+}
+
+test "a borrowed name doesn't excuse a domain that mixes alphabets" {
+  header = "From: Ann Lee <x@AC\u{39c}E.example>\n"
+  expect described(header)?.last()
+    == "  Reason: borrows the name of the contact Ann Lee <ann@acme.example>"
+  expect warned(mail.read(header))
+    == "check message 7 by hand, as a sender's domain mixes alphabets: (no subject)"
 }
 
 test "question marks in a name aren't taken for an encoded word" {
