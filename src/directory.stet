@@ -127,6 +127,8 @@ pub fn Directory.check(self, names: [Text], origin: Origin) -> Verdict {
 }
 
 fn Directory.contacts_named(self, names: [Text]) -> List<Contact> {
+  // Most senders have one name, which needs no set.
+  if names is [only] { return @contacts_by_name.get(folded_name(only)) else [] }
   Set.of(names.map(name => folded_name(name)))
     .keys()
     .flat_map(key => @contacts_by_name.get(key) else [])
