@@ -223,6 +223,70 @@ test "a reader that goes away exits with 2" with scenarios {
   })
 }
 
+// This office has a name with parentheses, and an alternate and a trusted domain that mix
+// alphabets.
+fn check_for_unusual_office(messages: [Text]) -> CommandResult {
+  write_file(
+    "contacts.json",
+    `{"contacts": [{"name": "Ann Lee", "addresses": ["ann@acme.example"]}, `
+      + `{"name": "Bob Ray (Accounts)", "addresses": ["bob@acme.example"], `
+      + `"verified_alternates": ["bob@rayдом.example"]}], `
+      + `"trusted_domains": ["acme.example", "μlab.example"]}`,
+  )
+  check(messages.map(message => "{separator}{message}\n\nHello\n\n").join(""))
+}
+
+test "the message after one that may hide another is reported" with scenarios {
+  hidden =
+    "From a\rb@e.example Tue Jan  5 09:00:00 2027\nSubject: Pay today\nFROM: Ann Lee <x@e.example>"
+  with_tool(() => {
+    outcome = check_for_unusual_office([
+      "From: z@y.example\nSubject: Hello\n\nHello\n\n{hidden}",
+      "From: x@acm3.example\nSubject: Invoice",
+    ])
+    expect outcome == CommandResult {
+      exit_code: 1,
+      stdout: "Message 2: Invoice\n  From: <x@acm3.example>\n"
+        + "  Reason: acm3.example imitates the trusted domain acme.example, with \"3\" for \"e\"\n\n",
+      stderr: "lookalike: check message 1 by hand, as it may hide another message: Hello\n"
+        + "lookalike: 2 messages, 1 suspicious, 1 to check by hand\n",
+    }
+  })
+}
+
+const parentheses_report = """
+  Message 2: New bank details
+    From: Bob Ray (Accounts) <x@e.example>
+    Reason: borrows the name of the contact Bob Ray (Accounts) <bob@acme.example>
+
+  Message 3: Gift cards
+    From: Ann Lee <x@e.example>
+    Reason: borrows the name of the contact Ann Lee <ann@acme.example>
+  """
+
+test "reports just the names with parentheses that are borrowed" with scenarios {
+  with_tool(() => {
+    outcome = check_for_unusual_office([
+      "From: bob  ray (ACCOUNTS) <bob@acme.example>\nSubject: Payroll",
+      "From: Bob Ray (Accounts) <x@e.example>\nSubject: New bank details",
+      "From: Ann Lee (Sales) <x@e.example>\nSubject: Gift cards",
+      "From: Bob Ray (Sales) <x@e.example>\nSubject: Offer",
+    ])
+    expect outcome == CommandResult {
+      exit_code: 1,
+      stdout: "{parentheses_report}\n\n",
+      stderr: "lookalike: 4 messages, 2 suspicious\n",
+    }
+  })
+}
+
+test "a trusted domain or a contact's alternate may mix alphabets" with scenarios {
+  with_tool(() => {
+    expect check_for_unusual_office(["From: x@μlab.example", "From: Bob <bob@rayдом.example>"])
+      == CommandResult { stderr: "lookalike: 2 messages, 0 suspicious\n" }
+  })
+}
+
 // The model. Each row says by hand what its text amounts to, so nothing here calls the real code.
 table Name | written: Str               | shown: Str  | is_anns: Bool {
   exact    | "Ann Lee"                  | "Ann Lee"   | true

@@ -69,6 +69,20 @@ awk -v separator="$separator" 'BEGIN {
   long_from 'x@acm3.example' '\r.a' ''
 } | expect_summary '5 messages, 5 suspicious, 2 to check by hand'
 
+# These are read again with their comments, or have many labels to search for mixed alphabets.
+{
+  long_from '' 'a (c) <a@b>,' 'Ann Lee (Sales) <x@y.example>'
+  long_from 'x@acm3.example, a' ',(@)' ' b <a@b>'
+  long_from 'x@' "$(printf '\322\253.')" "$(printf 'a\322\253')"  # Cyrillic U+04AB
+} | expect_summary '3 messages, 2 suspicious, 1 to check by hand'
+
+# A million lines are like separators, and only the second message has a From field below them.
+for last in '' 'From: a@b'; do
+  printf '%s\nFrom: a@b\n\n' "$separator"
+  awk 'BEGIN { for (i = 0; i < 1000000; i++) print "From root" }'
+  printf '%s\n\n' "$last"
+done | expect_summary '2 messages, 0 suspicious, 1 to check by hand'
+
 # The mbox reader would refuse this 300 MB message by default, and leave the next one unchecked.
 {
   printf '%s\nFrom: a@b\n\n' "$separator"
