@@ -1,33 +1,11 @@
 # Notes
 
 ## Open questions about the spec
-1. **Should a subdomain of a lookalike be flagged?** The spec flags a domain only when its skeleton
-   equals a trusted one's, so trusting `paypal.com` catches `paypa1.com` but not `mail.paypa1.com`.
-   For now, list each subdomain that a supplier really sends from.
-2. **Should a lookalike display name be flagged?** The spec folds only case and space, so these pass
-   as clean. Catching them means flagging names that aren't quite a contact's.
-   - "Ann Lee" with a Cyrillic A, or with an invisible character in the mail or the contacts file.
-   - "Lee, Ann", `'Ann Lee'`, and a name that is or holds Ann's address.
-   - "YILMAZ" for "Yılmaz", since Unicode's case folding keeps the Turkish ı apart from I.
-3. **Should one contact be able to use another's name?** The spec says that a contact's address is
-   never flagged, so "Ann Lee" from Bob's address isn't, although that address isn't Ann's.
-4. **Should more letters count as lookalikes?** A domain has one skeleton, which is made from its
-   lowercase. So the Greek capitals for H, M, N and Y are missed, since their small forms pass for
-   other letters, and catching them takes a second skeleton. The list is also chosen by hand, and
-   lacks such letters as Greek Ζ and Cyrillic ҫ. Unicode's list of confusables could replace it.
-5. **Should an address outside the brackets be checked?** `x@acm3.example <z@y.example>` is read as
-   mail from z, as is a route such as `<@a,x@acm3.example:z@y.example>`, and passes as clean. Some
-   programs take the first address. Listing these by hand would also list honest mail whose name has
-   an unquoted @.
-6. **Should every malformed From field be flagged?** Some forgeries are only listed on standard error,
-   with no reason, as it isn't clear what their name or domain is. Examples are `Ann Lee x@y`, the
-   group `Ann Lee: x@y;`, `<x@y> (Ann Lee) junk`, `<x@acm3.example> <z@y>` and `x@acm3.ex(x)ample`.
-7. **Should a From field's size be limited?** There's no limit, and 10 MB of addresses takes about
-   1 GB of memory. So rule 9 relies on the mail server to limit headers. The alternative is to list a
-   message with a huge From field to be checked by hand, without reading the field.
+None.
 
 ## Rules that must always hold
-1. Mail from one of a contact's addresses or verified alternates is never flagged.
+1. Mail from one of a contact's addresses or verified alternates is never flagged, whatever name it
+   uses.
 2. Reducing a skeleton again changes nothing.
 3. A domain is said to imitate a trusted one only if their skeletons are equal and they differ.
 4. A name is said to be borrowed only if it's a contact's name, apart from case and spacing, and the

@@ -14,10 +14,13 @@ One of the three messages that this prints is:
       From: Accounts <billing@papermi11.example>
       Reason: papermi11.example imitates the trusted domain papermill.example, with "1" for "l"
 
-Give `-` for the mbox to read standard input. A message whose sender can't be read is listed on
-standard error, to be checked by hand, and a count of the messages follows. The exit code is 0 if
-all of the mail is clean, 1 if any is suspicious or has to be checked by hand, and 2 if the check
-couldn't finish.
+Give `-` for the mbox to read standard input. Messages that have to be checked by hand are listed on
+standard error, and a count of the messages follows. The exit code is 0 if all of the mail is clean,
+1 if any is suspicious or has to be checked by hand, and 2 if the check couldn't finish.
+
+Each message is held in memory whole, and a From field has no size limit, since mail servers limit
+headers. A 10 MB field of short addresses takes about 1.1 GB of memory, and one that was made to be
+costly took 4 GB. If memory runs out, the rest of the mail isn't checked.
 
 ## The contacts file
 It's JSON, and only `verified_alternates` may be left out.
@@ -45,7 +48,8 @@ letters to the Latin ones that they resemble. Punycode (`xn--…`) is decoded fi
 src/skeleton.stet. It's chosen by hand, and is smaller than Unicode's list of confusables.
 
 ## What's listed to be checked by hand
-- **A sender that can't be read,** as when the From field is missing or malformed.
+- **A sender that can't be read,** as when the From field is missing or malformed. A forgery
+  such as `Ann Lee x@y` or the group `Ann Lee: x@y;` is only listed, with no entry in the report.
 - **A message that may hide another.** An odd separator, such as `From root`, is taken for a line of
   the body, so what follows it isn't checked or numbered. A line of a body is *doubtful* if it begins
   with `From ` as it stands in the file, and a line that begins with `From:`, in any case, follows it
@@ -55,24 +59,46 @@ src/skeleton.stet. It's chosen by hand, and is smaller than Unicode's list of co
   letter and a Cyrillic, Greek or Armenian one, as in `aҫme.example`. That doesn't apply to a
   contact's address, a trusted domain, or a domain that's reported as imitating one.
 
+## What still passes as clean
+Exit code 0 means that none of the rules above applied. These forgeries get past all of them.
+- **Any mail from a contact's address or verified alternate,** even with another contact's name.
+- **A name that isn't quite a contact's:** "Ann Lee" with a Cyrillic A or an invisible character,
+  "Lee, Ann", `'Ann Lee'`, "YILMAZ" for "Yılmaz", or a name that is or holds Ann's address.
+- **A name whose parentheses differ or are elsewhere.** For the contact `Bob Ray (Accounts)`, that
+  includes `Bob Ray`, `Bob Ray (Accounts) ()` and `Bob Ray <x@y> (Accounts)`.
+- **A domain with another skeleton.** Trusting `acme.example` catches `acm3.example`, but not
+  `mail.acm3.example`, `acm3.test` or `acne.example`. So list each subdomain that a supplier uses.
+- **An unlisted lookalike letter, unless its label mixes Latin with Cyrillic, Greek or Armenian.** The
+  label may be all Cyrillic, as `аҫе.example` is for `ace.example`. Or the letter may be an unusual
+  Latin one, or from another alphabet, such as Cherokee. Mathematical letters such as 𝐚 don't count
+  as Latin.
+- **A lookalike address outside the brackets.** `x@acm3.example <z@y.example>` is read as mail from z,
+  and so is the route `<@a,x@acm3.example:z@y.example>`.
+- **A hidden message with no doubtful line.** After an odd separator, it may have no From field,
+  write it as `From :`, or have it after an empty line or a lone CR.
+
 ## What's proved
 Once a sender's name and address have been read, these hold for any contacts and trusted domains:
 - A sender whose address is a contact's address or verified alternate is never flagged.
-- A name is flagged only if it folds to a contact's name and the address isn't that contact's.
+- A name is flagged only if it folds to a contact's name, with its parentheses or without, and the
+  address isn't that contact's.
 - A domain is flagged only if it differs from a trusted one and has the same skeleton, and never if
   it's trusted itself.
-- Any sender who isn't a contact is flagged if their name folds to a contact's, or if their domain
-  isn't trusted and has a trusted one's skeleton. That holds even if the rest of the address can't
-  be read.
+- Any sender who isn't a contact is flagged if their name folds to a contact's in either of those
+  ways, or if their domain isn't trusted and has a trusted one's skeleton. That holds even if the
+  rest of the address can't be read.
 - A message gets an entry in the report exactly when one of its senders is flagged. It gets a
   warning if it has no sender, one whose address can't be read, or a stranger whose name is found
   not to have been decoded.
+- A stranger whose domain isn't trusted, and is found to mix alphabets, is flagged or gets a warning.
 - An entry has a line for each contact and each trusted domain that any of its senders is flagged
   for, and gives no other reason.
 - No line of an entry or a warning holds a line break or another control character.
 
 It's also proved that:
 - Reducing a skeleton again changes nothing.
+- A message, as the mbox reader returns it, is found to hold a doubtful line exactly when it does by
+  the rule above, and then it gets a warning.
 - Every message that the mbox reader returns is judged against the contacts that were read, and its
   entry and warning are printed, unless the check fails. Once its command line has been accepted, it
   exits with 0 only if it reached the end of the mbox with no sender flagged and no warning.
@@ -85,14 +111,19 @@ The proofs take it that the claims of Stet's libraries hold, and that memory doe
 
 ## What's only tested
 - Reading the mbox and the contacts file, and that the libraries for those and for mail headers don't
-  crash. From fields are drawn as arbitrary bytes, and as jumbles of their own syntax.
+  crash. From fields are drawn as arbitrary bytes, and as jumbles of their own syntax. Bodies are
+  drawn from odd separators, quoted lines and From fields.
 - Reading the From field, and noticing a malformed one or a name that wasn't decoded. Addresses are
   drawn, listed in one spelling and sent from in another. Names are drawn, and written as words,
   quoted strings, encoded words, comments and mixtures of those, alone and beside other senders.
-  Forgeries are tried beside drawn stray lines, bytes, charsets and disguised dots.
+  Forgeries are tried beside drawn stray lines, bytes, charsets and disguised dots. Names with
+  parentheses are drawn in sound and malformed fields.
+- Which domains mix alphabets. Labels are drawn, and every Cyrillic, Greek and Armenian letter is
+  tried in a trusted domain.
 - Which spellings are the same address or domain, how names are folded, and which characters
   look alike. The tests have their own copy of the list of lookalikes, so change both together.
-- Finding the confused characters, the report's wording and numbering, and the summary.
+- Finding the confused characters, the report's wording and numbering, which of several warnings is
+  given, and the summary.
 - That sound mail gets no warning and exits with 0, that a wrong command line doesn't, and which of
   the exit codes 1 and 2 is given.
 - That it copes with a large office, a 300 MB message and hostile headers.
