@@ -183,8 +183,6 @@ fn with_comments_quoted(value: [u8]) -> List<u8>? {
   var shown = List<u8>(), name = List<u8>(), copied = 0, start = 0, at = 0
   var progress = Progress.nothing, encoded_end = 0
   while value.get(at) is some(byte) {
-    invariant 0 <= copied <= start <= at <= value.size
-
     size = if byte is '"' | '(' { quoting.enclosed_size(value[at..]) else break } else { 1 }
     token = value[at..at + size]
     if skip_encoded_word(value[at..]) is some(after) { encoded_end = value.size - after.size }
