@@ -17,6 +17,15 @@ pub fn describe(number: Int, message: Mail, office: Directory) -> List<Text>? {
     every line in lines { line.char_list().all(c => not c.is_unsafe_to_print()) }
   }
 
+  // A stranger who shows a contact's name is reported, whether that's with its comments or without.
+  claim every sender in message.senders {
+    if not office.is_contact(sender.origin)
+        and (office.has_name(sender.name)
+          or any whole in sender.whole_names { office.has_name(whole) }) {
+      result is not none
+    }
+  }
+
   // After the heading come all the lines about each flagged sender, in order, and nothing else.
   spec heading_size = if message.date is none { 1 } else { 2 }
   spec accused =

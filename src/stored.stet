@@ -1,8 +1,16 @@
 // Reads the lines of a message as it stands in an mbox, where ">From " quotes a "From ".
 
-fn is_empty_line(line: [u8]) -> Bool { line == "" or line == "\r" }
+fn is_empty_line(line: [u8]) -> Bool {
+  claim result == (line.size <= 1 and line.all(byte => byte == '\r'))
 
-fn starts_from_field(line: [u8]) -> Bool { line.first_items(5).equals_no_case_ascii("from:") }
+  line == "" or line == "\r"
+}
+
+fn starts_from_field(line: [u8]) -> Bool {
+  claim result == (line is ['F' | 'f', 'R' | 'r', 'O' | 'o', 'M' | 'm', ':', ..])
+
+  line.first_items(5).equals_no_case_ascii("from:")
+}
 
 // Returns the lines up to and including the first empty one, as they were sent.
 pub fn header(message: [u8]) -> List<u8> {
