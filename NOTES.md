@@ -17,6 +17,9 @@ None.
 8. Each reason that's found is in the report.
 9. No message can stop the check of those that follow it.
 10. A message that holds a doubtful line, as README.md defines it, is never passed as clean.
+11. `--near` only adds. Every Reason line, every warning and the count of suspicious messages are as
+    without it.
+12. A contact's address or verified alternate never gets a Near line.
 
 ## Other rules
 - A trusted domain is never said to imitate another, even if the two look alike.
@@ -58,3 +61,20 @@ None.
   A subdomain of a trusted domain isn't exempt, and nor is a stranger at a contact's domain.
 - Messages are numbered from 1, in the order of the file.
 - A tab is printed as a space, and any other control character as U+FFFD.
+
+With `--near`:
+- A sender's Near lines follow its Reason lines: contacts first and then domains, each in the order
+  of the contacts file. A contact or trusted domain that has a Reason for that sender gets none.
+- A contact gets one Near line at most for each sender: the name's, or else that of the first near
+  address, with alternates last.
+- The From line is the usual one, so it leaves out a comment even if that's what was near.
+- Letters and digits are Unicode's, in any script, and a vowel sign such as Hindi's is part of its
+  word. Anything else ends a word, including `'`, `|` and a circled letter.
+- An initial is found before its skeleton is made. So `M` and `É` are initials, but a lone digit, a
+  Cyrillic letter and a fullwidth one are words.
+- A contact's own name keeps the words in its parentheses.
+- The letter before or after an address is looked for in the name's skeleton, where an ASCII digit
+  or `|` has become a letter.
+- A stem loses one `.co`, `.com` or `.org` at most, and its characters are counted before its
+  skeleton is made. So `ibm.example` has a stem of three.
+- Cutting at dots and hyphens leaves no empty parts, so `paper--mill` has the parts of `paper-mill`.
