@@ -1,4 +1,4 @@
-// lookalike CONTACTS MBOX
+// lookalike [--near] CONTACTS MBOX
 //
 // Prints each message whose sender borrows a contact's name or imitates a trusted domain.
 
@@ -12,35 +12,37 @@ import extra/mbox
 import ./contacts_file
 import ./directory { Directory }
 import ./mail
+import ./near { NearIndex }
 import ./report
 
 // Flags mail that borrows a contact's name, or comes from a lookalike of a trusted domain. Exits
 // with 0 if all of the mail is clean, 1 if any needs a look, and 2 if the check couldn't finish.
 data Options {
+  near: Bool,            // also show senders who come close to a contact or a trusted domain
   contacts: cli.File,    // the JSON file of contacts and trusted domains
   mbox: cli.FileOrDash,  // the received mail, or - for standard input
 }
 
 Options is cli.Cli { contacts as "CONTACTS", mbox as "MBOX" }
 
-// A message may count as both suspicious and doubtful.
-data Tally { messages: Int = 0, suspicious: Int = 0, doubtful: Int = 0 }
+// A message may count as doubtful as well as suspicious or a near miss.
+data Tally { messages: Int = 0, suspicious: Int = 0, near_misses: Int = 0, doubtful: Int = 0 }
 
-fn Tally.is_clean(self) -> Bool { @suspicious == 0 and @doubtful == 0 }
+fn Tally.is_clean(self) -> Bool { @suspicious == 0 and @near_misses == 0 and @doubtful == 0 }
 
-fn check_mbox(path: Path?, office: Directory) -> Tally {
+fn check_mbox(path: Path?, office: Directory, near: NearIndex?) -> Tally {
   // Every message, to the end of the file, is read and is judged against this office.
   claim if succeeds {
     last mbox.Reader.next returned none
       and after mbox.Reader.next returned some(stored) { mail.read(stored.bytes) called }
-      and after mail.read returned message { report.describe(_, message, office) called }
+      and after mail.read returned message { report.describe(_, message, office, near) called }
       and after mail.read returned message { report.warning(_, message, office) called }
   }
 
   // Each entry and each warning is printed, and nothing but an entry is written to the report.
   claim if succeeds {
-    after report.describe returned some(lines) {
-      io.write_stdout("{lines.join("\n")}\n\n") returned _
+    after report.describe returned some(entry) {
+      io.write_stdout("{entry.lines.join("\n")}\n\n") returned _
     }
   }
 
@@ -49,7 +51,7 @@ fn check_mbox(path: Path?, office: Directory) -> Tally {
   }
 
   claim before io.write_stdout(text) {
-    last report.describe returned some(lines) and text == "{lines.join("\n")}\n\n"
+    last report.describe returned some(entry) and text == "{entry.lines.join("\n")}\n\n"
   }
 
   // A message that needs a look is never counted as clean.
@@ -57,6 +59,7 @@ fn check_mbox(path: Path?, office: Directory) -> Tally {
     every mail.read(_) returned message {
       message.doubt is none and not message.has_doubtful_line and every sender in message.senders {
         not office.check(sender.names(), sender.origin).is_flagged()
+          and report.resemblances(sender, office, near).is_empty()
           and (office.is_contact(sender.origin) or not sender.has_undecoded_name())
           and not office.doubts_domain(sender.origin)
       }
@@ -73,13 +76,13 @@ fn check_mbox(path: Path?, office: Directory) -> Tally {
   reader.keeps_quoting = true
 
   while reader.next(() => input.next()) is some(stored) {
-    invariant tally.suspicious >= 0 and tally.doubtful >= 0
+    invariant tally.suspicious >= 0 and tally.near_misses >= 0 and tally.doubtful >= 0
 
     tally.messages += 1
     message = mail.read(stored.bytes)
-    if report.describe(tally.messages, message, office) is some(lines) {
-      tally.suspicious += 1
-      io.write_stdout("{lines.join("\n")}\n\n")
+    if report.describe(tally.messages, message, office, near) is some(entry) {
+      if entry.is_suspicious { tally.suspicious += 1 } else { tally.near_misses += 1 }
+      io.write_stdout("{entry.lines.join("\n")}\n\n")
     }
 
     if report.warning(tally.messages, message, office) is some(warning) {
@@ -92,8 +95,13 @@ fn check_mbox(path: Path?, office: Directory) -> Tally {
 }
 
 fn Tally.summary(self) -> Text {
-  by_hand = if @doubtful > 0 { ", {@doubtful.with_commas()} to check by hand" } else { "" }
-  "{@messages.with_noun("message", "messages")}, {@suspicious.with_commas()} suspicious{by_hand}"
+  var text = "{@messages.with_noun("message", "messages")}, {@suspicious.with_commas()} suspicious"
+  if @near_misses > 0 {
+    text.add(", {@near_misses.with_noun("near miss", "near misses")}")
+  }
+
+  if @doubtful > 0 { text.add(", {@doubtful.with_commas()} to check by hand") }
+  text
 }
 
 fn give_up(message: Str) -> u8 { io.report(2, "lookalike: {system.unquoted_line(message)}") }
@@ -101,10 +109,10 @@ fn give_up(message: Str) -> u8 { io.report(2, "lookalike: {system.unquoted_line(
 fn main() -> u8 {
   // Apart from --help, it exits with 0 exactly when a finished check found nothing.
   claim (result == 0)
-    == (cli.report returned 0 or any check_mbox(_, _) returned tally { tally.is_clean() })
+    == (cli.report returned 0 or any check_mbox(_, _, _) returned tally { tally.is_clean() })
 
   // The check is of the mbox that was named, against the contacts that were read.
-  claim before check_mbox(path, checked_against) {
+  claim before check_mbox(path, checked_against, _) {
     last cli.read<Options> returned chosen
       and path == chosen.mbox.path()
       and last contacts_file.parse returned parsed
@@ -120,7 +128,8 @@ fn main() -> u8 {
     }
   }
 
-  tally = check_mbox(options.mbox.path(), office) catch e {
+  near: NearIndex? = if options.near { NearIndex(office) } else { none }
+  tally = check_mbox(options.mbox.path(), office, near) catch e {
     return match e {
       io.Error(error) => give_up(error.unquoted())
       else => give_up("{options.mbox.text()}: {e}")

@@ -359,3 +359,85 @@ test "matches a simple model" (office: Office, received: List<Sent>) with scenar
     expect outcome.exit_code == if expected.is_empty() { 0 } else { 1 }
   })
 }
+
+const near_contacts = `
+  {
+    "contacts": [
+      {"name": "Ann Lee", "addresses": ["ann@acme.example"],
+        "verified_alternates": ["ann.lee@home.example"]},
+      {"name": "José Ortiz", "addresses": ["jose@papermill.example"]},
+      {"name": "Mary Q. O'Neil", "addresses": ["mary@acme.example"]},
+      {"name": "Accounts", "addresses": ["accounts@papermill.example"]}
+    ],
+    "trusted_domains":
+      ["papermill.example", "acme.example", "widgets.co.uk", "ups.example", "acme.test"]
+  }
+  `
+
+// Checks a message from each of `senders`.
+fn check_senders(senders: [Text], options: Str = "--near ") -> CommandResult {
+  write_file("contacts.json", near_contacts)
+  mailbox = senders.map(from => "{separator}From: {from}\nSubject: Hi\n\nHello\n\n").join("")
+  run_command("{options}contacts.json -", input: mailbox)
+}
+
+// Returns the entry for a near miss that has one sender and one Near line.
+fn near_miss(number: Int, from: Str, near: Str) -> Text {
+  "Message {number}: Hi\n  From: {from}\n  Near: {near}\n\n"
+}
+
+test "--near shows names that resemble a contact's" with scenarios {
+  cases = [
+    ("Lee, Ann", "Ann Lee <ann@acme.example>"),
+    ("\u{410}nn Lee (CEO)", "Ann Lee <ann@acme.example>"),
+    ("JOSE ORT1Z", "José Ortiz <jose@papermill.example>"),
+    ("Mary O’Neil", "Mary Q. O'Neil <mary@acme.example>"),
+    ("[Acc0unts]", "Accounts <accounts@papermill.example>"),
+  ]
+  var expected = ""
+  for at, (name, contact) in cases {
+    expected.add(
+      near_miss(at + 1, "{name} <x@e.example>", "the name resembles the contact {contact}")
+    )
+  }
+
+  with_tool(() => {
+    expect check_senders(cases.map(((name, _)) => "\"{name}\" <x@e.example>")) == CommandResult {
+      exit_code: 1,
+      stdout: expected,
+      stderr: "lookalike: 5 messages, 0 suspicious, 5 near misses\n",
+    }
+  })
+}
+
+test "--near passes contacts, suppliers and senders who aren't close" with scenarios {
+  with_tool(() => {
+    outcome = check_senders([
+      `"Lee, Ann" <ann.lee@home.example>`,
+      `"Ortiz, Jose" <ANN@acme.example>`,
+      `"Ann Leeson" <x@e.example>`,
+      `"Accounts Payable" <x@e.example>`,
+      "b@mail.papermill.example",
+      "b@acme.test",
+      "b@usps.example",
+      "b@papermillers.example",
+    ])
+    expect outcome == CommandResult { stderr: "lookalike: 8 messages, 0 suspicious\n" }
+  })
+}
+
+test "without --near, a near miss is clean" with scenarios {
+  senders: List<Text> = [`"Lee, Ann" <x@e.example>`, `"ann@acme.example" <b@papermil.example>`]
+  with_tool(() => {
+    expect check_senders(senders, options: "")
+      == CommandResult { stderr: "lookalike: 2 messages, 0 suspicious\n" }
+  })
+}
+
+test "a message with a Reason isn't a near miss, but one to check by hand may be" with scenarios {
+  with_tool(() => {
+    expect check_senders(["Lee Ann <x@y>, Ann Lee <x@y>", "Lee Ann <root>", "x@y"]).stderr
+      == "lookalike: check message 2 by hand, as a sender's address can't be read: Hi\n"
+        + "lookalike: 3 messages, 1 suspicious, 1 near miss, 1 to check by hand\n"
+  })
+}

@@ -5,16 +5,28 @@ import ./address { Domain }
 import ./confusions { Confusion }
 import ./directory { Contact, Directory }
 import ./mail { Doubt, Mail, Sender }
+import ./near { NearIndex, Resemblances }
 import ./skeleton { skeleton }
 
-// Returns the lines that describe a suspicious message, or none if no sender of it is flagged.
-pub fn describe(number: Int, message: Mail, office: Directory) -> List<Text>? {
+// An entry that isn't suspicious is a near miss.
+pub data Entry { lines: List<Text>, is_suspicious: Bool }
+
+// Returns a message's entry in the report, or none if there's nothing to say about its senders.
+// `near` is none unless near misses were asked for.
+pub fn describe(number: Int, message: Mail, office: Directory, near: NearIndex? = none) -> Entry? {
   claim never panics
   claim terminates
-  claim (result is not none)
+
+  // `near` has no say in whether a message is suspicious.
+  claim (result is some(entry) and entry.is_suspicious)
     == any sender in message.senders { office.check(sender.names(), sender.origin).is_flagged() }
-  claim if result is some(lines) {
-    every line in lines { line.char_list().all(c => not c.is_unsafe_to_print()) }
+  claim (result is not none) == any sender in message.senders {
+    office.check(sender.names(), sender.origin).is_flagged()
+      or not resemblances(sender, office, near).is_empty()
+  }
+
+  claim if result is some(entry) {
+    every line in entry.lines { line.char_list().all(c => not c.is_unsafe_to_print()) }
   }
 
   // A stranger who shows a contact's name is reported, whether that's with its comments or without.
@@ -22,27 +34,36 @@ pub fn describe(number: Int, message: Mail, office: Directory) -> List<Text>? {
     if not office.is_contact(sender.origin)
         and (office.has_name(sender.name)
           or any whole in sender.whole_names { office.has_name(whole) }) {
-      result is not none
+      result is some(entry) and entry.is_suspicious
     }
   }
 
-  // After the heading come all the lines about each flagged sender, in order, and nothing else.
+  // After the heading come all the lines about each sender, in order, and nothing else.
   spec heading_size = if message.date is none { 1 } else { 2 }
-  spec accused =
-    message.senders.filter(sender => office.check(sender.names(), sender.origin).is_flagged())
-  claim if result is some(lines) {
-    lines[heading_size..]
-      == accused.flat_map(sender => describe_sender(sender, office)).map(line => printable(line))
+  claim if result is some(entry) {
+    entry.lines[heading_size..]
+      == message.senders
+        .flat_map(sender => describe_sender(sender, office, near))
+        .map(line => printable(line))
   }
 
-  flagged =
-    message.senders.filter(sender => office.check(sender.names(), sender.origin).is_flagged())
-  if flagged.is_empty() { return none }
+  about_senders = message.senders.flat_map(sender => describe_sender(sender, office, near))
+  if about_senders.is_empty() { return none }
 
   var lines: List<Text> = ["Message {number}: {subject(message)}"]
   if message.date is some(date) { lines.push("  Date: {date}") }
-  lines.append(flagged.flat_map(sender => describe_sender(sender, office)))
-  lines.map(line => printable(line))
+  lines.append(about_senders)
+  Entry {
+    lines: lines.map(line => printable(line)),
+    is_suspicious: message.senders.any(
+      sender => office.check(sender.names(), sender.origin).is_flagged()
+    ),
+  }
+}
+
+pub fn resemblances(sender: Sender, office: Directory, near: NearIndex?) -> Resemblances {
+  index = near else return Resemblances {}
+  index.check(sender.names(), sender.origin, office)
 }
 
 // Returns a warning if the message's senders may not all have been checked.
@@ -96,10 +117,14 @@ fn printable(line: Str) -> Text {
 
 fn subject(message: Mail) -> Text { message.subject else "(no subject)" }
 
-fn describe_sender(sender: Sender, office: Directory) -> List<Text> {
-  // After the From line comes one line for each reason in the verdict, and nothing else.
+fn describe_sender(sender: Sender, office: Directory, near: NearIndex?) -> List<Text> {
+  // After the From line comes one line for each reason in the verdict, then one for each
+  // resemblance, and nothing else. A sender with neither gets no lines.
   spec found = office.check(sender.names(), sender.origin)
-  claim result.size == 1 + found.impersonated.size + found.imitated.size
+  spec alike = resemblances(sender, office, near)
+  spec reasons = found.impersonated.size + found.imitated.size
+  spec findings = reasons + alike.contacts.size
+  claim result.size == if findings == 0 { 0 } else { 1 + findings }
   claim every at, contact in found.impersonated {
     result[1 + at] == "  Reason: {borrowed_name(contact)}"
   }
@@ -109,7 +134,14 @@ fn describe_sender(sender: Sender, office: Directory) -> List<Text> {
       and result[1 + found.impersonated.size + at] == "  Reason: {imitation(domain, trusted)}"
   }
 
+  claim every at, contact in alike.contacts {
+    result[1 + reasons + at] == "  Near: {near_contact(contact)}"
+  }
+
   verdict = office.check(sender.names(), sender.origin)
+  resembled = resemblances(sender, office, near)
+  if not verdict.is_flagged() and resembled.is_empty() { return [] }
+
   name = sender.whole_names.first_where(whole => office.has_name(whole)) else sender.name
   shown_name = if name.is_empty() { "" } else { "{name} " }
   var lines: List<Text> = ["  From: {shown_name}<{sender.written_address}>"]
@@ -118,12 +150,22 @@ fn describe_sender(sender: Sender, office: Directory) -> List<Text> {
     for trusted in verdict.imitated { lines.push("  Reason: {imitation(domain, trusted)}") }
   }
 
+  for contact in resembled.contacts { lines.push("  Near: {near_contact(contact)}") }
+
   lines
 }
 
 fn borrowed_name(contact: Contact) -> Text {
+  "borrows the name of the contact {name_and_address(contact)}"
+}
+
+fn near_contact(contact: Contact) -> Text {
+  "the name resembles the contact {name_and_address(contact)}"
+}
+
+fn name_and_address(contact: Contact) -> Text {
   shown_address = if contact.addresses.first() is some(first) { " <{first.text()}>" } else { "" }
-  "borrows the name of the contact {contact.name}{shown_address}"
+  "{contact.name}{shown_address}"
 }
 
 fn imitation(lookalike: Domain, trusted: Domain) -> Text {

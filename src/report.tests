@@ -13,7 +13,7 @@ const contacts = `
   `
 
 fn described(header: Str) -> List<Text>? {
-  describe(7, mail.read(header), contacts_file.parse(contacts))
+  describe(7, mail.read(header), contacts_file.parse(contacts))?.lines
 }
 
 fn warned(message: Mail) -> Text? { warning(7, message, contacts_file.parse(contacts)) }
@@ -43,7 +43,7 @@ test "names every contact and every trusted domain that a sender could pass for"
       + `{"name": "sam  roe", "addresses": [], "verified_alternates": ["sr@a.example"]}`
       + `], "trusted_domains": ["mail.example", "a.example", "mall.example", "rnail.example"]}`
   )
-  expect describe(1, mail.read("From: Sam Roe <x@ma1l.example>\n"), office) == [
+  expect describe(1, mail.read("From: Sam Roe <x@ma1l.example>\n"), office)?.lines == [
     "Message 1: (no subject)",
     "  From: Sam Roe <x@ma1l.example>",
     "  Reason: borrows the name of the contact Sam Roe <sam@a.example>",
@@ -72,7 +72,8 @@ test "an address in a name's parentheses doesn't hide the name" {
   name = "Bob (b@acme.example), CPA"
   office = Directory([Contact { name, addresses: [], verified_alternates: [] }], [])
   written = each("Bob (b@acme.example), CPA", "=?utf-8?q?Bob_(b@acme.example),_CPA?=")
-  expect describe(1, mail.read("From: {written} <x@y>\n"), office)?.get(1) == "  From: {name} <x@y>"
+  expect describe(1, mail.read("From: {written} <x@y>\n"), office)?.lines.get(1)
+    == "  From: {name} <x@y>"
 }
 
 test "a quote in an unclosed address doesn't hide a name with parentheses" {
@@ -246,7 +247,7 @@ fn Fragment.bytes(self) -> List<u8> {
 // Checks rules 6 and 7 on a message that starts with this From field.
 fn expect_safe_outcome(from: [u8]) {
   message = mail.read(concat(["From: ", from, "\n\nBody\n"]))
-  entry = describe(1, message, contacts_file.parse(contacts))
+  entry = describe(1, message, contacts_file.parse(contacts))?.lines
   by_hand = warned(message)
   if by_hand is none { expect from.has('@') and not message.senders.is_empty() }
   for line in (entry else []) + [by_hand else ""] {
@@ -284,7 +285,7 @@ test "a lookalike domain is named, whatever comes before its @" (parts: List<Fra
   local = parts.flat_map(part => part.bytes()).filter(byte => not encloses.has(byte))
   (open, close) = each(("<", ">"), ("Pay <", ""), ("", ""))
   message = mail.read(concat(["From: {open}", local, "@4crn3.example{close}\n\n"]))
-  entry = describe(1, message, contacts_file.parse(contacts)) else []
+  entry = describe(1, message, contacts_file.parse(contacts))?.lines else []
   expect entry.any(line => line.starts_with("  Reason: 4crn3.example imitates"))
 }
 
@@ -420,7 +421,7 @@ test "a name is reported once, for each contact that it matches with its parenth
   mailbox = "{name.text(part => "{part.written}")} <{written_address}"
   entry = describe(1, mail.read("From: {setting.before}{mailbox}{setting.after}\n"), office)
   expect (entry is none) == listed.is_empty()
-  lines = entry else return
+  lines = entry?.lines else return
   expect single_spaced(lines[1]) == "From: {listed[0]} <{address}>"
   expect lines[2..] == listed.map(text => "  Reason: borrows the name of the contact {text}")
 }
@@ -499,4 +500,36 @@ test "no Cyrillic, Greek or Armenian letter in a trusted domain passes as clean"
     message = mail.read("From: x@a{c}me.example\n")
     expect describe(1, message, office) is not none or warning(1, message, office) is not none
   }
+}
+
+// Returns what --near says about the senders in a From field.
+fn near_lines(from: Str) -> List<Text> {
+  office = contacts_file.parse(contacts)
+  entry = describe(1, mail.read("From: {from}\n"), office, NearIndex(office)) else return []
+  copy entry.lines[1..]
+}
+
+test "a near name is checked with its parentheses and without" {
+  expect near_lines("Ray, Bob (Accounts) <x@y>") == [
+    "  From: Ray, Bob <x@y>",
+    "  Near: the name resembles the contact Bob Ray (Accounts) <bob@acme.example>",
+  ]
+  expect near_lines("Jose (Sales) <x@y>")
+    == ["  From: Jose <x@y>", "  Near: the name resembles the contact José"]
+  expect near_lines("Bob Ray <x@y>").is_empty()
+}
+
+test "a contact who has a Reason gets no Near line, but another does" {
+  expect near_lines("The Bank (Ann Lee) <x@y>") == [
+    "  From: The Bank <x@y>",
+    "  Reason: borrows the name of the contact The Bank",
+    "  Near: the name resembles the contact Ann Lee <ann@acme.example>",
+  ]
+}
+
+test "a near miss can't add a line or an escape sequence" {
+  expect near_lines("=?utf-8?Q?Lee=0A__Reason=3A_=1B=5B2J_Ann?= <x@y>") == [
+    "  From: Lee\u{fffd}  Reason: \u{fffd}[2J Ann <x@y>",
+    "  Near: the name resembles the contact Ann Lee <ann@acme.example>",
+  ]
 }

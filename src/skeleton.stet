@@ -12,6 +12,12 @@ pub fn skeleton(domain: [Char]) -> List<Char> {
   reduced
 }
 
+// A domain is in lowercase and in one normal form already, but other text isn't. `shape` alone
+// would keep the case and the accent of a letter that doesn't look like ASCII.
+pub fn text_skeleton(text: Str) -> List<Char> {
+  skeleton(unicode.lower(unicode.nfd(text)).char_list())
+}
+
 pub proof fn skeleton_is_idempotent(domain: [Char]) {
   claim skeleton(skeleton(domain)) == skeleton(domain)
 }
