@@ -410,6 +410,37 @@ test "--near shows names that resemble a contact's" with scenarios {
   })
 }
 
+test "--near shows an address that resembles a contact's, or a name that holds one" with scenarios {
+  expected = near_miss(
+    1,
+    "ann@acme.example <x@e.example>",
+    "resembles ann@acme.example, an address of the contact Ann Lee",
+  )
+    + near_miss(
+      2,
+      "<ann.lee@horne.example>",
+      "resembles ann.lee@home.example, an address of the contact Ann Lee",
+    )
+    + near_miss(
+      3,
+      "Ann Lee <ann@acme.example> <x@e.example>",
+      "the name resembles the contact Ann Lee <ann@acme.example>",
+    )
+  with_tool(() => {
+    outcome = check_senders([
+      `"ann@acme.example" <x@e.example>`,
+      "ann.lee@horne.example",
+      `"Ann Lee <ann@acme.example>" <x@e.example>`,
+      `"joann@acme.example" <joann@acme.example>`,
+    ])
+    expect outcome == CommandResult {
+      exit_code: 1,
+      stdout: expected,
+      stderr: "lookalike: 4 messages, 0 suspicious, 3 near misses\n",
+    }
+  })
+}
+
 test "--near passes contacts, suppliers and senders who aren't close" with scenarios {
   with_tool(() => {
     outcome = check_senders([

@@ -1,20 +1,30 @@
 // Finds who a sender comes close to. That may be chance, so it's kept apart from the verdict.
-import ./address { Origin }
+import ./address { Address, Origin }
 import ./directory { Contact, Directory }
+import ./near_addresses { AddressIndex }
 import ./near_names { NameIndex }
 
+// Which of a contact's details a sender is near.
+pub type Detail = name | address(Address)
+pub data NearContact { contact: Contact, detail: Detail }
+
 // What a sender is near, in the order of the contacts file.
-pub data Resemblances { contacts: List<Contact> = [] }
+pub data Resemblances { contacts: List<NearContact> = [] }
 
 pub fn Resemblances.is_empty(self) -> Bool { @contacts.is_empty() }
 
 // The indexes give positions in the list, so that a check doesn't go through the whole office.
-pub type NearIndex { pub readonly contacts: List<Contact>, names: NameIndex }
+pub type NearIndex {
+  pub readonly contacts: List<Contact>,
+  names: NameIndex,
+  addresses: AddressIndex,
+}
 
 pub fn NearIndex.new(office: Directory) -> NearIndex {
   NearIndex {
     contacts: office.contacts,
     names: NameIndex(office.contacts.map(contact => contact.name)),
+    addresses: AddressIndex(office.contacts),
   }
 }
 
@@ -23,11 +33,17 @@ pub fn NearIndex.check(self, names: [Text], origin: Origin, office: Directory) -
   if office.is_contact(origin) { return Resemblances {} }
 
   impersonated = Set.of(office.check(names, origin).impersonated)
-  by_name = Set.of(names.flat_map(name => @names.find(name)))
   Resemblances {
-    contacts: by_name.keys()
-      .sorted()
-      .map(at => @contacts[at])
-      .filter(contact => not impersonated.has(contact)),
+    contacts: @contacts_near(names, origin).filter(near => not impersonated.has(near.contact)),
   }
+}
+
+fn NearIndex.contacts_near(self, names: [Text], origin: Origin) -> List<NearContact> {
+  by_name = Set.of(names.flat_map(name => @names.find(name)))
+  shown = @addresses.shown_by(names, origin)
+  Set.of(@addresses.owners(shown)).union(by_name).keys().sorted().filter_map(at => {
+    contact = @contacts[at]
+    detail: Detail = if by_name.has(at) { :name } else { :address(try shown.first_of(contact)) }
+    NearContact { contact, detail }
+  })
 }

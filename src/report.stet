@@ -5,7 +5,7 @@ import ./address { Domain }
 import ./confusions { Confusion }
 import ./directory { Contact, Directory }
 import ./mail { Doubt, Mail, Sender }
-import ./near { NearIndex, Resemblances }
+import ./near { NearContact, NearIndex, Resemblances }
 import ./skeleton { skeleton }
 
 // An entry that isn't suspicious is a near miss.
@@ -159,8 +159,11 @@ fn borrowed_name(contact: Contact) -> Text {
   "borrows the name of the contact {name_and_address(contact)}"
 }
 
-fn near_contact(contact: Contact) -> Text {
-  "the name resembles the contact {name_and_address(contact)}"
+fn near_contact(near: NearContact) -> Text {
+  match near.detail {
+    :name => "the name resembles the contact {name_and_address(near.contact)}"
+    :address(address) => "resembles {address.text()}, an address of the contact {near.contact.name}"
+  }
 }
 
 fn name_and_address(contact: Contact) -> Text {
