@@ -441,6 +441,87 @@ test "--near shows an address that resembles a contact's, or a name that holds o
   })
 }
 
+test "--near shows domains that resemble a trusted one" with scenarios {
+  cases = [
+    ("papermill.test", "papermill.example"),
+    ("mail.papermi11.example", "papermill.example"),
+    ("papermill-billing.example", "papermill.example"),
+    ("papermill.example.pay.test", "papermill.example"),
+    ("paper-mill.example", "papermill.example"),
+    ("papremill.example", "papermill.example"),
+    ("widgets.example", "widgets.co.uk"),
+    ("acne.example", "acme.example"),
+    ("ups.test", "ups.example"),
+  ]
+  var expected = ""
+  for at, (domain, trusted) in cases {
+    expected.add(
+      near_miss(at + 1, "<b@{domain}>", "{domain} resembles the trusted domain {trusted}")
+    )
+  }
+
+  with_tool(() => {
+    expect check_senders(cases.map(((domain, _)) => "b@{domain}")) == CommandResult {
+      exit_code: 1,
+      stdout: expected,
+      stderr: "lookalike: 9 messages, 0 suspicious, 9 near misses\n",
+    }
+  })
+}
+
+const near_report = """
+  Message 1: Hi
+    From: Ann Lee <ann@acm3.example>
+    Reason: borrows the name of the contact Ann Lee <ann@acme.example>
+    Reason: acm3.example imitates the trusted domain acme.example, with "3" for "e"
+    Near: acm3.example resembles the trusted domain acme.test
+
+  Message 2: Hi
+    From: Jose Ortiz and Ann Lee <x@acme-papermill.example>
+    Near: the name resembles the contact Ann Lee <ann@acme.example>
+    Near: the name resembles the contact José Ortiz <jose@papermill.example>
+    Near: acme-papermill.example resembles the trusted domain papermill.example
+    Near: acme-papermill.example resembles the trusted domain acme.example
+    Near: acme-papermill.example resembles the trusted domain acme.test
+
+  Message 3: Hi
+    From: Lee, Ann <temp@mail.acme.example>
+    Near: the name resembles the contact Ann Lee <ann@acme.example>
+    From: Ann Lee <x@e.example>
+    Reason: borrows the name of the contact Ann Lee <ann@acme.example>
+  """
+
+test "Near lines follow a sender's Reason lines, in the order of the file" with scenarios {
+  with_tool(() => {
+    outcome = check_senders([
+      `"Ann Lee" <ann@acm3.example>`,
+      `"Jose Ortiz and Ann Lee" <x@acme-papermill.example>`,
+      `"Lee, Ann" <temp@mail.acme.example>, "José Ortiz" <jose@papermill.example>, `
+        + `"Ann Lee" <x@e.example>`,
+    ])
+    expect outcome == CommandResult {
+      exit_code: 1,
+      stdout: "{near_report}\n\n",
+      stderr: "lookalike: 3 messages, 2 suspicious, 1 near miss\n",
+    }
+  })
+}
+
+test "a near domain that mixes alphabets is still listed" with scenarios {
+  with_tool(() => {
+    expect check_senders(["b@xn--ame-8qd.example"]) == CommandResult {
+      exit_code: 1,
+      stdout: near_miss(
+        1,
+        "<b@xn--ame-8qd.example>",
+        "a\u{4ab}me.example resembles the trusted domain acme.example",
+      ),
+      stderr: "lookalike: check message 1 by hand, as a sender's domain mixes alphabets: Hi\n"
+        + "lookalike: 1 message, 0 suspicious, 1 near miss, 1 to check by hand\n",
+    }
+  })
+}
+
 test "--near passes contacts, suppliers and senders who aren't close" with scenarios {
   with_tool(() => {
     outcome = check_senders([

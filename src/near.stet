@@ -1,7 +1,8 @@
 // Finds who a sender comes close to. That may be chance, so it's kept apart from the verdict.
-import ./address { Address, Origin }
+import ./address { Address, Domain, Origin }
 import ./directory { Contact, Directory }
 import ./near_addresses { AddressIndex }
+import ./near_domains { DomainIndex }
 import ./near_names { NameIndex }
 
 // Which of a contact's details a sender is near.
@@ -9,15 +10,16 @@ pub type Detail = name | address(Address)
 pub data NearContact { contact: Contact, detail: Detail }
 
 // What a sender is near, in the order of the contacts file.
-pub data Resemblances { contacts: List<NearContact> = [] }
+pub data Resemblances { contacts: List<NearContact> = [], domains: List<Domain> = [] }
 
-pub fn Resemblances.is_empty(self) -> Bool { @contacts.is_empty() }
+pub fn Resemblances.is_empty(self) -> Bool { @contacts.is_empty() and @domains.is_empty() }
 
-// The indexes give positions in the list, so that a check doesn't go through the whole office.
+// The indexes save a check from going through the whole office.
 pub type NearIndex {
   pub readonly contacts: List<Contact>,
   names: NameIndex,
   addresses: AddressIndex,
+  domains: DomainIndex,
 }
 
 pub fn NearIndex.new(office: Directory) -> NearIndex {
@@ -25,6 +27,7 @@ pub fn NearIndex.new(office: Directory) -> NearIndex {
     contacts: office.contacts,
     names: NameIndex(office.contacts.map(contact => contact.name)),
     addresses: AddressIndex(office.contacts),
+    domains: DomainIndex(office.trusted_domains),
   }
 }
 
@@ -32,9 +35,12 @@ pub fn NearIndex.new(office: Directory) -> NearIndex {
 pub fn NearIndex.check(self, names: [Text], origin: Origin, office: Directory) -> Resemblances {
   if office.is_contact(origin) { return Resemblances {} }
 
-  impersonated = Set.of(office.check(names, origin).impersonated)
+  verdict = office.check(names, origin)
+  (impersonated, imitated) = (Set.of(verdict.impersonated), Set.of(verdict.imitated))
+  domains = if origin.domain() is some(domain) { @domains.find(domain) } else { [] }
   Resemblances {
     contacts: @contacts_near(names, origin).filter(near => not impersonated.has(near.contact)),
+    domains: domains.filter(trusted => not imitated.has(trusted)),
   }
 }
 

@@ -123,7 +123,7 @@ fn describe_sender(sender: Sender, office: Directory, near: NearIndex?) -> List<
   spec found = office.check(sender.names(), sender.origin)
   spec alike = resemblances(sender, office, near)
   spec reasons = found.impersonated.size + found.imitated.size
-  spec findings = reasons + alike.contacts.size
+  spec findings = reasons + alike.contacts.size + alike.domains.size
   claim result.size == if findings == 0 { 0 } else { 1 + findings }
   claim every at, contact in found.impersonated {
     result[1 + at] == "  Reason: {borrowed_name(contact)}"
@@ -136,6 +136,11 @@ fn describe_sender(sender: Sender, office: Directory, near: NearIndex?) -> List<
 
   claim every at, contact in alike.contacts {
     result[1 + reasons + at] == "  Near: {near_contact(contact)}"
+  }
+
+  claim every at, trusted in alike.domains {
+    sender.origin.domain() is some(domain)
+      and result[1 + reasons + alike.contacts.size + at] == "  Near: {near_domain(domain, trusted)}"
   }
 
   verdict = office.check(sender.names(), sender.origin)
@@ -151,6 +156,9 @@ fn describe_sender(sender: Sender, office: Directory, near: NearIndex?) -> List<
   }
 
   for contact in resembled.contacts { lines.push("  Near: {near_contact(contact)}") }
+  if sender.origin.domain() is some(domain) {
+    for trusted in resembled.domains { lines.push("  Near: {near_domain(domain, trusted)}") }
+  }
 
   lines
 }
@@ -164,6 +172,10 @@ fn near_contact(near: NearContact) -> Text {
     :name => "the name resembles the contact {name_and_address(near.contact)}"
     :address(address) => "resembles {address.text()}, an address of the contact {near.contact.name}"
   }
+}
+
+fn near_domain(domain: Domain, trusted: Domain) -> Text {
+  "{domain.text()} resembles the trusted domain {trusted.text()}"
 }
 
 fn name_and_address(contact: Contact) -> Text {

@@ -527,6 +527,13 @@ test "a contact who has a Reason gets no Near line, but another does" {
   ]
 }
 
+test "a near name or domain is shown even if the rest of the address can't be read" {
+  expect near_lines(`Lee Ann <"a"b@acme.test>`)[1..] == [
+    "  Near: the name resembles the contact Ann Lee <ann@acme.example>",
+    "  Near: acme.test resembles the trusted domain acme.example",
+  ]
+}
+
 test "a near miss can't add a line or an escape sequence" {
   expect near_lines("=?utf-8?Q?Lee=0A__Reason=3A_=1B=5B2J_Ann?= <x@y>") == [
     "  From: Lee\u{fffd}  Reason: \u{fffd}[2J Ann <x@y>",
