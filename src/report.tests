@@ -244,13 +244,18 @@ fn Fragment.bytes(self) -> List<u8> {
   }
 }
 
-// Checks rules 6 and 7 on a message that starts with this From field.
+fn reasons_in(lines: [Text]) -> List<Text> { lines.filter(line => line.starts_with("  Reason: ")) }
+
+// Checks rules 6, 7 and 11 on a message that starts with this From field.
 fn expect_safe_outcome(from: [u8]) {
   message = mail.read(concat(["From: ", from, "\n\nBody\n"]))
   entry = describe(1, message, contacts_file.parse(contacts))?.lines
   by_hand = warned(message)
   if by_hand is none { expect from.has('@') and not message.senders.is_empty() }
-  for line in (entry else []) + [by_hand else ""] {
+  office = contacts_file.parse(contacts)
+  with_near = describe(1, message, office, NearIndex(office))?.lines else []
+  expect reasons_in(with_near) == reasons_in(entry else [])
+  for line in (entry else []) + with_near + [by_hand else ""] {
     expect line.chars.all(c => not c.is_unsafe_to_print())
   }
 }
