@@ -119,6 +119,16 @@ fn main() -> u8 {
       and checked_against == parsed
   }
 
+  // Near misses are looked for just when they were asked for, and in the same office.
+  claim before check_mbox(_, checked_against, wanted) {
+    last cli.read<Options> returned chosen
+      and (wanted is not none) == chosen.near
+      and if wanted is some(index) {
+        index.contacts == checked_against.contacts
+          and index.trusted_domains == checked_against.trusted_domains
+      }
+  }
+
   options = cli.read<Options>("lookalike") catch e { return cli.report(e) }
   office = contacts_file.parse(io.read(options.contacts.path())) catch e {
     return match e {

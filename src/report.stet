@@ -125,6 +125,12 @@ fn describe_sender(sender: Sender, office: Directory, near: NearIndex?) -> List<
   spec reasons = found.impersonated.size + found.imitated.size
   spec findings = reasons + alike.contacts.size + alike.domains.size
   claim result.size == if findings == 0 { 0 } else { 1 + findings }
+  claim if not office.is_contact(sender.origin)
+      and (office.has_name(sender.name)
+        or any whole in sender.whole_names { office.has_name(whole) }) {
+    found.is_flagged()
+  }
+
   claim every at, contact in found.impersonated {
     result[1 + at] == "  Reason: {borrowed_name(contact)}"
   }
