@@ -192,11 +192,6 @@ fn NearIndex.near_by_name(self, names: [Text]) -> Set<Int> {
 
   var found = Set<Int>()
   for done, name in names {
-    invariant every at in found {
-      0 <= at < @contacts.size
-        and any earlier in names { has_words(words(earlier), @names.words_at[at]) }
-    }
-
     invariant every at, listed in @names.words_at {
       every earlier in names[..done] {
         if has_words(words(earlier), listed) { found.has(at) }

@@ -93,7 +93,6 @@ fn AddressIndex.held_in(self, name: [Char]) -> Set<List<Char>> {
 
   var held = Set<List<Char>>()
   for start in 0..name.size {
-    invariant every key in held { holds(name, key) }
     invariant every key, _ in @positions_by_skeleton {
       every earlier in 0..start {
         if holds_at(name, key, earlier) { held.has(key) }

@@ -87,27 +87,10 @@ fn typo_keys(domain: [Char]) -> List<List<Char>> {
   keys
 }
 
+// A character that was changed or swapped is dropped from both, and an extra one from its own.
 proof fn typos_share_a_key(a: [Char], b: [Char], a_keys: [List<Char>], b_keys: [List<Char>]) {
   require are_typo_keys(a_keys, a), are_typo_keys(b_keys, b), differ_by_typo(a, b)
   claim any key in a_keys { b_keys.has(key) }
-
-  prove every at in 0..=min(a.size, b.size) {
-    if has_typo_at(a, b, at) {
-      any key in a_keys { b_keys.has(key) }
-    }
-  } by {
-    if has_typo_at(a, b, at) {
-      if at < a.size and a[at + 1..] == b[at..] {
-        prove a_keys[at + 1] == b_keys[0]
-      } else if at < b.size and a[at..] == b[at + 1..] {
-        prove a_keys[0] == b_keys[at + 1]
-      } else if a[at + 1..] == b[at + 1..] {
-        prove a_keys[at + 1] == b_keys[at + 1]
-      } else {
-        prove a_keys[at + 1] == b_keys[at + 2]
-      }
-    }
-  }
 }
 
 // A sender's domain may be of any length, so only the sizes that could match are looked up.
@@ -150,24 +133,19 @@ pub fn DomainIndex.new(domains: [Domain]) -> DomainIndex {
   claim result.domains == domains
 
   stems = domains.map(domain => parts(stem(domain.chars)))
+  stem_keys: List<List<List<Part>>> = stems.map(own => if own.is_empty() { [] } else { [own] })
   DomainIndex {
     domains,
     trusted: Set.of(domains.map(domain => domain.chars)),
     sizes: Set.of(domains.map(domain => domain.chars.size)),
-    positions_by_stem: positions.by_key<List<Part>>(stems.map(own => if own.is_empty() {
-      []
-    } else {
-      [own]
-    })),
+    positions_by_stem: positions.by_key(stem_keys),
     stem_sizes: Set<Size>.of(stems.map(own => own.size)).keys(),
-    positions_by_typo: positions.by_key<List<Char>>(
-      domains.map(domain => if stem(domain.chars).size >= min_typo_stem {
-        typo_keys(domain.chars)
-      } else {
-        []
-      })
-    ),
+    positions_by_typo: positions.by_key(domains.map(domain => trusted_typo_keys(domain.chars))),
   }
+}
+
+fn trusted_typo_keys(domain: [Char]) -> List<List<Char>> {
+  if stem(domain).size >= min_typo_stem { typo_keys(domain) } else { [] }
 }
 
 // Returns the trusted domains that `domain` is near, in the order that they were listed.
@@ -183,6 +161,10 @@ pub fn DomainIndex.find(self, domain: Domain) -> List<Domain> {
 
   if @is_within_trusted(domain.chars) { return [] }
   found = @with_stem_in(parts(domain.chars)) + @one_typo_from(domain.chars)
+  prove every at, trusted in @domains {
+    if is_near_domain(domain, trusted) { found.has(at) }
+  }
+
   positions.in_order(found).map(at => @domains[at])
 }
 

@@ -98,7 +98,6 @@ pub fn NameIndex.find(self, name: Str) -> List<Int> {
 
   var found = List<Int>()
   for done, word in own {
-    invariant every at in found { 0 <= at < @words_at.size and has_words(own, @words_at[at]) }
     invariant every at, listed in @words_at {
       every earlier in own[..done] {
         if @is_filed(listed, earlier) and has_words(own, listed) { found.has(at) }

@@ -3,7 +3,7 @@ import printf
 import unicode
 import ./address { Domain }
 import ./confusions { Confusion }
-import ./directory { Contact, Directory }
+import ./directory { Contact, Directory, Verdict }
 import ./mail { Doubt, Mail, Sender }
 import ./near { NearContact, NearIndex, Resemblances }
 import ./skeleton { skeleton }
@@ -118,40 +118,39 @@ fn printable(line: Str) -> Text {
 fn subject(message: Mail) -> Text { message.subject else "(no subject)" }
 
 fn describe_sender(sender: Sender, office: Directory, near: NearIndex?) -> List<Text> {
-  // After the From line comes one line for each reason in the verdict, then one for each
-  // resemblance, and nothing else. A sender with neither gets no lines.
+  // Near lines only add to a sender's other lines, and a sender with nothing found gets no lines.
   spec found = office.check(sender.names(), sender.origin)
   spec alike = resemblances(sender, office, near)
-  spec reasons = found.impersonated.size + found.imitated.size
-  spec findings = reasons + alike.contacts.size + alike.domains.size
-  claim result.size == if findings == 0 { 0 } else { 1 + findings }
+  claim result.is_empty() == (not found.is_flagged() and alike.is_empty())
+  claim result.is_empty()
+    or result == from_and_reasons(sender, office, found) + near_lines(sender, alike)
   claim if not office.is_contact(sender.origin)
       and (office.has_name(sender.name)
         or any whole in sender.whole_names { office.has_name(whole) }) {
     found.is_flagged()
   }
 
-  claim every at, contact in found.impersonated {
-    result[1 + at] == "  Reason: {borrowed_name(contact)}"
-  }
-
-  claim every at, trusted in found.imitated {
-    sender.origin.domain() is some(domain)
-      and result[1 + found.impersonated.size + at] == "  Reason: {imitation(domain, trusted)}"
-  }
-
-  claim every at, contact in alike.contacts {
-    result[1 + reasons + at] == "  Near: {near_contact(contact)}"
-  }
-
-  claim every at, trusted in alike.domains {
-    sender.origin.domain() is some(domain)
-      and result[1 + reasons + alike.contacts.size + at] == "  Near: {near_domain(domain, trusted)}"
-  }
-
   verdict = office.check(sender.names(), sender.origin)
   resembled = resemblances(sender, office, near)
   if not verdict.is_flagged() and resembled.is_empty() { return [] }
+  from_and_reasons(sender, office, verdict) + near_lines(sender, resembled)
+}
+
+fn from_and_reasons(sender: Sender, office: Directory, verdict: Verdict) -> List<Text> {
+  proved require every trusted in verdict.imitated {
+    sender.origin.domain() is some(domain) and skeleton(domain.chars) == skeleton(trusted.chars)
+  }
+
+  // After the From line comes one line for each reason in the verdict, and nothing else.
+  claim result.size == 1 + verdict.impersonated.size + verdict.imitated.size
+  claim every at, contact in verdict.impersonated {
+    result[1 + at] == "  Reason: {borrowed_name(contact)}"
+  }
+
+  claim every at, trusted in verdict.imitated {
+    sender.origin.domain() is some(domain)
+      and result[1 + verdict.impersonated.size + at] == "  Reason: {imitation(domain, trusted)}"
+  }
 
   name = sender.whole_names.first_where(whole => office.has_name(whole)) else sender.name
   shown_name = if name.is_empty() { "" } else { "{name} " }
@@ -161,9 +160,23 @@ fn describe_sender(sender: Sender, office: Directory, near: NearIndex?) -> List<
     for trusted in verdict.imitated { lines.push("  Reason: {imitation(domain, trusted)}") }
   }
 
-  for contact in resembled.contacts { lines.push("  Near: {near_contact(contact)}") }
+  lines
+}
+
+fn near_lines(sender: Sender, alike: Resemblances) -> List<Text> {
+  proved require alike.domains.is_empty() or sender.origin.domain() is not none
+
+  // There's one line for each resemblance, with contacts first, and nothing else.
+  claim result.size == alike.contacts.size + alike.domains.size
+  claim every at, contact in alike.contacts { result[at] == "  Near: {near_contact(contact)}" }
+  claim every at, trusted in alike.domains {
+    sender.origin.domain() is some(domain)
+      and result[alike.contacts.size + at] == "  Near: {near_domain(domain, trusted)}"
+  }
+
+  var lines = alike.contacts.map(contact => "  Near: {near_contact(contact)}")
   if sender.origin.domain() is some(domain) {
-    for trusted in resembled.domains { lines.push("  Near: {near_domain(domain, trusted)}") }
+    for trusted in alike.domains { lines.push("  Near: {near_domain(domain, trusted)}") }
   }
 
   lines

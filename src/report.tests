@@ -508,24 +508,24 @@ test "no Cyrillic, Greek or Armenian letter in a trusted domain passes as clean"
 }
 
 // Returns what --near says about the senders in a From field.
-fn near_lines(from: Str) -> List<Text> {
+fn shown_with_near(from: Str) -> List<Text> {
   office = contacts_file.parse(contacts)
   entry = describe(1, mail.read("From: {from}\n"), office, NearIndex(office)) else return []
   copy entry.lines[1..]
 }
 
 test "a near name is checked with its parentheses and without" {
-  expect near_lines("Ray, Bob (Accounts) <x@y>") == [
+  expect shown_with_near("Ray, Bob (Accounts) <x@y>") == [
     "  From: Ray, Bob <x@y>",
     "  Near: the name resembles the contact Bob Ray (Accounts) <bob@acme.example>",
   ]
-  expect near_lines("Jose (Sales) <x@y>")
+  expect shown_with_near("Jose (Sales) <x@y>")
     == ["  From: Jose <x@y>", "  Near: the name resembles the contact José"]
-  expect near_lines("Bob Ray <x@y>").is_empty()
+  expect shown_with_near("Bob Ray <x@y>").is_empty()
 }
 
 test "a contact who has a Reason gets no Near line, but another does" {
-  expect near_lines("The Bank (Ann Lee) <x@y>") == [
+  expect shown_with_near("The Bank (Ann Lee) <x@y>") == [
     "  From: The Bank <x@y>",
     "  Reason: borrows the name of the contact The Bank",
     "  Near: the name resembles the contact Ann Lee <ann@acme.example>",
@@ -533,14 +533,14 @@ test "a contact who has a Reason gets no Near line, but another does" {
 }
 
 test "a near name or domain is shown even if the rest of the address can't be read" {
-  expect near_lines(`Lee Ann <"a"b@acme.test>`)[1..] == [
+  expect shown_with_near(`Lee Ann <"a"b@acme.test>`)[1..] == [
     "  Near: the name resembles the contact Ann Lee <ann@acme.example>",
     "  Near: acme.test resembles the trusted domain acme.example",
   ]
 }
 
 test "a near miss can't add a line or an escape sequence" {
-  expect near_lines("=?utf-8?Q?Lee=0A__Reason=3A_=1B=5B2J_Ann?= <x@y>") == [
+  expect shown_with_near("=?utf-8?Q?Lee=0A__Reason=3A_=1B=5B2J_Ann?= <x@y>") == [
     "  From: Lee\u{fffd}  Reason: \u{fffd}[2J Ann <x@y>",
     "  Near: the name resembles the contact Ann Lee <ann@acme.example>",
   ]
