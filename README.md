@@ -16,11 +16,14 @@ One of the three messages that this prints is:
 
 Give `-` for the mbox to read standard input. Messages that have to be checked by hand are listed on
 standard error, and a count of the messages follows. The exit code is 0 if all of the mail is clean,
-1 if any is suspicious or has to be checked by hand, and 2 if the check couldn't finish.
+1 if any is suspicious, is a near miss or has to be checked by hand, and 2 if the check couldn't
+finish.
 
 Each message is held in memory whole, and a From field has no size limit, since mail servers limit
 headers. A 10 MB field of short addresses takes about 1.1 GB of memory, and one that was made to be
-costly took 4 GB. If memory runs out, the rest of the mail isn't checked.
+costly took 4 GB. If memory runs out, the rest of the mail isn't checked. With `--near` and an office
+of 5,000 contacts and domains, 100,000 messages take about 2 seconds, and a 10 MB name that was made
+to be costly took half a minute.
 
 ## The contacts file
 It's JSON, and only `verified_alternates` may be left out.
@@ -47,6 +50,38 @@ and `i`, and so on), `rn` to `m`, `vv` to `w` and `cl` to `d`, and Cyrillic, Gre
 letters to the Latin ones that they resemble. Punycode (`xn--…`) is decoded first. The list is in
 src/skeleton.stet. It's chosen by hand, and is smaller than Unicode's list of confusables.
 
+## Near misses
+    tmp/lookalike --near example/contacts.json example/inbox.mbox
+
+`--near` also shows senders who only come close. They may be honest, so a message with Near lines
+and no Reason is counted as a *near miss*, and not as suspicious. The example has none, but one
+looks like this:
+
+    Message 7: Invoice 115
+      From: Lee, Ann <billing@papermil.example>
+      Near: the name resembles the contact Ann Lee <ann@acme.example>
+      Near: papermil.example resembles the trusted domain papermill.example
+
+Each sender whose address isn't a contact's or a verified alternate gets three more checks.
+- **A name** is near a contact's if it has all of that contact's words, in any order, among any
+  others. Words are runs of letters and digits, and match if their skeletons do. Initials and repeats
+  don't count. If the contact has one word, the name must have no other, and if they have none,
+  nothing is near. Names are checked with their parentheses and without.
+- **An address** of a contact's, or an alternate, is near if the sender's whole address has its
+  skeleton, or if the name's skeleton holds that with no letter directly before or after.
+- **A domain** is near a trusted one if it has that one's *stem*, which is what's left without the
+  last label and then without `.co`, `.com` or `.org`. Skeletons are cut at dots and hyphens, and the
+  stem's parts have to come in a row, as in `mail.papermi11.example` or `papermill-billing.test`. If
+  the stem has four characters or more, a domain is also near if it's one typo from the whole trusted
+  domain: a character added, dropped or changed, or two neighbors swapped. A trusted domain of one
+  label has no stem, so nothing is near it. A trusted domain or its subdomain is near no domain.
+
+To quiet an honest near miss, confirm it by some other route than mail, and edit the contacts file.
+- **For a person,** add the address to that contact's `verified_alternates`, or add the sender as a
+  contact of their own. Mail from that address is then never flagged or shown, whatever its name.
+- **For a domain,** add it to `trusted_domains`. That covers its subdomains too, but its senders'
+  names and addresses are still checked.
+
 ## What's listed to be checked by hand
 - **A sender that can't be read,** as when the From field is missing or malformed. A forgery
   such as `Ann Lee x@y` or the group `Ann Lee: x@y;` is only listed, with no entry in the report.
@@ -60,7 +95,8 @@ src/skeleton.stet. It's chosen by hand, and is smaller than Unicode's list of co
   contact's address, a trusted domain, or a domain that's reported as imitating one.
 
 ## What still passes as clean
-Exit code 0 means that none of the rules above applied. These forgeries get past all of them.
+Exit code 0 means that none of the rules above applied. Without `--near`, these forgeries get past
+all of them.
 - **Any mail from a contact's address or verified alternate,** even with another contact's name.
 - **A name that isn't quite a contact's:** "Ann Lee" with a Cyrillic A or an invisible character,
   "Lee, Ann", `'Ann Lee'`, "YILMAZ" for "Yılmaz", or a name that is or holds Ann's address.
@@ -77,6 +113,19 @@ Exit code 0 means that none of the rules above applied. These forgeries get past
 - **A hidden message with no doubtful line.** After an odd separator, it may have no From field,
   write it as `From :`, or have it after an empty line or a lone CR.
 
+`--near` shows most of the names and domains in that list. It doesn't help with mail from a contact's
+address, an address outside the brackets or a hidden message, and these get past it too:
+- **A name with a word missing, misspelled, joined or split:** "A. Lee", "Anne Lee", "AnnLee" or
+  "A n n Lee". So does "Accounts Payable" for the contact "Accounts", a name that's only in a
+  comment after `Bob <x@y>`, and one with a circled letter or an unlisted lookalike. Greek capitals
+  are compared in lowercase, where Ν is ν and passes for v.
+- **An address with another skeleton,** such as `ann.lee@hone.example` or `ann.lee@freemail.example`.
+  In a name, one gets past if it's reworded or in Punycode, or touches a letter, a digit or `|`.
+- **A stem that's joined to more,** as in `papermillbilling.example` or `papermill_billing.example`.
+- **A typo with any other change,** as in `papermil.test`, `mail.papermil.example` or
+  `paprmil.example`, and a typo in a short stem, such as `usps.example` for `ups.example`.
+- **Any subdomain of a trusted domain,** even if strangers can register one there.
+
 ## What's proved
 Once a sender's name and address have been read, these hold for any contacts and trusted domains:
 - A sender whose address is a contact's address or verified alternate is never flagged.
@@ -87,13 +136,20 @@ Once a sender's name and address have been read, these hold for any contacts and
 - Any sender who isn't a contact is flagged if their name folds to a contact's in either of those
   ways, or if their domain isn't trusted and has a trusted one's skeleton. That holds even if the
   rest of the address can't be read.
-- A message gets an entry in the report exactly when one of its senders is flagged. It gets a
-  warning if it has no sender, one whose address can't be read, or a stranger whose name is found
-  not to have been decoded.
+- A message is found to be suspicious exactly when one of its senders is flagged, with `--near` or
+  without. It gets an entry exactly when one is flagged or, with `--near`, is near something.
+- A message gets a warning if it has no sender, one whose address can't be read, or a stranger whose
+  name is found not to have been decoded.
 - A stranger whose domain isn't trusted, and is found to mix alphabets, is flagged or gets a warning.
 - An entry has a line for each contact and each trusted domain that any of its senders is flagged
   for, and gives no other reason.
 - No line of an entry or a warning holds a line break or another control character.
+
+With `--near`, once names have been cut into words, and domains into stems and parts:
+- A contact's address or verified alternate never gets a Near line.
+- Any other sender gets a Near line for just those contacts and trusted domains that they're near by
+  the rules above, and have no Reason for.
+- A sender's Near lines follow their Reason lines, which are the same as without the option.
 
 It's also proved that:
 - Reducing a skeleton again changes nothing.
@@ -101,8 +157,9 @@ It's also proved that:
   the rule above, and then it gets a warning.
 - Every message that the mbox reader returns is judged against the contacts that were read, and its
   entry and warning are printed, unless the check fails. Once its command line has been accepted, it
-  exits with 0 only if it reached the end of the mbox with no sender flagged and no warning.
-- No index, sum or division in this program's own code can crash it, apart from two counts that would
+  exits with 0 only if it reached the end of the mbox with no sender flagged, no near miss if
+  `--near` was given, and no warning.
+- No index, sum or division in this program's own code can crash it, apart from counts that would
   have to pass 2^63. Reading an address, judging a sender and wording the report can't panic in a
   library either.
 - Reading a message's header and describing it always come to an end. How soon isn't proved.
@@ -122,8 +179,11 @@ The proofs take it that the claims of Stet's libraries hold, and that memory doe
   tried in a trusted domain.
 - Which spellings are the same address or domain, how names are folded, and which characters
   look alike. The tests have their own copy of the list of lookalikes, so change both together.
+- Cutting a name into words and a domain into its stem and parts, and the skeleton of a name or an
+  address. The order of Near lines, that a contact gets only one, and which one that is. Drawn
+  offices and senders are compared with a slow model of those rules.
 - Finding the confused characters, the report's wording and numbering, which of several warnings is
-  given, and the summary.
+  given, and the summary with its counts.
 - That sound mail gets no warning and exits with 0, that a wrong command line doesn't, and which of
   the exit codes 1 and 2 is given.
 - That it copes with a large office, a 300 MB message and hostile headers.
