@@ -52,6 +52,11 @@ pub fn AddressIndex.new(contacts: [Contact]) -> AddressIndex {
 }
 
 pub fn all_addresses(contact: Contact) -> List<Address> {
+  claim every address: Address {
+    result.has(address)
+      == (contact.addresses.has(address) or contact.verified_alternates.has(address))
+  }
+
   contact.addresses + contact.verified_alternates
 }
 

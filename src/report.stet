@@ -62,6 +62,9 @@ pub fn describe(number: Int, message: Mail, office: Directory, near: NearIndex? 
 }
 
 pub fn resemblances(sender: Sender, office: Directory, near: NearIndex?) -> Resemblances {
+  claim if near is none { result.is_empty() }
+  claim if near is some(given) { result == given.check(sender.names(), sender.origin, office) }
+
   index = near else return Resemblances {}
   index.check(sender.names(), sender.origin, office)
 }
