@@ -107,7 +107,6 @@ fn AddressIndex.held_in(self, name: [Char]) -> Set<List<Char>> {
     if has_letter_at(name, start - 1) { continue }
     spec before = held
     for tried, size in @sizes {
-      invariant every key in held { before.has(key) or holds_at(name, key, start) }
       invariant every key in before { held.has(key) }
       invariant every key, _ in @positions_by_skeleton {
         if holds_at(name, key, start) and @sizes[..tried].has(key.size) { held.has(key) }
