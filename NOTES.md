@@ -1,11 +1,13 @@
 # Notes
 
 ## Open questions about the spec
-None.
+- Is mail from a contact's address still exempt if its Reply-To is a forgery? It's taken not to be.
+  SPEC.md exempts the sender, who still gets no Reason, but a From address is easy to forge, and a
+  stranger in Reply-To must never pass as clean. So the message is reported, for its reply address.
 
 ## Rules that must always hold
-1. Mail from one of a contact's addresses or verified alternates is never flagged, whatever name it
-   uses.
+1. A sender or reply address that's one of a contact's addresses or verified alternates is never
+   flagged, whatever name it uses.
 2. Reducing a skeleton again changes nothing.
 3. A domain is said to imitate a trusted one only if their skeletons are equal and they differ.
 4. A name is said to be borrowed only if it's a contact's name, apart from case and spacing, and the
@@ -20,6 +22,9 @@ None.
 11. `--near` only adds. Every Reason line, every warning and the count of suspicious messages are as
     without it.
 12. A contact's address or verified alternate never gets a Near line.
+13. A stranger in Reply-To who uses a contact's name, or a lookalike of a trusted domain, never
+    passes as clean, whoever the sender is.
+14. Nothing in Reply-To excuses a sender.
 
 ## Other rules
 - A trusted domain is never said to imitate another, even if the two look alike.
@@ -33,7 +38,7 @@ None.
 - Before the @, only ASCII case, quotes and escapes are ignored. `"Ann"@` is `ann@`, but `ann+bills@`
   and `a.nn@` aren't.
 - A skeleton is made from the domain in lowercase, so the capital I in `paypaI.com` is reported as "i".
-- Every sender in every From field is checked. Reply-To, Sender and the mbox's own From line aren't.
+- Every sender in every From field is checked. Sender, Cc and the mbox's own From line aren't.
 - A sender with no name is named by its first comment that isn't blank: `ann@x.example (Ann Lee)`.
   Otherwise a comment counts as a space, so `Ann(x)Lee` is "Ann Lee".
 - A name is also checked with all of its comments before the `<`, as they're written. If that's a
@@ -56,18 +61,32 @@ None.
 - A body starts after the first empty line, and ends at the next separator that's recognized. Only LF
   or CR LF ends one of its lines, and a line of spaces isn't empty.
 - A message gets one warning at most. A sender that can't be read comes first, then a doubtful line,
-  and then a domain that mixes alphabets.
+  then a sender's domain that mixes alphabets, and last a doubtful Reply-To field.
 - For mixed alphabets, only an ASCII dot ends a label, and a letter's alphabet is its Unicode script.
   A subdomain of a trusted domain isn't exempt, and nor is a stranger at a contact's domain.
 - Messages are numbered from 1, in the order of the file.
 - A tab is printed as a space, and any other control character as U+FFFD.
+
+In Reply-To:
+- Every address in every Reply-To field is read, checked and printed by the rules for a sender.
+- Reply-To lines follow all of the senders' lines, in the header's order. An entry that has one shows
+  every sender's From line, so a sender who's read in two ways gets two.
+- A reply address is skipped if its name and address are letter for letter one sender's. Quotes and
+  encoded words in the name are decoded first. Case, comments before the `<` and the spelling of the
+  address, such as Punycode, all count.
+- It isn't skipped if that would hide a contact's name. That takes parentheses that are quoted only
+  in From: `Ann Lee (Sales)` is also checked as "Ann Lee", and `"Ann Lee (Sales)"` isn't.
+- A Reply-To field is doubtful for whatever gets a From field listed, even if its addresses are
+  skipped, unless it's missing or has only ASCII space. So a lone comment or comma is doubtful, and
+  so are `<>` and `undisclosed-recipients:;`.
 
 With `--near`:
 - A sender's Near lines follow its Reason lines: contacts first and then domains, each in the order
   of the contacts file. A contact or trusted domain that has a Reason for that sender gets none.
 - A contact gets one Near line at most for each sender: the name's, or else that of the first near
   address, with alternates last.
-- The From line is the usual one, so it leaves out a comment even if that's what was near.
+- A sender or reply address with Near lines and no Reason is printed with its comments before the
+  `<`, whatever was near. If they can be read in two charsets, the Content-Type's is used.
 - Letters and digits are Unicode's, in any script, and a vowel sign such as Hindi's is part of its
   word. Anything else ends a word, including `'`, `|` and a circled letter.
 - An initial is found before its skeleton is made. So `M` and `É` are initials, but a lone digit, a
