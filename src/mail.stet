@@ -10,6 +10,8 @@ pub data Sender { name: Text, whole_names: List<Text> = [], written_address: Tex
 
 pub fn Sender.names(self) -> List<Text> { @whole_names + [@name] }
 
+pub fn Sender.whole_name(self) -> Text { @whole_names.first() else @name }
+
 pub fn Sender.has_undecoded_name(self) -> Bool {
   is_undecoded(@name) or @whole_names.any(name => is_undecoded(name))
 }

@@ -125,8 +125,17 @@ fn describe_sender(sender: Sender, office: Directory, near: NearIndex?) -> List<
   spec found = office.check(sender.names(), sender.origin)
   spec alike = resemblances(sender, office, near)
   claim result.is_empty() == (not found.is_flagged() and alike.is_empty())
-  claim result.is_empty()
-    or result == from_and_reasons(sender, office, found) + near_lines(sender, alike)
+  claim if found.is_flagged() {
+    result
+      == [address_line(sender, usual_name(sender, office))]
+        + reason_lines(sender, found)
+        + near_lines(sender, alike)
+  }
+
+  claim if not found.is_flagged() and not alike.is_empty() {
+    result == [address_line(sender, sender.whole_name())] + near_lines(sender, alike)
+  }
+
   claim if not office.is_contact(sender.origin)
       and (office.has_name(sender.name)
         or any whole in sender.whole_names { office.has_name(whole) }) {
@@ -136,29 +145,39 @@ fn describe_sender(sender: Sender, office: Directory, near: NearIndex?) -> List<
   verdict = office.check(sender.names(), sender.origin)
   resembled = resemblances(sender, office, near)
   if not verdict.is_flagged() and resembled.is_empty() { return [] }
-  from_and_reasons(sender, office, verdict) + near_lines(sender, resembled)
+
+  // A near miss keeps its comments, since those may be what's near.
+  name = if verdict.is_flagged() { usual_name(sender, office) } else { sender.whole_name() }
+  [address_line(sender, name)] + reason_lines(sender, verdict) + near_lines(sender, resembled)
 }
 
-fn from_and_reasons(sender: Sender, office: Directory, verdict: Verdict) -> List<Text> {
+// Comments are left out, unless they make it a contact's name.
+fn usual_name(sender: Sender, office: Directory) -> Text {
+  sender.whole_names.first_where(whole => office.has_name(whole)) else sender.name
+}
+
+fn address_line(sender: Sender, name: Str) -> Text {
+  shown_name = if name.is_empty() { "" } else { "{name} " }
+  "  From: {shown_name}<{sender.written_address}>"
+}
+
+fn reason_lines(sender: Sender, verdict: Verdict) -> List<Text> {
   proved require every trusted in verdict.imitated {
     sender.origin.domain() is some(domain) and skeleton(domain.chars) == skeleton(trusted.chars)
   }
 
-  // After the From line comes one line for each reason in the verdict, and nothing else.
-  claim result.size == 1 + verdict.impersonated.size + verdict.imitated.size
+  // There's one line for each reason in the verdict, and nothing else.
+  claim result.size == verdict.impersonated.size + verdict.imitated.size
   claim every at, contact in verdict.impersonated {
-    result[1 + at] == "  Reason: {borrowed_name(contact)}"
+    result[at] == "  Reason: {borrowed_name(contact)}"
   }
 
   claim every at, trusted in verdict.imitated {
     sender.origin.domain() is some(domain)
-      and result[1 + verdict.impersonated.size + at] == "  Reason: {imitation(domain, trusted)}"
+      and result[verdict.impersonated.size + at] == "  Reason: {imitation(domain, trusted)}"
   }
 
-  name = sender.whole_names.first_where(whole => office.has_name(whole)) else sender.name
-  shown_name = if name.is_empty() { "" } else { "{name} " }
-  var lines: List<Text> = ["  From: {shown_name}<{sender.written_address}>"]
-  for contact in verdict.impersonated { lines.push("  Reason: {borrowed_name(contact)}") }
+  var lines = verdict.impersonated.map(contact => "  Reason: {borrowed_name(contact)}")
   if sender.origin.domain() is some(domain) {
     for trusted in verdict.imitated { lines.push("  Reason: {imitation(domain, trusted)}") }
   }

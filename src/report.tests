@@ -516,12 +516,23 @@ fn shown_with_near(from: Str) -> List<Text> {
 
 test "a near name is checked with its parentheses and without" {
   expect shown_with_near("Ray, Bob (Accounts) <x@y>") == [
-    "  From: Ray, Bob <x@y>",
+    "  From: Ray, Bob (Accounts) <x@y>",
     "  Near: the name resembles the contact Bob Ray (Accounts) <bob@acme.example>",
   ]
   expect shown_with_near("Jose (Sales) <x@y>")
-    == ["  From: Jose <x@y>", "  Near: the name resembles the contact José"]
+    == ["  From: Jose (Sales) <x@y>", "  Near: the name resembles the contact José"]
   expect shown_with_near("Bob Ray <x@y>").is_empty()
+}
+
+test "a near miss is printed with the comments before its <, whatever was near" {
+  (from, shown) = each(
+    ("Payroll (Ann Lee) <x@y>", "Payroll (Ann Lee) <x@y>"),
+    ("(Ann) Pay(roll) (Lee (HR)) <x@y> (after)", "(Ann) Pay(roll) (Lee (HR)) <x@y>"),
+    ("Payroll (=?utf-8?q?Ann=0ALee?=) <x@y>", "Payroll (Ann\u{fffd}Lee) <x@y>"),
+    ("Payroll (EU) <x@acme.test>", "Payroll (EU) <x@acme.test>"),
+    ("x@y (Lee, Ann)", "Lee, Ann <x@y>"),
+  )
+  expect shown_with_near(from).first() == "  From: {shown}"
 }
 
 test "a contact who has a Reason gets no Near line, but another does" {
