@@ -1,9 +1,16 @@
-// Reads who a message says that it's from.
+// Reads who a message says that it's from, and where it asks for replies to go.
 import extra/mime
 import ./address { Origin }
 import ./quoting
 import ./stored
 
+pub table FieldKind | label: Str {
+  from              | "From"
+  reply_to          | "Reply-To"
+}
+
+// A reply address is read and checked as a sender is, so it has this type too.
+//
 // `name` leaves out any comments, but some mail programs show those. So `whole_names` has the name
 // with them, once for each way of reading the field that gives a different one.
 pub data Sender { name: Text, whole_names: List<Text> = [], written_address: Text, origin: Origin }
@@ -48,6 +55,7 @@ pub data Mail {
   date: Text?,
   senders: List<Sender>,
   doubt: Doubt?,
+  replies: List<Sender>,
   has_doubtful_line: Bool,
 }
 
@@ -64,33 +72,45 @@ pub fn read(message: [u8]) -> Mail {
 
   header = stored.header(message)
   headers = mime.Headers.parse(header)
-  var senders = List<Sender>(), doubt: Doubt? = none
-  values = headers.get_all("from")
-  for value in values {
-    field = read_from_field(value)
-    senders.extend(field.senders)
-    doubt = doubt else field.doubt
-  }
-
-  fields = headers.fields().filter(field => is_from(field.name))
-  add_readings(edit senders, other_senders(fields, values, senders))
-
-  doubt = doubt else doubt_about(senders)
-  if doubt is none and count_from_lines(header) > values.size { doubt = :stray_from }
-  if doubt is none and fields.any(field => own_lines(field.value).size < field.value.size) {
-    doubt = :stray_line
-  }
-
+  from = read_fields(:from, header, headers)
+  reply_to = read_fields(:reply_to, header, headers)
   Mail {
     subject: headers.get_text("subject"),
     date: headers.get_text("date"),
-    senders,
-    doubt,
+    senders: from.senders,
+    doubt: from.doubt,
+    replies: reply_to.senders,
     has_doubtful_line: stored.has_doubtful_line(message),
   }
 }
 
-fn is_from(field_name: [u8]) -> Bool { field_name.trim_end().equals_no_case_ascii("from") }
+data Addresses { senders: List<Sender>, doubt: Doubt? }
+
+// Reads every field of one kind. `headers` is what the parser made of `header`.
+fn read_fields(kind: FieldKind, header: [u8], headers: mime.Headers) -> Addresses {
+  var senders = List<Sender>(), doubt: Doubt? = none
+  values = headers.get_all(kind.label)
+  for value in values {
+    field = read_field(value)
+    senders.extend(field.senders)
+    doubt = doubt else field.doubt
+  }
+
+  fields = headers.fields().filter(field => kind.is_named(field.name))
+  add_readings(edit senders, other_senders(fields, values, senders))
+
+  doubt = doubt else doubt_about(senders)
+  if doubt is none and count_lines(kind, header) > values.size { doubt = :stray_from }
+  if doubt is none and fields.any(field => own_lines(field.value).size < field.value.size) {
+    doubt = :stray_line
+  }
+
+  Addresses { senders, doubt }
+}
+
+fn FieldKind.is_named(self, field_name: [u8]) -> Bool {
+  field_name.trim_end().equals_no_case_ascii(@label)
+}
 
 // Returns the senders that a mail program might show in place of those `found` in `values`. The
 // parser joins a stray line to the field above it, and reads all of a field in the Content-Type's
@@ -104,7 +124,7 @@ fn other_senders(fields: [mime.Field], values: [List<u8>], found: [Sender]) -> L
 
   // A name in ISO-2022-JP is full of ASCII punctuation, which splits off senders that aren't there.
   senders = readings
-    .flat_map(reading => read_from_field(reading).senders)
+    .flat_map(reading => read_field(reading).senders)
     .filter(sender => sender.origin is :whole(_) or not sender.written_address.is_ascii())
   Set.of(senders).difference(Set.of(found)).keys()
 }
@@ -142,23 +162,21 @@ fn doubt_about(senders: [Sender]) -> Doubt? {
   none
 }
 
-// Counts the lines that some program could take for a From field. The parser may end a header at a
-// line that isn't a field, and doesn't end a line at a lone CR.
-fn count_from_lines(header: [u8]) -> Int {
+// Counts the lines that some program could take for a field of this kind. The parser may end a
+// header at a line that isn't a field, and doesn't end a line at a lone CR.
+fn count_lines(kind: FieldKind, header: [u8]) -> Int {
   var count = 0
   for line in header.split('\n') {
     for part in line.split('\r') {
       (name, value) = part.cut(':')
-      if value is not none and is_from(name) { count += 1 }
+      if value is not none and kind.is_named(name) { count += 1 }
     }
   }
 
   count
 }
 
-data FromField { senders: List<Sender>, doubt: Doubt? }
-
-fn read_from_field(value: [u8]) -> FromField {
+fn read_field(value: [u8]) -> Addresses {
   var field = read_mailboxes(value)
   shown = with_comments_quoted(value) else return field
 
@@ -226,9 +244,9 @@ fn with_comments_quoted(value: [u8]) -> List<u8>? {
   if shown == value { none } else { shown }
 }
 
-fn read_mailboxes(value: [u8]) -> FromField {
+fn read_mailboxes(value: [u8]) -> Addresses {
   pieces = split_after_addresses(value)
-    else return FromField { senders: senders_in(malformed_groups(value)), doubt: :malformed }
+    else return Addresses { senders: senders_in(malformed_groups(value)), doubt: :malformed }
 
   var senders = List<Sender>(), doubt: Doubt? = none
   for piece in pieces {
@@ -242,7 +260,7 @@ fn read_mailboxes(value: [u8]) -> FromField {
     }
   }
 
-  FromField { senders, doubt }
+  Addresses { senders, doubt }
 }
 
 // The parser would leave out a mailbox whose bracket isn't closed, but mail programs show it.

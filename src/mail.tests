@@ -8,8 +8,10 @@ const latin_1_type = "Content-Type: text/plain; charset=iso-8859-1\n"
 
 fn mail_from(value: Str) -> Mail { read("From: {value}\nSubject: Hello\n\nBody\n") }
 
-fn Mail.listed(self) -> List<Text> {
-  @senders.map(sender => match sender.origin {
+fn Mail.listed(self) -> List<Text> { spelled(@senders) }
+
+fn spelled(senders: [Sender]) -> List<Text> {
+  senders.map(sender => match sender.origin {
     :whole(address) => "{sender.name}/{address.text()}"
     :only_domain(_) | :unreadable => "{sender.name}/?"
   })
@@ -165,6 +167,19 @@ test "doubts an address that can't be read, and keeps the name beside it" {
   value = each("Ann Lee", "Ann Lee x@y.example", "Ann Lee, <x@y.example>", "x@y.example junk")
   expect mail_from(value).doubt == :bad_address
   expect mail_from("Ann Lee <>").listed() == ["Ann Lee/?"]
+}
+
+test "returns every address of every Reply-To field, apart from the senders" {
+  mail = read(
+    "reply-to: A <a@x>,\r\n b@x (B)\nFrom: s@x\nSender: t@x\nCc: u@x\nIn-Reply-To: <v@x>\n"
+      + "REPLY-TO : =?utf-8?q?C?= <c@x>\n\nReply-To: d@x\n"
+  )
+  expect spelled(mail.replies) == ["A/a@x", "B/b@x", "C/c@x"]
+  expect mail.listed() == ["/s@x"]
+}
+
+test "a reply address doesn't stand in for a sender" {
+  expect read("Reply-To: a@x\n").doubt == :no_sender
 }
 
 // Returns the names of the contacts that the message's senders are said to impersonate.

@@ -1,6 +1,7 @@
 // lookalike [--near] CONTACTS MBOX
 //
-// Prints each message whose sender borrows a contact's name or imitates a trusted domain.
+// Prints each message whose sender or reply address borrows a contact's name or imitates a trusted
+// domain.
 
 // A panic on one message would leave the rest unchecked.
 must only panic explicitly
@@ -15,10 +16,10 @@ import ./mail
 import ./near { NearIndex }
 import ./report
 
-// Flags mail that borrows a contact's name, or comes from a lookalike of a trusted domain. Exits
+// Flags mail whose From or Reply-To has a borrowed name, or a lookalike of a trusted domain. Exits
 // with 0 if all of the mail is clean, 1 if any needs a look, and 2 if the check couldn't finish.
 data Options {
-  near: Bool,            // also show senders who come close to a contact or a trusted domain
+  near: Bool,            // also show addresses that come close to a contact or a trusted domain
   contacts: cli.File,    // the JSON file of contacts and trusted domains
   mbox: cli.FileOrDash,  // the received mail, or - for standard input
 }

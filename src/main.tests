@@ -553,3 +553,103 @@ test "a message with a Reason isn't a near miss, but one to check by hand may be
         + "lookalike: 3 messages, 1 suspicious, 1 near miss, 1 to check by hand\n"
   })
 }
+
+// Checks a message with each of `headers`.
+fn check_headers(headers: [Text], options: Str = "") -> CommandResult {
+  mailbox = headers.map(header => "{separator}{header}\n\nHello\n\n").join("")
+  run_command("{options}contacts.json -", input: mailbox)
+}
+
+const replies_report = """
+  Message 1: New bank details
+    From: Billing <billing@papermill.example>
+    Reply-To: Billing <billing@papermi11.example>
+    Reason: papermi11.example imitates the trusted domain papermill.example, with "1" for "l"
+
+  Message 2: Order
+    Date: Tue, 5 Jan 2027 10:00:00 +0000
+    From: <orders@shop.example>
+    From: Sales <sales@shop.example>
+    Reply-To: Ann Lee <ann@acm3.example>
+    Reason: borrows the name of the contact Ann Lee <ann@acme.example>
+    Reason: acm3.example imitates the trusted domain acme.example, with "3" for "e"
+
+  Message 3: Today
+    From: Ann Lee <ceo@free.example>
+    Reason: borrows the name of the contact Ann Lee <ann@acme.example>
+    Reply-To: José Ortiz <jose@free.example>
+    Reason: borrows the name of the contact José Ortiz <jose@papermill.example>
+    Reply-To: <pay@acm3.example>
+    Reason: acm3.example imitates the trusted domain acme.example, with "3" for "e"
+  """
+
+test "forged reply addresses follow the senders, and a message counts once" with scenarios {
+  with_tool(() => {
+    outcome = check_headers([
+      "From: Billing <billing@papermill.example>\nReply-To: Billing <billing@papermi11.example>\n"
+        + "Subject: New bank details",
+      "From: orders@shop.example, Sales <sales@shop.example>\n"
+        + "Reply-To: Ann Lee <ann@acm3.example>\n"
+        + "Date: Tue, 5 Jan 2027 10:00:00 +0000\nSubject: Order",
+      "reply-to: help@shop.example,\n =?utf-8?Q?Jos=C3=A9_Ortiz?= <jose@free.example>\n"
+        + "From: Ann Lee <ceo@free.example>\nREPLY-TO: pay@acm3.example\nSubject: Today",
+    ])
+    expect outcome == CommandResult {
+      exit_code: 1,
+      stdout: "{replies_report}\n\n",
+      stderr: "lookalike: 3 messages, 3 suspicious\n",
+    }
+  })
+}
+
+test "a blank or honest Reply-To is clean, and Sender and Cc aren't read" with scenarios {
+  with_tool(() => {
+    outcome = check_headers([
+      "From: news@shop.example\nReply-To: ",
+      "From: Docs <share@docs.example>\nReply-To: Ann Lee <ann.lee@home.example>",
+      "From: news@shop.example\nReply-To: Help <help@desk.example>\n"
+        + "Sender: x@acm3.example\nCc: Ann Lee <x@e.example>",
+      "From: billing@papermill.example\nReply-To: billing@papermil.example",
+    ])
+    expect outcome == CommandResult { stderr: "lookalike: 4 messages, 0 suspicious\n" }
+  })
+}
+
+const near_replies_report = """
+  Message 1: Only near
+    From: <billing@papermill.example>
+    Reply-To: <billing@papermil.example>
+    Near: papermil.example resembles the trusted domain papermill.example
+
+  Message 2: Both
+    From: Lee, Ann <x@e.example>
+    Near: the name resembles the contact Ann Lee <ann@acme.example>
+    Reply-To: <pay@acm3.example>
+    Reason: acm3.example imitates the trusted domain acme.example, with "3" for "e"
+
+  Message 3: Comment
+    From: Payroll (Ann Lee) <x@e.example>
+    Near: the name resembles the contact Ann Lee <ann@acme.example>
+
+  Message 4: Reply
+    From: Ann Lee <x@e.example>
+    Reason: borrows the name of the contact Ann Lee <ann@acme.example>
+    Reply-To: Payroll (Ann Lee) <y@e.example>
+    Near: the name resembles the contact Ann Lee <ann@acme.example>
+  """
+
+test "--near shows reply addresses too, with their comments" with scenarios {
+  headers: List<Text> = [
+    "From: billing@papermill.example\nReply-To: billing@papermil.example\nSubject: Only near",
+    "From: \"Lee, Ann\" <x@e.example>\nReply-To: pay@acm3.example\nSubject: Both",
+    "From: Payroll (Ann Lee) <x@e.example>\nSubject: Comment",
+    "From: Ann Lee (Sales) <x@e.example>\nReply-To: Payroll (Ann Lee) <y@e.example>\nSubject: Reply",
+  ]
+  with_tool(() => {
+    expect check_headers(headers, options: "--near ") == CommandResult {
+      exit_code: 1,
+      stdout: "{near_replies_report}\n\n",
+      stderr: "lookalike: 4 messages, 2 suspicious, 2 near misses\n",
+    }
+  })
+}

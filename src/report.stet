@@ -4,33 +4,39 @@ import unicode
 import ./address { Domain }
 import ./confusions { Confusion }
 import ./directory { Contact, Directory, Verdict }
-import ./mail { Doubt, Mail, Sender }
+import ./mail { Doubt, FieldKind, Mail, Sender }
 import ./near { NearContact, NearIndex, Resemblances }
 import ./skeleton { skeleton }
 
 // An entry that isn't suspicious is a near miss.
 pub data Entry { lines: List<Text>, is_suspicious: Bool }
 
-// Returns a message's entry in the report, or none if there's nothing to say about its senders.
-// `near` is none unless near misses were asked for.
+// Returns a message's entry in the report, or none if there's nothing to say about its senders or
+// its reply addresses. `near` is none unless near misses were asked for.
 pub fn describe(number: Int, message: Mail, office: Directory, near: NearIndex? = none) -> Entry? {
   claim never panics
   claim terminates
 
-  // `near` has no say in whether a message is suspicious.
+  // `near` has no say in whether a message is suspicious, and no address excuses another.
   claim (result is some(entry) and entry.is_suspicious)
-    == any sender in message.senders { office.check(sender.names(), sender.origin).is_flagged() }
-  claim (result is not none) == any sender in message.senders {
-    office.check(sender.names(), sender.origin).is_flagged()
-      or not resemblances(sender, office, near).is_empty()
+    == ((any sender in message.senders { is_flagged(sender, office) })
+      or any reply in message.replies { is_flagged(reply, office) })
+
+  spec shows_reply = any reply in message.replies {
+    is_flagged(reply, office) or not resemblances(reply, office, near).is_empty()
   }
+
+  claim (result is not none)
+    == (shows_reply or any sender in message.senders {
+      is_flagged(sender, office) or not resemblances(sender, office, near).is_empty()
+    })
 
   claim if result is some(entry) {
     every line in entry.lines { line.char_list().all(c => not c.is_unsafe_to_print()) }
   }
 
   // A stranger who shows a contact's name is reported, whether that's with its comments or without.
-  claim every sender in message.senders {
+  claim every sender in message.senders + message.replies {
     if not office.is_contact(sender.origin)
         and (office.has_name(sender.name)
           or any whole in sender.whole_names { office.has_name(whole) }) {
@@ -38,27 +44,40 @@ pub fn describe(number: Int, message: Mail, office: Directory, near: NearIndex? 
     }
   }
 
-  // After the heading come all the lines about each sender, in order, and nothing else.
+  // After the heading come all the lines about each sender and then each reply address, in
+  // order, and nothing else.
   spec heading_size = if message.date is none { 1 } else { 2 }
   claim if result is some(entry) {
     entry.lines[heading_size..]
-      == message.senders
-        .flat_map(sender => describe_sender(sender, office, near))
-        .map(line => printable(line))
+      == (
+        message.senders.flat_map(
+          sender => describe_address(:from, sender, office, near, shows_reply)
+        ) + message.replies.flat_map(reply => describe_address(:reply_to, reply, office, near))
+      ).map(line => printable(line))
   }
 
-  about_senders = message.senders.flat_map(sender => describe_sender(sender, office, near))
-  if about_senders.is_empty() { return none }
+  about_replies =
+    message.replies.flat_map(reply => describe_address(:reply_to, reply, office, near))
+  about_senders = message.senders.flat_map(
+    sender => describe_address(:from, sender, office, near, always: not about_replies.is_empty())
+  )
+  if about_senders.is_empty() and about_replies.is_empty() { return none }
 
   var lines: List<Text> = ["Message {number}: {subject(message)}"]
   if message.date is some(date) { lines.push("  Date: {date}") }
   lines.append(about_senders)
+  lines.append(about_replies)
   Entry {
     lines: lines.map(line => printable(line)),
-    is_suspicious: message.senders.any(
-      sender => office.check(sender.names(), sender.origin).is_flagged()
-    ),
+    is_suspicious: message.senders.any(sender => is_flagged(sender, office))
+      or message.replies.any(reply => is_flagged(reply, office)),
   }
+}
+
+fn is_flagged(sender: Sender, office: Directory) -> Bool {
+  claim result == office.check(sender.names(), sender.origin).is_flagged()
+
+  office.check(sender.names(), sender.origin).is_flagged()
 }
 
 pub fn resemblances(sender: Sender, office: Directory, near: NearIndex?) -> Resemblances {
@@ -120,20 +139,31 @@ fn printable(line: Str) -> Text {
 
 fn subject(message: Mail) -> Text { message.subject else "(no subject)" }
 
-fn describe_sender(sender: Sender, office: Directory, near: NearIndex?) -> List<Text> {
-  // Near lines only add to a sender's other lines, and a sender with nothing found gets no lines.
+// If nothing is found, an address gets no lines, unless `always` asks for its first.
+fn describe_address(
+  field: FieldKind,
+  sender: Sender,
+  office: Directory,
+  near: NearIndex?,
+  always: Bool = false,
+) -> List<Text> {
+  // Near lines only add to a sender's other lines.
   spec found = office.check(sender.names(), sender.origin)
   spec alike = resemblances(sender, office, near)
-  claim result.is_empty() == (not found.is_flagged() and alike.is_empty())
+  claim result.is_empty() == (not always and not found.is_flagged() and alike.is_empty())
+  claim if always and not found.is_flagged() and alike.is_empty() {
+    result == [address_line(field, sender, usual_name(sender, office))]
+  }
+
   claim if found.is_flagged() {
     result
-      == [address_line(sender, usual_name(sender, office))]
+      == [address_line(field, sender, usual_name(sender, office))]
         + reason_lines(sender, found)
         + near_lines(sender, alike)
   }
 
   claim if not found.is_flagged() and not alike.is_empty() {
-    result == [address_line(sender, sender.whole_name())] + near_lines(sender, alike)
+    result == [address_line(field, sender, sender.whole_name())] + near_lines(sender, alike)
   }
 
   claim if not office.is_contact(sender.origin)
@@ -144,11 +174,14 @@ fn describe_sender(sender: Sender, office: Directory, near: NearIndex?) -> List<
 
   verdict = office.check(sender.names(), sender.origin)
   resembled = resemblances(sender, office, near)
-  if not verdict.is_flagged() and resembled.is_empty() { return [] }
+  if not always and not verdict.is_flagged() and resembled.is_empty() { return [] }
 
   // A near miss keeps its comments, since those may be what's near.
-  name = if verdict.is_flagged() { usual_name(sender, office) } else { sender.whole_name() }
-  [address_line(sender, name)] + reason_lines(sender, verdict) + near_lines(sender, resembled)
+  is_near_miss = not verdict.is_flagged() and not resembled.is_empty()
+  name = if is_near_miss { sender.whole_name() } else { usual_name(sender, office) }
+  [address_line(field, sender, name)]
+    + reason_lines(sender, verdict)
+    + near_lines(sender, resembled)
 }
 
 // Comments are left out, unless they make it a contact's name.
@@ -156,9 +189,9 @@ fn usual_name(sender: Sender, office: Directory) -> Text {
   sender.whole_names.first_where(whole => office.has_name(whole)) else sender.name
 }
 
-fn address_line(sender: Sender, name: Str) -> Text {
+fn address_line(field: FieldKind, sender: Sender, name: Str) -> Text {
   shown_name = if name.is_empty() { "" } else { "{name} " }
-  "  From: {shown_name}<{sender.written_address}>"
+  "  {field.label}: {shown_name}<{sender.written_address}>"
 }
 
 fn reason_lines(sender: Sender, verdict: Verdict) -> List<Text> {

@@ -556,3 +556,42 @@ test "a near miss can't add a line or an escape sequence" {
     "  Near: the name resembles the contact Ann Lee <ann@acme.example>",
   ]
 }
+
+test "a contact in From doesn't excuse a stranger in Reply-To" {
+  expect described("From: Ann Lee (CEO) <ann@acme.example>\nReply-To: Ann Lee <x@y>\n") == [
+    "Message 7: (no subject)",
+    "  From: Ann Lee <ann@acme.example>",
+    "  Reply-To: Ann Lee <x@y>",
+    "  Reason: borrows the name of the contact Ann Lee <ann@acme.example>",
+  ]
+}
+
+test "a sender with nothing found is shown only above a Reply-To line" {
+  from = "From: a@b, The Bank <x@y>\n"
+  about_bank: List<Text> = [
+    "  From: The Bank <x@y>",
+    "  Reason: borrows the name of the contact The Bank",
+  ]
+  expect (described("{from}Reply-To: c@d\n") else [])[1..] == about_bank
+  expect (described("{from}Reply-To: c@d, José <e@f>\n") else [])[1..]
+    == ["  From: <a@b>"]
+      + about_bank
+      + ["  Reply-To: José <e@f>", "  Reason: borrows the name of the contact José"]
+}
+
+test "a reply address is reported even if there's no sender" {
+  expect described("Reply-To: The Bank <x@y>\n") == [
+    "Message 7: (no subject)",
+    "  Reply-To: The Bank <x@y>",
+    "  Reason: borrows the name of the contact The Bank",
+  ]
+}
+
+test "a reply address can't add a line or an escape sequence" {
+  expect described("From: a@b\nReply-To: =?utf-8?Q?The=0ABank?= <x\u{1b}[2J@y>\n") == [
+    "Message 7: (no subject)",
+    "  From: <a@b>",
+    "  Reply-To: The\u{fffd}Bank <x\u{fffd}[2J@y>",
+    "  Reason: borrows the name of the contact The Bank",
+  ]
+}
