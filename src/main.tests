@@ -653,3 +653,33 @@ test "--near shows reply addresses too, with their comments" with scenarios {
     }
   })
 }
+
+const repeats_report = """
+  Message 1: Same
+    From: Ann Lee <ceo@free.example>
+    Reason: borrows the name of the contact Ann Lee <ann@acme.example>
+
+  Message 2: No excuse
+    From: Ann Lee <ceo@free.example>
+    Reason: borrows the name of the contact Ann Lee <ann@acme.example>
+
+  Message 3: Other name
+    From: Office <ceo@free.example>
+    Reply-To: Ann Lee <ceo@free.example>
+    Reason: borrows the name of the contact Ann Lee <ann@acme.example>
+  """
+
+test "a sender is reported once, and isn't excused by a contact in Reply-To" with scenarios {
+  with_tool(() => {
+    outcome = check_headers([
+      "From: Ann Lee <ceo@free.example>\nReply-To: \"Ann Lee\" <ceo@free.example>\nSubject: Same",
+      "From: Ann Lee <ceo@free.example>\nReply-To: Ann Lee <ann@acme.example>\nSubject: No excuse",
+      "From: Office <ceo@free.example>\nReply-To: Ann Lee <ceo@free.example>\nSubject: Other name",
+    ])
+    expect outcome == CommandResult {
+      exit_code: 1,
+      stdout: "{repeats_report}\n\n",
+      stderr: "lookalike: 3 messages, 3 suspicious\n",
+    }
+  })
+}

@@ -1,7 +1,7 @@
 // Words what was found in a message. Most of the text comes from its sender, and may be hostile.
 import printf
 import unicode
-import ./address { Domain }
+import ./address { Domain, Origin }
 import ./confusions { Confusion }
 import ./directory { Contact, Directory, Verdict }
 import ./mail { Doubt, FieldKind, Mail, Sender }
@@ -22,7 +22,8 @@ pub fn describe(number: Int, message: Mail, office: Directory, near: NearIndex? 
     == ((any sender in message.senders { is_flagged(sender, office) })
       or any reply in message.replies { is_flagged(reply, office) })
 
-  spec shows_reply = any reply in message.replies {
+  spec checked = unrepeated_replies(message, office)
+  spec shows_reply = any reply in checked {
     is_flagged(reply, office) or not resemblances(reply, office, near).is_empty()
   }
 
@@ -52,12 +53,12 @@ pub fn describe(number: Int, message: Mail, office: Directory, near: NearIndex? 
       == (
         message.senders.flat_map(
           sender => describe_address(:from, sender, office, near, shows_reply)
-        ) + message.replies.flat_map(reply => describe_address(:reply_to, reply, office, near))
+        ) + checked.flat_map(reply => describe_address(:reply_to, reply, office, near))
       ).map(line => printable(line))
   }
 
-  about_replies =
-    message.replies.flat_map(reply => describe_address(:reply_to, reply, office, near))
+  replies = unrepeated_replies(message, office)
+  about_replies = replies.flat_map(reply => describe_address(:reply_to, reply, office, near))
   about_senders = message.senders.flat_map(
     sender => describe_address(:from, sender, office, near, always: not about_replies.is_empty())
   )
@@ -70,8 +71,27 @@ pub fn describe(number: Int, message: Mail, office: Directory, near: NearIndex? 
   Entry {
     lines: lines.map(line => printable(line)),
     is_suspicious: message.senders.any(sender => is_flagged(sender, office))
-      or message.replies.any(reply => is_flagged(reply, office)),
+      or replies.any(reply => is_flagged(reply, office)),
   }
+}
+
+// Leaves out each reply address that only repeats a sender.
+pub fn unrepeated_replies(message: Mail, office: Directory) -> List<Sender> {
+  if message.replies.is_empty() { return [] }
+
+  shown = Set.of(message.senders.map(sender => as_shown(sender)))
+  checked =
+    Set.of(message.senders.flat_map(sender => sender.names().map(name => (name, sender.origin))))
+
+  // `"Ann Lee (Sales)"` is shown as `Ann Lee (Sales)` is, but isn't checked as "Ann Lee" too.
+  message.replies.filter(
+    reply => not shown.has(as_shown(reply))
+      or reply.names().any(name => office.has_name(name) and not checked.has((name, reply.origin)))
+  )
+}
+
+fn as_shown(sender: Sender) -> (Text, Text, Origin) {
+  (sender.whole_name(), sender.written_address, sender.origin)
 }
 
 fn is_flagged(sender: Sender, office: Directory) -> Bool {

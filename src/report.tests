@@ -595,3 +595,44 @@ test "a reply address can't add a line or an escape sequence" {
     "  Reason: borrows the name of the contact The Bank",
   ]
 }
+
+// Returns the Reply-To lines that --near gives for these two fields.
+fn reply_lines(from: Str, reply_to: Str) -> List<Text> {
+  shown_with_near("{from}\nReply-To: {reply_to}").filter(line => line.starts_with("  Reply-To: "))
+}
+
+test "a reply address that repeats a sender is skipped" {
+  (from, reply_to) = each(
+    ("Ann Lee <x@y>", "=?utf-8?q?Ann_Lee?= <x@y>"),
+    ("a@b, Ann Lee <x@y>", "x@y (Ann Lee)"),
+    ("x@acm3.example", "<x@acm3.example>, x@acm3.example"),
+    ("Ann Lee <root>", "Ann Lee <root>"),
+    ("Payroll (Ann Lee) <x@y>", "Payroll (Ann Lee) <x@y> (after)"),
+    ("Ann Lee (Sales) <x@y>", `"Ann Lee (Sales)" <x@y>`),
+    (`"Bob Ray (Accounts)" <x@y>`, "Bob Ray (Accounts) <x@y>"),
+  )
+  expect not reply_lines("a@b", reply_to).is_empty()
+  expect shown_with_near("{from}\nReply-To: {reply_to}") == shown_with_near(from)
+}
+
+test "a reply address that differs from each sender in any letter is checked" {
+  (from, reply_to) = each(
+    ("Ann Lee <x@y>", "ANN Lee <x@y>"),
+    ("Ann Lee <x@y>", "Ann Lee <X@y>"),
+    ("Ann Lee <x@y>", "Ann Lee <x@y.>"),
+    ("Ann Lee <a@b>, Zed <x@y>", "Ann Lee <x@y>"),
+    ("Ann Lee (Sales) <x@y>", "Ann Lee <x@y>"),
+    ("Bob Ray <x@y>", "Bob Ray (Accounts) <x@y>"),
+    ("Payroll <x@y>", "Payroll (Ann Lee) <x@y>"),
+  )
+  expect reply_lines(from, reply_to) == ["  Reply-To: {reply_to}"]
+}
+
+test "parentheses that are quoted in From don't hide a contact's name in Reply-To" {
+  expect described("From: \"Ann Lee (Sales)\" <x@y>\nReply-To: Ann Lee (Sales) <x@y>\n") == [
+    "Message 7: (no subject)",
+    "  From: Ann Lee (Sales) <x@y>",
+    "  Reply-To: Ann Lee <x@y>",
+    "  Reason: borrows the name of the contact Ann Lee <ann@acme.example>",
+  ]
+}
