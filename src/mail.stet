@@ -48,6 +48,7 @@ pub table Doubt | message: Str {
   bad_name      | "a sender's name can't be decoded"
   doubtful_line | "it may hide another message"
   mixed_domain  | "a sender's domain mixes alphabets"
+  reply_to      | "its Reply-To field is doubtful"
 }
 
 pub data Mail {
@@ -56,6 +57,7 @@ pub data Mail {
   senders: List<Sender>,
   doubt: Doubt?,
   replies: List<Sender>,
+  has_unreadable_reply: Bool,
   has_doubtful_line: Bool,
 }
 
@@ -70,6 +72,8 @@ pub fn read(message: [u8]) -> Mail {
     not result.senders.is_empty() and result.senders.all(sender => sender.origin is :whole(_))
   }
 
+  claim result.has_unreadable_reply or result.replies.all(reply => reply.origin is :whole(_))
+
   header = stored.header(message)
   headers = mime.Headers.parse(header)
   from = read_fields(:from, header, headers)
@@ -80,6 +84,7 @@ pub fn read(message: [u8]) -> Mail {
     senders: from.senders,
     doubt: from.doubt,
     replies: reply_to.senders,
+    has_unreadable_reply: reply_to.doubt is not none,
     has_doubtful_line: stored.has_doubtful_line(message),
   }
 }
@@ -99,7 +104,8 @@ fn read_fields(kind: FieldKind, header: [u8], headers: mime.Headers) -> Addresse
   fields = headers.fields().filter(field => kind.is_named(field.name))
   add_readings(edit senders, other_senders(fields, values, senders))
 
-  doubt = doubt else doubt_about(senders)
+  may_be_empty = kind == :reply_to and values.all(value => value.is_empty())
+  doubt = doubt else doubt_about(senders, may_be_empty)
   if doubt is none and count_lines(kind, header) > values.size { doubt = :stray_from }
   if doubt is none and fields.any(field => own_lines(field.value).size < field.value.size) {
     doubt = :stray_line
@@ -156,8 +162,8 @@ fn own_lines(value: [u8]) -> [u8] {
   value
 }
 
-fn doubt_about(senders: [Sender]) -> Doubt? {
-  if senders.is_empty() { return :no_sender }
+fn doubt_about(senders: [Sender], may_be_empty: Bool) -> Doubt? {
+  if senders.is_empty() and not may_be_empty { return :no_sender }
   if senders.any(sender => sender.origin is not :whole(_)) { return :bad_address }
   none
 }

@@ -58,11 +58,21 @@ fn check_mbox(path: Path?, office: Directory, near: NearIndex?) -> Tally {
   // A message that needs a look is never counted as clean.
   claim if succeeds and result.is_clean() {
     every mail.read(_) returned message {
-      message.doubt is none and not message.has_doubtful_line and every sender in message.senders {
-        not office.check(sender.names(), sender.origin).is_flagged()
-          and report.resemblances(sender, office, near).is_empty()
-          and (office.is_contact(sender.origin) or not sender.has_undecoded_name())
-          and not office.doubts_domain(sender.origin)
+      message.doubt is none
+        and not message.has_doubtful_line
+        and not message.has_unreadable_reply
+        and every sender in message.senders + message.replies {
+          not office.check(sender.names(), sender.origin).is_flagged()
+            and (office.is_contact(sender.origin) or not sender.has_undecoded_name())
+            and not office.doubts_domain(sender.origin)
+        }
+    }
+  }
+
+  claim if succeeds and result.is_clean() {
+    every mail.read(_) returned message {
+      every sender in message.senders + report.unrepeated_replies(message, office) {
+        report.resemblances(sender, office, near).is_empty()
       }
     }
   }

@@ -683,3 +683,33 @@ test "a sender is reported once, and isn't excused by a contact in Reply-To" wit
     }
   })
 }
+
+test "a doubtful Reply-To is listed, unless the From field is" with scenarios {
+  with_tool(() => {
+    outcome = check_headers([
+      "From: news@shop.example\nReply-To: nobody\nSubject: No domain",
+      "From: news@shop.example\nReply-To: pay@a\u{4ab}me.example\nSubject: Mixed",
+      "From: MAILER-DAEMON\nReply-To: <pay@e.example\nSubject: Bounce",
+    ])
+    expect outcome == CommandResult {
+      exit_code: 1,
+      stderr: "lookalike: check message 1 by hand, as its Reply-To field is doubtful: No domain\n"
+        + "lookalike: check message 2 by hand, as its Reply-To field is doubtful: Mixed\n"
+        + "lookalike: check message 3 by hand, as a sender's address can't be read: Bounce\n"
+        + "lookalike: 3 messages, 0 suspicious, 3 to check by hand\n",
+    }
+  })
+}
+
+test "a name in Reply-To is checked even if its address can't be read" with scenarios {
+  with_tool(() => {
+    expect check_headers(["From: news@shop.example\nReply-To: Ann Lee <nobody>\nSubject: Invoice"])
+      == CommandResult {
+        exit_code: 1,
+        stdout: "Message 1: Invoice\n  From: <news@shop.example>\n  Reply-To: Ann Lee <nobody>\n"
+          + "  Reason: borrows the name of the contact Ann Lee <ann@acme.example>\n\n",
+        stderr: "lookalike: check message 1 by hand, as its Reply-To field is doubtful: Invoice\n"
+          + "lookalike: 1 message, 1 suspicious, 1 to check by hand\n",
+      }
+  })
+}

@@ -108,20 +108,21 @@ pub fn resemblances(sender: Sender, office: Directory, near: NearIndex?) -> Rese
   index.check(sender.names(), sender.origin, office)
 }
 
-// Returns a warning if the message's senders may not all have been checked.
+// Returns a warning if the message's senders and reply addresses may not all have been checked.
 pub fn warning(number: Int, message: Mail, office: Directory) -> Text? {
   claim never panics
   claim (result is none)
     == (message.doubt is none
       and not message.has_doubtful_line
-      and every sender in message.senders {
+      and not message.has_unreadable_reply
+      and every sender in message.senders + message.replies {
         (office.is_contact(sender.origin) or not sender.has_undecoded_name())
           and not office.doubts_domain(sender.origin)
       })
 
   // A stranger whose domain mixes alphabets is flagged or warned of, unless it's trusted itself.
   claim if result is none {
-    every sender in message.senders {
+    every sender in message.senders + message.replies {
       if sender.origin.domain() is some(domain) and domain.mixes_alphabets() {
         office.is_contact(sender.origin)
           or office.trusted_domains.has(domain)
@@ -139,15 +140,20 @@ pub fn warning(number: Int, message: Mail, office: Directory) -> Text? {
 // A message gets one warning at most, so the order here says which.
 fn first_doubt(message: Mail, office: Directory) -> Doubt? {
   if message.doubt is some(doubt) { return doubt }
-
-  // A contact is never flagged, so their name doesn't have to be read.
-  has_bad_name = message.senders.any(
-    sender => sender.has_undecoded_name() and not office.is_contact(sender.origin)
-  )
-  if has_bad_name { return :bad_name }
+  if message.senders.any(sender => has_bad_name(sender, office)) { return :bad_name }
   if message.has_doubtful_line { return :doubtful_line }
   if message.senders.any(sender => office.doubts_domain(sender.origin)) { return :mixed_domain }
-  none
+
+  doubts_reply = message.has_unreadable_reply
+    or message.replies.any(
+      reply => has_bad_name(reply, office) or office.doubts_domain(reply.origin)
+    )
+  if doubts_reply { :reply_to } else { none }
+}
+
+// A contact is never flagged, so their name doesn't have to be read.
+fn has_bad_name(sender: Sender, office: Directory) -> Bool {
+  sender.has_undecoded_name() and not office.is_contact(sender.origin)
 }
 
 // A long header is often folded with a tab, which stands for a space.

@@ -636,3 +636,52 @@ test "parentheses that are quoted in From don't hide a contact's name in Reply-T
     "  Reason: borrows the name of the contact Ann Lee <ann@acme.example>",
   ]
 }
+
+const reply_warning = "check message 7 by hand, as its Reply-To field is doubtful: (no subject)"
+
+test "warns of a Reply-To field that would be listed as a From field" {
+  value = each(
+    "nobody",
+    "<>",
+    ",",
+    "(Ann Lee)",
+    "undisclosed-recipients:;",
+    "<x@y",
+    "<x@y> <ann@acme.example>",
+    "a@b (unclosed",
+    "=?viscii?q?Ann?= <x@y>",
+    "x@a\u{4ab}me.example",
+    "x@y\n.test\nTo: a@b",
+    "x@y\r.test",
+    "\nx@y\nTo: a@b",
+  )
+  expect warned(mail.read("From: {value}\n\n")) is not none
+  expect warned(mail.read("From: a@b\nReply-To: {value}\n\n")) == reply_warning
+}
+
+test "warns of a header that hides a Reply-To line, even beside a blank one" {
+  seen = each("", "Reply-To:\n", "Reply-To: c@d\n")
+  hidden = each("stray\nReply-To: Ann Lee <x@y>\nstray", "Cc: b@x\rREPLY-TO : Ann Lee <x@y>")
+  expect warned(mail.read("From: a@b\n{seen}To: a@b\n{hidden}\n\nBody\n")) == reply_warning
+}
+
+test "a blank Reply-To gets no warning, and nor does a contact's undecoded name" {
+  value =
+    each("", " \t", "\r\n ", "\nReply-To:", "\nReply-To: c@d", "=?viscii?q?A?= <ann@acme.example>")
+  end = each("\n", "\r\n")
+  expect warned(mail.read("From: a@b{end}Reply-To:{value}{end}{end}")) is none
+}
+
+test "every other warning comes before one about Reply-To" {
+  (from, body) = each(
+    ("", ""),
+    ("root", ""),
+    ("a@b\nTo: c@d\rFrom: e@f", ""),
+    ("=?viscii?q?Ann?= <x@y>", ""),
+    ("x@y", "From root\nFrom: z@y\n"),
+    ("x@a\u{4ab}me.example", ""),
+  )
+  older = warned(mail.read("From: {from}\n\n{body}"))
+  expect older is not none
+  expect warned(mail.read("Reply-To: <nobody\nFrom: {from}\n\n{body}")) == older
+}
