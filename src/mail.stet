@@ -102,7 +102,13 @@ fn read_fields(kind: FieldKind, header: [u8], headers: mime.Headers) -> Addresse
   }
 
   fields = headers.fields().filter(field => kind.is_named(field.name))
-  add_readings(edit senders, other_senders(fields, values, senders))
+  as_sent =
+    fields.map(field => mime.Field { ..field, value: own_lines(field.value) }.unfolded_value())
+  found_at_first = senders.size
+  add_readings(edit senders, other_senders(as_sent, values, senders))
+  if kind == :reply_to and senders.size > found_at_first {
+    sort_by_place(edit senders, as_sent, values)
+  }
 
   may_be_empty = kind == :reply_to and values.all(value => value.is_empty())
   doubt = doubt else doubt_about(senders, may_be_empty)
@@ -122,9 +128,7 @@ fn FieldKind.is_named(self, field_name: [u8]) -> Bool {
 // parser joins a stray line to the field above it, and reads all of a field in the Content-Type's
 // charset if any of it isn't UTF-8. Other programs take the field as it was sent, and some keep the
 // space between encoded words that are quoted.
-fn other_senders(fields: [mime.Field], values: [List<u8>], found: [Sender]) -> List<Sender> {
-  as_sent =
-    fields.map(field => mime.Field { ..field, value: own_lines(field.value) }.unfolded_value())
+fn other_senders(as_sent: [List<u8>], values: [List<u8>], found: [Sender]) -> List<Sender> {
   readings = as_sent + (values + as_sent).filter_map(value => with_quoted_words_apart(value))
   if readings == values { return [] }
 
@@ -149,6 +153,25 @@ fn add_readings(edit senders: List<Sender>, take others: List<Sender>) {
       senders.push(other)
     }
   }
+}
+
+// `add_readings` puts a second reading last. This moves it to where its mailbox first stands.
+fn sort_by_place(edit senders: List<Sender>, as_sent: [List<u8>], values: [List<u8>]) {
+  var places = Map<(Text, Text), (Int, Int)>()
+  for texts in [values, as_sent] {
+    for field_at, text in texts {
+      for reading in [copy text, with_quoted_words_apart(text) else []] {
+        for at, sender in read_mailboxes(reading).senders {
+          _ = places.get_or_insert((sender.name, sender.written_address), (field_at, at))
+        }
+      }
+    }
+  }
+
+  senders.sort_by(
+    sender => places.get((sender.name, sender.written_address))
+      else panic("every sender came from one of these readings")
+  )
 }
 
 // Returns a field's value as far as the first line that isn't indented. A lone CR ends a line too.

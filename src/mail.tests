@@ -178,6 +178,16 @@ test "returns every address of every Reply-To field, apart from the senders" {
   expect mail.listed() == ["/s@x"]
 }
 
+test "a second reading of a reply address keeps its place in the header" {
+  joiner = each(", ", "\nReply-To: ")
+  fields = ["a@x", `"=?utf-8?q?Ann?=" "=?utf-8?q?Lee?=" <x@y>`, "b@x"].join(joiner)
+  expect spelled(read("Reply-To: {fields}\n").replies)
+    == ["/a@x", "AnnLee/x@y", "Ann Lee/x@y", "/b@x"]
+
+  header = concat(["Reply-To: x@\u{430}cme (", [0xe9], "){joiner}b@x\n", latin_1_type])
+  expect spelled(read(header).replies)[1..] == ["é/x@\u{430}cme", "/b@x"]
+}
+
 test "a reply address doesn't stand in for a sender" {
   expect read("Reply-To: a@x\n").doubt == :no_sender
 }
