@@ -77,8 +77,8 @@ In Reply-To:
 - It isn't skipped if that would hide a contact's name. That takes parentheses that are quoted only
   in From: `Ann Lee (Sales)` is also checked as "Ann Lee", and `"Ann Lee (Sales)"` isn't.
 - A Reply-To field is doubtful for whatever gets a From field listed, even if its addresses are
-  skipped, unless it's missing or has only ASCII space. So a lone comment or comma is doubtful, and
-  so are `<>` and `undisclosed-recipients:;`.
+  skipped, unless it's missing or has only spaces and tabs. So a lone comment, comma or CR is
+  doubtful, and so are `<>` and `undisclosed-recipients:;`.
 
 With `--near`:
 - A sender's Near lines follow its Reason lines: contacts first and then domains, each in the order

@@ -339,16 +339,37 @@ fn Office.reasons(self, sent: Sent) -> List<Text> {
   reasons
 }
 
-test "matches a simple model" (office: Office, received: List<Sent>) with scenarios {
-  var mailbox = "", expected = ""
-  for index, sent in received {
-    address = "<{sent.local.written}@{sent.host.written}>"
-    mailbox.add("{separator}From: {sent.name.written} {address}\nSubject: Hi\n\nHello\n\n")
+fn Sent.address(self) -> Text { "<{@local.written}@{@host.written}>" }
+fn Sent.written(self) -> Text { "{@name.written} {@address()}" }
+fn Sent.shown(self) -> Text { "{@name.shown} {@address()}" }
 
-    reasons = office.reasons(sent)
-    if reasons.is_empty() { continue }
-    expected.add("Message {index + 1}: Hi\n  From: {sent.name.shown} {address}\n")
-    for reason in reasons { expected.add("  Reason: {reason}\n") }
+fn Office.lines(self, field: Str, sent: Sent) -> Text {
+  "  {field}: {sent.shown()}\n" + @reasons(sent).map(reason => "  Reason: {reason}\n").join("")
+}
+
+// Two drawn addresses are seldom the same, so a reply address may have just its name drawn.
+type Reply = elsewhere(Sent) | to_sender(Name)
+data Received { sender: Sent, replies: List<Reply> }
+
+test "matches a simple model" (office: Office, received: List<Received>) with scenarios {
+  var mailbox = "", expected = ""
+  for index, message in received {
+    sender = message.sender
+    replies = message.replies.map(reply => match reply {
+      :elsewhere(sent) => sent
+      :to_sender(name) => Sent { ..sender, name }
+    })
+
+    mailbox.add("{separator}From: {sender.written()}\n")
+    for reply in replies { mailbox.add("Reply-To: {reply.written()}\n") }
+    mailbox.add("Subject: Hi\n\nHello\n\n")
+
+    forged = replies.filter(
+      reply => reply.shown() != sender.shown() and not office.reasons(reply).is_empty()
+    )
+    if office.reasons(sender).is_empty() and forged.is_empty() { continue }
+    expected.add("Message {index + 1}: Hi\n{office.lines("From", sender)}")
+    for reply in forged { expected.add(office.lines("Reply-To", reply)) }
     expected.add("\n")
   }
 

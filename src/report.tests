@@ -1,4 +1,5 @@
 import ./contacts_file
+import ./spellings
 
 const contacts = `
   {
@@ -653,6 +654,7 @@ test "warns of a Reply-To field that would be listed as a From field" {
     "x@a\u{4ab}me.example",
     "x@y\n.test\nTo: a@b",
     "x@y\r.test",
+    "\r\r",
     "\nx@y\nTo: a@b",
   )
   expect warned(mail.read("From: {value}\n\n")) is not none
@@ -684,4 +686,69 @@ test "every other warning comes before one about Reply-To" {
   older = warned(mail.read("From: {from}\n\n{body}"))
   expect older is not none
   expect warned(mail.read("Reply-To: <nobody\nFrom: {from}\n\n{body}")) == older
+}
+
+// Returns what --near says below a message's heading.
+fn findings(header: [u8]) -> List<Text> {
+  office = contacts_file.parse(contacts)
+  entry = describe(1, mail.read(header), office, NearIndex(office)) else return []
+  entry.lines.filter(line => line.starts_with("  ") and not line.starts_with("  Date: "))
+}
+
+test "a jumble gets the same lines and doubt in Reply-To as in From" (
+  parts: List<Fragment>,
+  kind: ContentType,
+) {
+  // A line break could start another field.
+  jumble = parts.flat_map(part => part.bytes()).replace("\n", "")
+  value =
+    concat([jumble, each("", `, "=?utf-8?q?The?=" "=?utf-8?q?Bank?=" <x@y>`), "\n", kind.field])
+  as_from = concat(["From: ", value])
+  as_reply = concat(["From: Bob <bob@acme.example>\nReply-To: ", value])
+
+  // A sender's second readings come last, so the order may differ.
+  expected = findings(as_from).map(line => match line.strip_prefix("  From: ") {
+    some(rest) => "  Reply-To: {rest}"
+    none => line
+  })
+
+  expect findings(as_reply).filter(line => line != "  From: Bob <bob@acme.example>").sorted()
+    == expected.sorted()
+
+  is_blank = value.replace("\r\n", "\n").cut('\n').0.all(byte => byte is ' ' | '\t')
+  expect (warned(mail.read(as_reply)) is not none)
+    == (warned(mail.read(as_from)) is not none and not is_blank)
+}
+
+test "no jumble in Reply-To excuses a sender, or forges a line" (parts: List<Fragment>) {
+  jumble = parts.flat_map(part => part.bytes())
+  from = "From: {each("Ann Lee <x@y>", "x@acm3.example", "Lee Ann <x@y>", "root")}\n"
+  header = concat([from, "Reply-To: ", jumble, "\n\n"])
+  (alone, lines) = (findings(from), findings(header))
+  expect lines.first_items(alone.size) == alone
+  expect lines.all(line => line.chars.all(c => not c.is_unsafe_to_print()))
+  if warned(mail.read(from)) is not none { expect warned(mail.read(header)) is not none }
+}
+
+test "no jumble gets a forgery in Reply-To passed as clean" (parts: List<Fragment>) {
+  // A line break could end the header, and so leave the forgery in the body.
+  jumble = parts.flat_map(part => part.bytes()).replace("\n", "")
+  before = each("From: ", "From: a@b\nReply-To: ")
+  forgery = each("Ann Lee <x@y.example>", "x@acm3.example")
+  message = mail.read(concat([before, jumble, "\nReply-To: {forgery}\n\n"]))
+  expect describe(1, message, contacts_file.parse(contacts))?.is_suspicious == true
+}
+
+test "a sender at the same address doesn't hide a contact's name in Reply-To" (
+  name: NameWithParts,
+  lists_whole: Bool,
+) {
+  (written, shown) = (name.text(part => "{part.written}"), name.text(part => "{part.shown}"))
+  outside = name.text(part => "{part.outside}")
+  listed = if lists_whole { shown } else { outside }
+  office = Directory([Contact { name: listed, addresses: [], verified_alternates: [] }], [])
+  for from in [written, spellings.quoted(shown), spellings.quoted(outside)] {
+    expect describe(1, mail.read("From: {from} <x@y>\nReply-To: {written} <x@y>\n"), office)
+      is not none
+  }
 }

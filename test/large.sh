@@ -14,10 +14,14 @@ expect_summary() {
   fi
 }
 
+a_million() {
+  awk -v piece="$1" 'BEGIN { for (i = 0; i < 1000000; i++) printf "%s", piece }'
+}
+
 # Prints a message whose From field is $1, then $2 a million times, then $3.
 long_from() {
   printf '%s\nFrom: %s' "$separator" "$1"
-  awk -v piece="$2" 'BEGIN { for (i = 0; i < 1000000; i++) printf "%s", piece }'
+  a_million "$2"
   printf '%s\n\n' "$3"
 }
 
@@ -75,6 +79,17 @@ awk -v separator="$separator" 'BEGIN {
   long_from 'x@acm3.example, a' ',(@)' ' b <a@b>'
   long_from 'x@' "$(printf '\322\253.')" "$(printf 'a\322\253')"  # Cyrillic U+04AB
 } | expect_summary '3 messages, 2 suspicious, 1 to check by hand'
+
+# A million reply addresses are compared with a million senders, are put in order after a second
+# reading, or have a field each.
+{
+  long_from "$(a_million 'a@b,')
+Reply-To: " 'a@c,' 'x@acm3.example'
+  long_from 'a@b
+Reply-To: "=?utf-8?q?Ann?=" "=?utf-8?q?Lee?=" <x@y>' ',a@b' ''
+  long_from 'a@b' '\nReply-To: c@d' ', x@acm3.example'
+  long_from 'a@b' '\rReply-To:' ''
+} | expect_summary '4 messages, 3 suspicious, 1 to check by hand'
 
 # A million lines are like separators, and only the second message has a From field below them.
 for last in '' 'From: a@b'; do
