@@ -1,6 +1,7 @@
 // The office's contacts and trusted domains, and the rules that judge a sender against them.
 import unicode
 import ./address { Address, Domain, Origin }
+import ./mail { Sender }
 import ./skeleton { skeleton }
 
 pub data Contact { name: Text, addresses: List<Address>, verified_alternates: List<Address> }
@@ -78,6 +79,21 @@ pub fn Directory.has_name(self, name: Str) -> Bool {
   @contacts_by_name.get(folded_name(name)) is some(group) and not group.is_empty()
 }
 
+// Whether a sender or a reply address has to be flagged.
+pub spec fn Directory.must_flag(self, sender: Sender) -> Bool {
+  not @is_contact(sender.origin)
+    and (@has_name(sender.name)
+      or (any whole in sender.whole_names { @has_name(whole) })
+      or @is_imitation(sender.origin))
+}
+
+pub spec fn Directory.is_imitation(self, origin: Origin) -> Bool {
+  opaque
+  origin.domain() is some(domain)
+    and not @trusted_domains.has(domain)
+    and any trusted in @trusted_domains { skeleton(trusted.chars) == skeleton(domain.chars) }
+}
+
 // `names` are the ways in which a mail program might show the sender's name.
 pub fn Directory.check(self, names: [Text], origin: Origin) -> Verdict {
   spec is_contact = origin is :whole(sender) and any contact in @contacts { contact.owns(sender) }
@@ -118,6 +134,10 @@ pub fn Directory.check(self, names: [Text], origin: Origin) -> Verdict {
       if skeleton(domain.chars) == skeleton(trusted.chars) { result.imitated.has(trusted) }
     }
   }
+
+  claim result.impersonated.is_empty()
+    == (is_contact or every name in names { not @has_name(name) })
+  claim result.imitated.is_empty() == (is_contact or not @is_imitation(origin))
 
   if @is_contact(origin) { return Verdict {} }
   Verdict {

@@ -14,6 +14,7 @@ import ./contacts_file
 import ./directory { Directory }
 import ./mail
 import ./near { NearIndex }
+import ./repeats
 import ./report
 
 // Flags mail whose From or Reply-To has a borrowed name, or a lookalike of a trusted domain. Exits
@@ -62,7 +63,7 @@ fn check_mbox(path: Path?, office: Directory, near: NearIndex?) -> Tally {
         and not message.has_doubtful_line
         and not message.has_unreadable_reply
         and every sender in message.senders + message.replies {
-          not office.check(sender.names(), sender.origin).is_flagged()
+          not office.must_flag(sender)
             and (office.is_contact(sender.origin) or not sender.has_undecoded_name())
             and not office.doubts_domain(sender.origin)
         }
@@ -71,7 +72,7 @@ fn check_mbox(path: Path?, office: Directory, near: NearIndex?) -> Tally {
 
   claim if succeeds and result.is_clean() {
     every mail.read(_) returned message {
-      every sender in message.senders + report.unrepeated_replies(message, office) {
+      every sender in message.senders + repeats.unrepeated_replies(message, office) {
         report.resemblances(sender, office, near).is_empty()
       }
     }

@@ -1,11 +1,12 @@
 // Words what was found in a message. Most of the text comes from its sender, and may be hostile.
 import printf
 import unicode
-import ./address { Domain, Origin }
+import ./address { Domain }
 import ./confusions { Confusion }
 import ./directory { Contact, Directory, Verdict }
 import ./mail { Doubt, FieldKind, Mail, Sender }
 import ./near { NearContact, NearIndex, Resemblances }
+import ./repeats { unrepeated_replies }
 import ./skeleton { skeleton }
 
 // An entry that isn't suspicious is a near miss.
@@ -19,17 +20,17 @@ pub fn describe(number: Int, message: Mail, office: Directory, near: NearIndex? 
 
   // `near` has no say in whether a message is suspicious, and no address excuses another.
   claim (result is some(entry) and entry.is_suspicious)
-    == ((any sender in message.senders { is_flagged(sender, office) })
-      or any reply in message.replies { is_flagged(reply, office) })
+    == ((any sender in message.senders { office.must_flag(sender) })
+      or any reply in message.replies { office.must_flag(reply) })
 
   spec checked = unrepeated_replies(message, office)
   spec shows_reply = any reply in checked {
-    is_flagged(reply, office) or not resemblances(reply, office, near).is_empty()
+    office.must_flag(reply) or not resemblances(reply, office, near).is_empty()
   }
 
   claim (result is not none)
     == (shows_reply or any sender in message.senders {
-      is_flagged(sender, office) or not resemblances(sender, office, near).is_empty()
+      office.must_flag(sender) or not resemblances(sender, office, near).is_empty()
     })
 
   claim if result is some(entry) {
@@ -51,53 +52,46 @@ pub fn describe(number: Int, message: Mail, office: Directory, near: NearIndex? 
   claim if result is some(entry) {
     entry.lines[heading_size..]
       == (
-        message.senders.flat_map(
-          sender => describe_address(:from, sender, office, near, shows_reply)
-        ) + checked.flat_map(reply => describe_address(:reply_to, reply, office, near))
+        describe_all(:from, message.senders, office, near, always: shows_reply)
+          + describe_all(:reply_to, checked, office, near)
       ).map(line => printable(line))
   }
 
   replies = unrepeated_replies(message, office)
-  about_replies = replies.flat_map(reply => describe_address(:reply_to, reply, office, near))
-  about_senders = message.senders.flat_map(
-    sender => describe_address(:from, sender, office, near, always: not about_replies.is_empty())
-  )
+  about_replies = describe_all(:reply_to, replies, office, near)
+  about_senders =
+    describe_all(:from, message.senders, office, near, always: not about_replies.is_empty())
+  prove shows_reply == not about_replies.is_empty()
   if about_senders.is_empty() and about_replies.is_empty() { return none }
 
   var lines: List<Text> = ["Message {number}: {subject(message)}"]
   if message.date is some(date) { lines.push("  Date: {date}") }
-  lines.append(about_senders)
-  lines.append(about_replies)
+  lines.append(about_senders + about_replies)
   Entry {
     lines: lines.map(line => printable(line)),
-    is_suspicious: message.senders.any(sender => is_flagged(sender, office))
-      or replies.any(reply => is_flagged(reply, office)),
+    is_suspicious: any_flagged(message.senders, office) or any_flagged(replies, office),
   }
 }
 
-// Leaves out each reply address that only repeats a sender.
-pub fn unrepeated_replies(message: Mail, office: Directory) -> List<Sender> {
-  if message.replies.is_empty() { return [] }
+fn describe_all(
+  field: FieldKind,
+  senders: [Sender],
+  office: Directory,
+  near: NearIndex?,
+  always: Bool = false,
+) -> List<Text> {
+  claim result == senders.flat_map(sender => describe_address(field, sender, office, near, always))
+  claim result.is_empty() == every sender in senders {
+    not always and not office.must_flag(sender) and resemblances(sender, office, near).is_empty()
+  }
 
-  shown = Set.of(message.senders.map(sender => as_shown(sender)))
-  checked =
-    Set.of(message.senders.flat_map(sender => sender.names().map(name => (name, sender.origin))))
-
-  // `"Ann Lee (Sales)"` is shown as `Ann Lee (Sales)` is, but isn't checked as "Ann Lee" too.
-  message.replies.filter(
-    reply => not shown.has(as_shown(reply))
-      or reply.names().any(name => office.has_name(name) and not checked.has((name, reply.origin)))
-  )
+  senders.flat_map(sender => describe_address(field, sender, office, near, always))
 }
 
-fn as_shown(sender: Sender) -> (Text, Text, Origin) {
-  (sender.whole_name(), sender.written_address, sender.origin)
-}
+fn any_flagged(senders: [Sender], office: Directory) -> Bool {
+  claim result == any sender in senders { office.must_flag(sender) }
 
-fn is_flagged(sender: Sender, office: Directory) -> Bool {
-  claim result == office.check(sender.names(), sender.origin).is_flagged()
-
-  office.check(sender.names(), sender.origin).is_flagged()
+  senders.any(sender => office.check(sender.names(), sender.origin).is_flagged())
 }
 
 pub fn resemblances(sender: Sender, office: Directory, near: NearIndex?) -> Resemblances {
@@ -176,6 +170,7 @@ fn describe_address(
   // Near lines only add to a sender's other lines.
   spec found = office.check(sender.names(), sender.origin)
   spec alike = resemblances(sender, office, near)
+  claim found.is_flagged() == office.must_flag(sender)
   claim result.is_empty() == (not always and not found.is_flagged() and alike.is_empty())
   claim if always and not found.is_flagged() and alike.is_empty() {
     result == [address_line(field, sender, usual_name(sender, office))]
