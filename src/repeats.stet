@@ -38,7 +38,7 @@ pub fn unrepeated_replies(message: Mail, office: Directory) -> List<Sender> {
   })
 }
 
-// `Ann Lee (Sales)` is shown as `"Ann Lee (Sales)"` is, but only it is checked as "Ann Lee" too.
+// `Ann Lee (Sales)` looks the same in quotes, but only without them is it also checked as Ann Lee.
 fn adds_name(reply: Sender, checked: Set<(Text, Origin)>, office: Directory) -> Bool {
   claim result
     == ((office.has_name(reply.name) and not checked.has((reply.name, reply.origin)))
@@ -69,49 +69,6 @@ proof fn repeat_is_harmless(reply: Sender, senders: [Sender], office: Directory)
   require is_repeat(reply, senders, office)
   require every sender in senders { not office.must_flag(sender) }
   claim not office.must_flag(reply)
-
-  if office.is_contact(reply.origin) { return }
-  prove every sender in senders {
-    if sender.origin == reply.origin { identical(sender.origin, reply.origin) }
-  }
-
-  prove every sender in senders {
-    if sender.origin == reply.origin { not office.is_contact(sender.origin) }
-  }
-
-  prove every sender in senders {
-    if sender.origin == reply.origin and office.is_imitation(reply.origin) {
-      office.must_flag(sender)
-    }
-  }
-
-  prove every sender in senders {
-    if sender.origin == reply.origin
-        and goes_by(sender, reply.name)
-        and office.has_name(reply.name) {
-      office.must_flag(sender)
-    }
-  }
-
-  prove every sender in senders {
-    every whole in reply.whole_names {
-      if sender.origin == reply.origin and goes_by(sender, whole) and office.has_name(whole) {
-        office.must_flag(sender)
-      }
-    }
-  }
-
-  prove any sender in senders { sender.origin == reply.origin }
-  prove not office.is_imitation(reply.origin)
-  prove not is_new(reply.name, reply.origin, senders, office)
-  prove if office.has_name(reply.name) {
-    any sender in senders {
-      sender.origin == reply.origin and goes_by(sender, reply.name)
-    }
-  }
-
-  prove not office.has_name(reply.name)
-  prove every whole in reply.whole_names { not office.has_name(whole) }
 }
 
 spec fn goes_by(sender: Sender, name: Text) -> Bool {
