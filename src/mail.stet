@@ -76,8 +76,9 @@ pub fn read(message: [u8]) -> Mail {
 
   header = stored.header(message)
   headers = mime.Headers.parse(header)
-  from = read_fields(:from, header, headers)
-  reply_to = read_fields(:reply_to, header, headers)
+  (fields, lines) = (headers.fields(), field_lines(header))
+  from = read_fields(:from, headers, fields, lines)
+  reply_to = read_fields(:reply_to, headers, fields, lines)
   Mail {
     subject: headers.get_text("subject"),
     date: headers.get_text("date"),
@@ -91,17 +92,22 @@ pub fn read(message: [u8]) -> Mail {
 
 data Addresses { senders: List<Sender>, doubt: Doubt? }
 
-// Reads every field of one kind. `headers` is what the parser made of `header`.
-fn read_fields(kind: FieldKind, header: [u8], headers: mime.Headers) -> Addresses {
+// Reads every field of one kind. The kinds share `all_fields` and `lines`, which are slow to find.
+fn read_fields(
+  kind: FieldKind,
+  headers: mime.Headers,
+  all_fields: [mime.Field],
+  lines: [FieldKind],
+) -> Addresses {
   var senders = List<Sender>(), doubt: Doubt? = none
-  values = headers.get_all(kind.label)
+  fields = all_fields.filter(field => kind.is_named(field.name))
+  values = if fields.is_empty() { [] } else { headers.get_all(kind.label) }
   for value in values {
     field = read_field(value)
     senders.extend(field.senders)
     doubt = doubt else field.doubt
   }
 
-  fields = headers.fields().filter(field => kind.is_named(field.name))
   as_sent =
     fields.map(field => mime.Field { ..field, value: own_lines(field.value) }.unfolded_value())
   found_at_first = senders.size
@@ -112,7 +118,7 @@ fn read_fields(kind: FieldKind, header: [u8], headers: mime.Headers) -> Addresse
 
   may_be_empty = kind == :reply_to and values.all(value => value.is_empty())
   doubt = doubt else doubt_about(senders, may_be_empty)
-  if doubt is none and count_lines(kind, header) > values.size { doubt = :stray_from }
+  if doubt is none and lines.count(line => line == kind) > values.size { doubt = :stray_from }
   if doubt is none and fields.any(field => own_lines(field.value).size < field.value.size) {
     doubt = :stray_line
   }
@@ -191,18 +197,18 @@ fn doubt_about(senders: [Sender], may_be_empty: Bool) -> Doubt? {
   none
 }
 
-// Counts the lines that some program could take for a field of this kind. The parser may end a
-// header at a line that isn't a field, and doesn't end a line at a lone CR.
-fn count_lines(kind: FieldKind, header: [u8]) -> Int {
-  var count = 0
+// Returns the kind of each line that some program could take for a From or Reply-To field. The
+// parser may end a header at a line that isn't a field, and doesn't end a line at a lone CR.
+fn field_lines(header: [u8]) -> List<FieldKind> {
+  var kinds = List<FieldKind>()
   for line in header.split('\n') {
     for part in line.split('\r') {
-      (name, value) = part.cut(':')
-      if value is not none and kind.is_named(name) { count += 1 }
+      (name, some(_)) = part.cut(':') else continue
+      if FieldKind.all.first_where(kind => kind.is_named(name)) is some(kind) { kinds.push(kind) }
     }
   }
 
-  count
+  kinds
 }
 
 fn read_field(value: [u8]) -> Addresses {
