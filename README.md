@@ -1,8 +1,8 @@
 # lookalike
 
-Reads an mbox of received mail, and prints each message whose sender borrows a contact's name or
-writes from a lookalike of a trusted domain. It reads only the From field, so it can't tell if a
-contact's real address was forged or their account was taken over.
+Reads an mbox of received mail, and prints each message whose sender or reply address borrows a
+contact's name or uses a lookalike of a trusted domain. It checks only the From and Reply-To fields,
+so it can't tell if a contact's real address was forged or their account was taken over.
 
     stet build -o tmp/lookalike
     tmp/lookalike example/contacts.json example/inbox.mbox
@@ -19,11 +19,11 @@ standard error, and a count of the messages follows. The exit code is 0 if all o
 1 if any is suspicious, is a near miss or has to be checked by hand, and 2 if the check couldn't
 finish.
 
-Each message is held in memory whole, and a From field has no size limit, since mail servers limit
-headers. A 10 MB field of short addresses takes about 1.1 GB of memory, and one that was made to be
-costly took 4 GB. If memory runs out, the rest of the mail isn't checked. With `--near` and an office
-of 5,000 contacts and domains, 100,000 messages take about 2 seconds, and a 10 MB name that was made
-to be costly took half a minute.
+Each message is held in memory whole, and a From or Reply-To field has no size limit, since mail
+servers limit headers. A 10 MB field of short addresses takes about 1.1 GB of memory, and one that
+was made to be costly took 4 GB. If memory runs out, the rest of the mail isn't checked. With
+`--near` and an office of 5,000 contacts and domains, 100,000 messages take about 2 seconds, and a
+10 MB name that was made to be costly took half a minute.
 
 ## The contacts file
 It's JSON, and only `verified_alternates` may be left out.
@@ -50,6 +50,20 @@ and `i`, and so on), `rn` to `m`, `vv` to `w` and `cl` to `d`, and Cyrillic, Gre
 letters to the Latin ones that they resemble. Punycode (`xn--…`) is decoded first. The list is in
 src/skeleton.stet. It's chosen by hand, and is smaller than Unicode's list of confusables.
 
+## Where replies go
+A forger can put a harmless address in From, even a contact's, and their own in Reply-To. So each
+address in each Reply-To field is checked, with its name, as a sender is. What this page says of
+senders and From fields, including what gets past, applies to those too.
+
+    Message 1: New bank details
+      From: Billing <billing@papermill.example>
+      Reply-To: Billing <billing@papermi11.example>
+      Reason: papermi11.example imitates the trusted domain papermill.example, with "1" for "l"
+
+A reply address is shown only if it has a Reason or Near line, and then every sender is shown above
+it. One whose name and address are letter for letter a sender's is skipped, unless that would hide a
+contact's name. A message counts once, however many of its addresses are shown.
+
 ## Near misses
     tmp/lookalike --near example/contacts.json example/inbox.mbox
 
@@ -61,6 +75,9 @@ looks like this:
       From: Lee, Ann <billing@papermil.example>
       Near: the name resembles the contact Ann Lee <ann@acme.example>
       Near: papermil.example resembles the trusted domain papermill.example
+
+A sender with Near lines and no Reason is printed with any comments before its `<`, as in
+`Payroll (Ann Lee) <x@e.example>`, since those may be what's near.
 
 Each sender whose address isn't a contact's or a verified alternate gets three more checks.
 - **A name** is near a contact's if it has all of that contact's words, in any order, among any
@@ -78,7 +95,7 @@ Each sender whose address isn't a contact's or a verified alternate gets three m
 
 To quiet an honest near miss, confirm it by some other route than mail, and edit the contacts file.
 - **For a person,** add the address to that contact's `verified_alternates`, or add the sender as a
-  contact of their own. Mail from that address is then never flagged or shown, whatever its name.
+  contact of their own. That address then never gets a Reason or Near line, whatever its name.
 - **For a domain,** add it to `trusted_domains`. That covers its subdomains too, but its senders'
   names and addresses are still checked.
 
@@ -93,11 +110,16 @@ To quiet an honest near miss, confirm it by some other route than mail, and edit
 - **A domain that mixes alphabets.** One of its labels, with any Punycode decoded, has both a Latin
   letter and a Cyrillic, Greek or Armenian one, as in `aҫme.example`. That doesn't apply to a
   contact's address, a trusted domain, or a domain that's reported as imitating one.
+- **A doubtful Reply-To field.** That's one that would be listed if it were a From field, except that
+  it may be missing or blank. A message gets one warning at most, and this one comes last.
 
 ## What still passes as clean
 Exit code 0 means that none of the rules above applied. Without `--near`, these forgeries get past
 all of them.
-- **Any mail from a contact's address or verified alternate,** even with another contact's name.
+- **A contact's address or verified alternate,** even with another contact's name.
+- **A reply address that imitates nobody.** It isn't suspicious just for differing from the sender, so
+  mail from a contact passes with `Reply-To: Billing <pay@freemail.example>`.
+- **A forgery anywhere else,** such as in Sender, in Cc or in the body. Those aren't checked.
 - **A name that isn't quite a contact's:** "Ann Lee" with a Cyrillic A or an invisible character,
   "Lee, Ann", `'Ann Lee'`, "YILMAZ" for "Yılmaz", or a name that is or holds Ann's address.
 - **A name whose parentheses differ or are elsewhere.** For the contact `Bob Ray (Accounts)`, that
@@ -113,8 +135,8 @@ all of them.
 - **A hidden message with no doubtful line.** After an odd separator, it may have no From field,
   write it as `From :`, or have it after an empty line or a lone CR.
 
-`--near` shows most of the names and domains in that list. It doesn't help with mail from a contact's
-address, an address outside the brackets or a hidden message, and these get past it too:
+`--near` shows most of the names and domains in that list. It doesn't help with the first three, an
+address outside the brackets or a hidden message, and these get past it too:
 - **A name with a word missing, misspelled, joined or split:** "A. Lee", "Anne Lee", "AnnLee" or
   "A n n Lee". So does "Accounts Payable" for the contact "Accounts", a name that's only in a
   comment after `Bob <x@y>`, and one with a circled letter or an unlisted lookalike. Greek capitals
@@ -127,7 +149,8 @@ address, an address outside the brackets or a hidden message, and these get past
 - **Any subdomain of a trusted domain,** even if strangers can register one there.
 
 ## What's proved
-Once a sender's name and address have been read, these hold for any contacts and trusted domains:
+Once the senders and reply addresses have been read, these hold for any contacts and trusted domains.
+A reply address is flagged by the same rules as a sender.
 - A sender whose address is a contact's address or verified alternate is never flagged.
 - A name is flagged only if it folds to a contact's name, with its parentheses or without, and the
   address isn't that contact's.
@@ -136,19 +159,26 @@ Once a sender's name and address have been read, these hold for any contacts and
 - Any sender who isn't a contact is flagged if their name folds to a contact's in either of those
   ways, or if their domain isn't trusted and has a trusted one's skeleton. That holds even if the
   rest of the address can't be read.
-- A message is found to be suspicious exactly when one of its senders is flagged, with `--near` or
-  without. It gets an entry exactly when one is flagged or, with `--near`, is near something.
-- A message gets a warning if it has no sender, one whose address can't be read, or a stranger whose
-  name is found not to have been decoded.
-- A stranger whose domain isn't trusted, and is found to mix alphabets, is flagged or gets a warning.
-- An entry has a line for each contact and each trusted domain that any of its senders is flagged
-  for, and gives no other reason.
+- A message is found to be suspicious exactly when one of its senders or reply addresses is flagged,
+  with `--near` or without. So neither excuses the other, and skipping never hides a forgery.
+- A reply address is skipped exactly when its name and address were read to be a sender's, and it
+  brings no contact's name that isn't checked for a sender at that address.
+- A message gets an entry exactly when it's suspicious or, with `--near`, a sender or a reply address
+  that isn't skipped is near something.
+- A message gets a warning if it has no sender, a sender or reply address that can't be read, or a
+  stranger in either field whose name is found not to have been decoded.
+- A stranger in either field whose domain isn't trusted, and is found to mix alphabets, is flagged or
+  gets a warning.
+- An entry has a line for each contact and each trusted domain that a sender, or a reply address that
+  isn't skipped, is flagged for. It gives no other reason.
+- Reply addresses follow the senders, and are shown only with a Reason or Near line. If one is shown,
+  so is every sender.
 - No line of an entry or a warning holds a line break or another control character.
 
 With `--near`, once names have been cut into words, and domains into stems and parts:
 - A contact's address or verified alternate never gets a Near line.
-- Any other sender gets a Near line for just those contacts and trusted domains that they're near by
-  the rules above, and have no Reason for.
+- Any other sender, or reply address that isn't skipped, gets a Near line for just those contacts and
+  trusted domains that they're near by the rules above, and have no Reason for.
 - A sender's Near lines follow their Reason lines, which are the same as without the option.
 
 It's also proved that:
@@ -157,8 +187,8 @@ It's also proved that:
   the rule above, and then it gets a warning.
 - Every message that the mbox reader returns is judged against the contacts that were read, and its
   entry and warning are printed, unless the check fails. Once its command line has been accepted, it
-  exits with 0 only if it reached the end of the mbox with no sender flagged, no near miss if
-  `--near` was given, and no warning.
+  exits with 0 only if it reached the end of the mbox with no sender or reply address flagged, no
+  near miss if `--near` was given, and no warning.
 - No index, sum or division in this program's own code can crash it, apart from counts that would
   have to pass 2^63. Reading an address, judging a sender and wording the report can't panic in a
   library either.
@@ -175,6 +205,9 @@ The proofs take it that the claims of Stet's libraries hold, and that memory doe
   quoted strings, encoded words, comments and mixtures of those, alone and beside other senders.
   Forgeries are tried beside drawn stray lines, bytes, charsets and disguised dots. Names with
   parentheses are drawn in sound and malformed fields.
+- Reading Reply-To fields, noticing a malformed or hidden one, and putting their addresses in the
+  header's order, which has a check that would end the run if it lost track of one. Jumbles are
+  compared with the same text in From, and are tried beside forged senders and reply addresses.
 - Which domains mix alphabets. Labels are drawn, and every Cyrillic, Greek and Armenian letter is
   tried in a trusted domain.
 - Which spellings are the same address or domain, how names are folded, and which characters
@@ -182,8 +215,8 @@ The proofs take it that the claims of Stet's libraries hold, and that memory doe
 - Cutting a name into words and a domain into its stem and parts, and the skeleton of a name or an
   address. The order of Near lines, that a contact gets only one, and which one that is. Drawn
   offices and senders are compared with a slow model of those rules.
-- Finding the confused characters, the report's wording and numbering, which of several warnings is
-  given, and the summary with its counts.
+- Finding the confused characters, the report's wording and numbering, which comments are printed,
+  which of several warnings is given, and the summary with its counts.
 - That sound mail gets no warning and exits with 0, that a wrong command line doesn't, and which of
   the exit codes 1 and 2 is given.
 - That it copes with a large office, a 300 MB message and hostile headers.
