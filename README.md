@@ -40,9 +40,9 @@ It's JSON, and only `verified_alternates` may be left out.
     }
 
 ## What counts as a lookalike
-A name is borrowed if it's a contact's, apart from case and spacing. One with parentheses is checked
-both with them and without, so a stranger can't use `Bob Ray (Accounts)` if either that or `Bob Ray`
-is a contact.
+A name is borrowed if it's a contact's, apart from case and spacing. `Bob Ray (Accounts)` is checked
+both whole and as `Bob Ray`. But if its parentheses are inside quotes or an encoded word, as mail
+programs usually write them, it's only checked whole.
 
 Two domains look alike if they reduce to the same *skeleton*. That ignores case, accents, invisible
 characters and styles such as fullwidth. It joins each digit to a letter (`0` to `o`, `1` to `l`
@@ -122,6 +122,8 @@ all of them.
 - **A forgery anywhere else,** such as in Sender, in Cc or in the body. Those aren't checked.
 - **A name that isn't quite a contact's:** "Ann Lee" with a Cyrillic A or an invisible character,
   "Lee, Ann", `'Ann Lee'`, "YILMAZ" for "Yılmaz", or a name that is or holds Ann's address.
+- **A contact's name with more in parentheses, if it's quoted or encoded,** such as
+  `"Ann Lee (Sales)"` for the contact Ann Lee.
 - **A name whose parentheses differ or are elsewhere.** For the contact `Bob Ray (Accounts)`, that
   includes `Bob Ray`, `Bob Ray (Accounts) ()` and `Bob Ray <x@y> (Accounts)`.
 - **A domain with another skeleton.** Trusting `acme.example` catches `acm3.example`, but not
@@ -149,50 +151,54 @@ address outside the brackets or a hidden message, and these get past it too:
 - **Any subdomain of a trusted domain,** even if strangers can register one there.
 
 ## What's proved
-Once the senders and reply addresses have been read, these hold for any contacts and trusted domains.
-A reply address is flagged by the same rules as a sender.
-- A sender whose address is a contact's address or verified alternate is never flagged.
-- A name is flagged only if it folds to a contact's name, with its parentheses or without, and the
-  address isn't that contact's.
-- A domain is flagged only if it differs from a trusted one and has the same skeleton, and never if
-  it's trusted itself.
-- Any sender who isn't a contact is flagged if their name folds to a contact's in either of those
-  ways, or if their domain isn't trusted and has a trusted one's skeleton. That holds even if the
-  rest of the address can't be read.
-- A message is found to be suspicious exactly when one of its senders or reply addresses is flagged,
-  with `--near` or without. So neither excuses the other, and skipping never hides a forgery.
-- A reply address is skipped exactly when its name and address were read to be a sender's, and it
-  brings no contact's name that isn't checked for a sender at that address.
-- A message gets an entry exactly when it's suspicious or, with `--near`, a sender or a reply address
-  that isn't skipped is near something.
-- A message gets a warning if it has no sender, a sender or reply address that can't be read, or a
-  stranger in either field whose name is found not to have been decoded.
-- A stranger in either field whose domain isn't trusted, and is found to mix alphabets, is flagged or
-  gets a warning.
-- An entry has a line for each contact and each trusted domain that a sender, or a reply address that
-  isn't skipped, is flagged for. It gives no other reason.
+These rules hold for any contacts and trusted domains, but they start from what was read. Finding the
+names and addresses in a header is only tested, and so is noticing one that's malformed, can't be
+decoded or mixes alphabets. So is deciding which names or addresses are the same, and which
+characters look alike. A forgery that's misread can still pass as clean.
+
+A *stranger* is anyone whose address isn't a contact's address or verified alternate. These four rules
+hold for senders and reply addresses alike:
+- Only a stranger is ever flagged.
+- A stranger is flagged for a name exactly when it's a contact's, apart from case and spacing.
+  Whether it's also read without its parentheses is only tested.
+- A stranger is flagged for a domain exactly when it isn't trusted, and has a trusted one's skeleton.
+- A name or domain that was read is checked even if the rest of the address can't be read.
+
+In the report:
+- A message is suspicious exactly when a sender or reply address is flagged, with `--near` or without.
+  So neither can excuse the other, and skipping a reply address never makes a forgery clean.
+- A reply address is skipped exactly when it repeats a sender's name and address, unless skipping it
+  would hide a contact's name.
+- A message gets an entry exactly when it's suspicious or has a Near line.
+- An entry has a Reason line for each contact and trusted domain that a sender or reply address is
+  flagged for, and no other. A skipped reply address gets no lines.
 - Reply addresses follow the senders, and are shown only with a Reason or Near line. If one is shown,
   so is every sender.
 - No line of an entry or a warning holds a line break or another control character.
 
-With `--near`, once names have been cut into words, and domains into stems and parts:
-- A contact's address or verified alternate never gets a Near line.
-- Any other sender, or reply address that isn't skipped, gets a Near line for just those contacts and
-  trusted domains that they're near by the rules above, and have no Reason for.
-- A sender's Near lines follow their Reason lines, which are the same as without the option.
+A message gets a warning, to check it by hand, if:
+- No sender was found, or a sender's or reply address couldn't be read.
+- A stranger's name, in From or Reply-To, was found not to have been decoded.
+- A stranger's domain, in either field, was found to mix alphabets, and is neither trusted nor flagged.
+- Its body has a doubtful line. Finding those lines is proved too, once the mbox has been split into
+  messages.
+
+With `--near`, where cutting names into words and domains into stems and parts is only tested:
+- Only a stranger ever gets a Near line.
+- A stranger gets one for exactly the contacts and trusted domains that they're near, by the rules in
+  "Near misses", and have no Reason for. Again, a skipped reply address gets none.
+- Near lines follow an address's Reason lines, which are the same as without the option.
 
 It's also proved that:
-- Reducing a skeleton again changes nothing.
-- A message, as the mbox reader returns it, is found to hold a doubtful line exactly when it does by
-  the rule above, and then it gets a warning.
-- Every message that the mbox reader returns is judged against the contacts that were read, and its
-  entry and warning are printed, unless the check fails. Once its command line has been accepted, it
-  exits with 0 only if it reached the end of the mbox with no sender or reply address flagged, no
-  near miss if `--near` was given, and no warning.
+- Reducing a domain's skeleton again changes nothing.
+- Every message that's found in the mbox is checked against the contacts that were read, and its entry
+  and warning are printed, unless the check couldn't finish.
+- A check exits with 0 only if it reached the end of the mbox with nobody flagged, no warning and,
+  with `--near`, no near miss.
 - No index, sum or division in this program's own code can crash it, apart from counts that would
-  have to pass 2^63. Reading an address, judging a sender and wording the report can't panic in a
+  have to pass 2^63. Reading an address, judging a sender and wording the report can't crash in a
   library either.
-- Reading a message's header and describing it always come to an end. How soon isn't proved.
+- Reading a message's header and wording its entry always come to an end. How soon isn't proved.
 
 The proofs take it that the claims of Stet's libraries hold, and that memory doesn't run out.
 
