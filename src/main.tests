@@ -734,3 +734,19 @@ test "a name in Reply-To is checked even if its address can't be read" with scen
       }
   })
 }
+
+test "a contacts file with a pasted invisible character is refused" with scenarios {
+  (name, address, domain, message) = each(
+    (`Ann Lee\u200e`, "ann@a", "a", "contact 1's name has the format character U+200E"),
+    ("Ann Lee", `ann@a\u200e`, "a", "contact 1's address 1 has the format character U+200E"),
+    (`علی\u200cرضا`, "ali@a", `a\u200b`, "trusted domain 1 has the format character U+200B"),
+  )
+  with_tool(() => {
+    write_file(
+      "contacts.json",
+      "\{\"contacts\": [\{\"name\": \"{name}\", \"addresses\": [\"{address}\"]}], "
+        + "\"trusted_domains\": [\"{domain}\"]}",
+    )
+    expect check("{separator}From: Ann Lee <x@e.example>\n") == refused("contacts.json: {message}")
+  })
+}
