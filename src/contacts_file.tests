@@ -1,3 +1,5 @@
+import unicode
+
 fn refusal(source: Str) -> Text? {
   _ = parse(source) catch e { return e.message }
   none
@@ -49,4 +51,42 @@ test "refuses a misspelled or missing field, and names it" {
   expect refusal(misspelled) is some(message) and message.contains("alternates")
   expect refusal(`{"contacts": []}`) is some(missing) and missing.contains("trusted_domains")
   expect refusal("") is not none
+}
+
+// Returns a file for each place that `text` could be pasted into, and what that place is called.
+fn files_with(text: Str) -> List<(Text, Text)> {
+  first = `{"name": "Ann", "addresses": []}, `
+  entries = [
+    (Entry { name: text, addresses: [] }, "name"),
+    (Entry { name: "B{text}b", addresses: [] }, "name"),
+    (Entry { name: "Bob", addresses: ["b@a", "{text}b@a"] }, "address 2"),
+    (Entry { name: "Bob", addresses: ["b@a{text}"] }, "address 1"),
+    (Entry { name: "Bob", addresses: [], verified_alternates: ["b{text}@a"] }, "alternate 1"),
+  ]
+  entries.map(((entry, part)) => (file_with(first + json.encode(entry)), "contact 2's {part}"))
+    + [(file_with(domains: `"a", ` + json.encode("a{text}b")), "trusted domain 2")]
+}
+
+test "every format character but the two joiners is refused anywhere, and no other character is" {
+  var others = ""
+  for code in 0..=0x10ffff {
+    c = Char.of(u32(code)) else continue
+    if unicode.category(c) != :format { others.push_char(c) }
+    if unicode.category(c) != :format or code is 0x200c | 0x200d { continue }
+
+    for (file, place) in files_with("{c}") {
+      expect refusal(file) == "{place} has the format character U+{code.hex(4).upper_ascii()}"
+    }
+  }
+
+  expect refusal(file_with(json.encode(Entry { name: others, addresses: [] }))) is none
+  for (file, _) in files_with("\u{200c}\u{200d}") { expect refusal(file) is none }
+}
+
+test "a format character is named even in Punycode, or in what isn't a domain" {
+  domain = each("xn--acme-y76a.example", "acme.example.\u{200b}", "\u{200b}")
+  expect refusal(file_with(domains: "\"{domain}\""))
+    == "trusted domain 1 has the format character U+200B"
+  expect refusal(file_with(json.encode(Entry { name: "Ann", addresses: ["ann@{domain}"] })))
+    == "contact 1's address 1 has the format character U+200B"
 }
