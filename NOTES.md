@@ -56,6 +56,7 @@
 - A From field that isn't UTF-8 is checked both in the Content-Type's charset and as it was sent, so
   its sender may be reported twice. An address that isn't UTF-8 counts as one that can't be read.
 - A contacts file with an unknown field, a blank name, or a malformed address or domain is refused.
+  So is one with a format character in a domain's Punycode. Only the first mistake is named.
 - Content-Length is ignored, since a sender could use it to hide the next message. So in an mbox that
   doesn't quote "From " lines, a body that holds a whole separator line counts as two messages.
 - A body starts after the first empty line, and ends at the next separator that's recognized. Only LF

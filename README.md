@@ -39,6 +39,11 @@ It's JSON, and only `verified_alternates` may be left out.
       "trusted_domains": ["acme.example", "papermill.example"]
     }
 
+The file is refused, with exit code 2, if a name, address, alternate or trusted domain holds a Unicode
+format character (category Cf), since those are easily pasted in unseen. The message says where, as
+in `contact 1's name has the format character U+200E`. U+200C and U+200D are allowed, as some scripts
+need them, and they count as part of the text.
+
 ## What counts as a lookalike
 A name is borrowed if it's a contact's, apart from case and spacing. `Bob Ray (Accounts)` is checked
 both whole and as `Bob Ray`. But if its parentheses are inside quotes or an encoded word, as mail
@@ -205,7 +210,8 @@ The proofs take it that the claims of Stet's libraries hold, and that memory doe
 ## What's only tested
 - Reading the mbox and the contacts file, and that the libraries for those and for mail headers don't
   crash. From fields are drawn as arbitrary bytes, and as jumbles of their own syntax. Bodies are
-  drawn from odd separators, quoted lines and From fields.
+  drawn from odd separators, quoted lines and From fields. Every format character is tried in each
+  place in the contacts file.
 - Reading the From field, and noticing a malformed one or a name that wasn't decoded. Addresses are
   drawn, listed in one spelling and sent from in another. Names are drawn, and written as words,
   quoted strings, encoded words, comments and mixtures of those, alone and beside other senders.
