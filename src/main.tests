@@ -750,3 +750,35 @@ test "a contacts file with a pasted invisible character is refused" with scenari
     expect check("{separator}From: Ann Lee <x@e.example>\n") == refused("contacts.json: {message}")
   })
 }
+
+const utf16_report = """
+  Message 1: Two orders
+    From: Ann Lee <x@e.example>
+    Reason: borrows the name of the contact Ann Lee <ann@acme.example>
+
+  Message 2: One order
+    From: <news@shop.example>
+    Reply-To: Ann Lee <x@e.example>
+    Reason: borrows the name of the contact Ann Lee <ann@acme.example>
+
+  Message 3: One mark
+    From: Ann Lee <x@e.example>
+    Reason: borrows the name of the contact Ann Lee <ann@acme.example>
+  """
+
+test "a contact's name in two UTF-16 words is flagged" with scenarios {
+  with_tool(() => {
+    outcome = check_headers([
+      "From: =?utf-16?b?/v8AQQBuAG4AIA==?= =?utf-16?b?//5MAGUAZQA=?= <x@e.example>\n"
+        + "Subject: Two orders",
+      "From: news@shop.example\nReply-To: =?utf-16?b?//5BAG4AbgAgAA==?=\n"
+        + " =?utf-16?b?//5MAGUAZQA=?= <x@e.example>\nSubject: One order",
+      "From: =?utf-16?b?//5BAG4AbgAgAA==?= =?utf-16?b?TABlAGUA?= <x@e.example>\nSubject: One mark",
+    ])
+    expect outcome == CommandResult {
+      exit_code: 1,
+      stdout: "{utf16_report}\n\n",
+      stderr: "lookalike: 3 messages, 3 suspicious\n",
+    }
+  })
+}
