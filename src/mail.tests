@@ -2,7 +2,7 @@ import json
 import ./address { Address }
 import ./contacts_file
 import ./directory { Directory }
-import ./spellings { DrawnAddress, DrawnName, Gap, NameForm, Spelling, WordSpelling }
+import ./spellings { DrawnAddress, DrawnName, Gap, NameForm, Run, Spelling, WordSpelling }
 
 const latin_1_type = "Content-Type: text/plain; charset=iso-8859-1\n"
 
@@ -311,4 +311,37 @@ test "a stranger is flagged for a name whose words are in different forms" (
   mail = mail_from("{name.mixed(forms)} <x@y.example>")
   expect mail.borrowed_names(office) == [name.text()]
   expect mail.doubt is none
+}
+
+type Runs = List<Run> where it.size >= 1
+
+test "text reads the same however it's split into words with byte-order marks" (
+  name: DrawnName,
+  runs: Runs,
+  is_folded: Bool,
+) {
+  words = spellings.marked_words(name.text(), runs)
+  written = words.join(if is_folded { "\r\n " } else { "" })
+  mailboxes: List<Text> = [
+    "{written} <x@y>",
+    "\"{written}\" <x@y>",
+    "\"{spellings.all_escaped(words.join(" "))}\" <x@y>",
+    "x@y ({written})",
+    "{written} <x@y",
+  ]
+  for mailbox in mailboxes {
+    mail = read("From: {mailbox}\nReply-To: {mailbox}\nSubject: {written}\n\n")
+    expect mail.listed() == ["{name.text()}/x@y"]
+    expect mail.replies == mail.senders
+    expect mail.subject == name.text()
+  }
+
+  expect mail_from("Bob ({written}) <x@y>").senders[0].whole_name() == "Bob ({name.text()})"
+}
+
+test "a byte-order mark counts only at the start of a word, and not in an address" {
+  expect mail_from("=?utf-16?q?=FE=FF=00A=FE=FF=00B?= <x@y>").listed() == ["A\u{feff}B/x@y"]
+
+  address = "=?utf-16?q?=fe=ff?==?utf-16?q?=fe=ff?=@y"
+  expect mail_from("A <{address}>").listed() == ["A/{address}"]
 }

@@ -169,6 +169,51 @@ pub fn DrawnName.mixed(self, spellings: [WordSpelling; 3]) -> Text {
   name
 }
 
+// A word with no byte-order mark carries on from the one before, perhaps inside a character.
+table Mark      | charset: Str | bytes: Str {
+  big_endian    | "utf-16"     | "feff"
+  little_endian | "utf-16"     | "fffe"
+  named_big     | "UTF-16BE"   | "feff"
+  named_little  | "UTF-16LE"   | "fffe"
+  utf8          | "utf-8"      | "efbbbf"
+}
+
+// Some characters that start with a mark. They're split into two words if there's an `unmarked`.
+pub data Run { mark: Mark, chars: u8, unmarked: u8?, is_base64: Bool }
+
+// Writes `text` as one run after another, of which the last takes all that's left.
+pub fn marked_words(text: Str, runs: [Run]) -> List<Text> {
+  chars = text.char_list()
+  var words = List<Text>(), start = 0
+  for at, run in runs {
+    left = chars.size - start
+    size = if at == runs.size - 1 { left } else { Int(run.chars) % (left + 1) }
+    bytes = chars[start..start + size].flat_map(c => run.mark.encoded(c))
+    start += size
+
+    cut = if run.unmarked is some(count) { Int(count) % (bytes.size + 1) } else { bytes.size }
+    mark = codec.from_hex(run.mark.bytes) else panic("it's hex")
+    words.push(run.word(mark + bytes[..cut]))
+    if run.unmarked is not none { words.push(run.word(bytes[cut..])) }
+  }
+
+  words
+}
+
+// The names here need no surrogates.
+fn Mark.encoded(self, c: Char) -> List<u8> {
+  match self {
+    :big_endian | :named_big => u16(Int(c)).be_bytes().list()
+    :little_endian | :named_little => u16(Int(c)).le_bytes().list()
+    :utf8 => concat(["{c}"])
+  }
+}
+
+fn Run.word(self, bytes: [u8]) -> Text {
+  if @is_base64 { return "=?{@mark.charset}?B?{codec.base64(bytes)}?=" }
+  "=?{@mark.charset}?q?{bytes.map(byte => "={Int(byte).hex(2)}").join("")}?="
+}
+
 fn base64_word(text: Str) -> Text { "=?UTF-8?B?{codec.base64(text)}?=" }
 
 fn q_word(text: Str) -> Text {
@@ -187,4 +232,4 @@ fn comment(text: Str) -> Text {
 
 pub fn quoted(text: Str) -> Text { "\"{text.replace("\\", "\\\\").replace("\"", "\\\"")}\"" }
 
-fn all_escaped(text: Str) -> Text { text.char_list().map(c => "\\{c}").join("") }
+pub fn all_escaped(text: Str) -> Text { text.char_list().map(c => "\\{c}").join("") }
