@@ -44,6 +44,9 @@
 - A name is also checked with all of its comments before the `<`, as they're written. If that's a
   contact's name, it's the one that's printed, and its reason comes first.
 - Space between two encoded words doesn't count. If one is quoted, the name is checked both ways.
+- An encoded word that starts with a byte-order mark, in UTF-16 or UTF-8, is read by that mark. One
+  that has none carries on from the word before, if it names the same charset. That goes for a Subject
+  too.
 - If several contacts share a name, or several trusted domains a skeleton, each gets its own reason.
 - A message is listed to be checked by hand if it names no sender, names a group, has an unclosed
   quote, comment or bracket, has text after an `<address>`, or has an address that isn't

@@ -214,7 +214,8 @@ The proofs take it that the claims of Stet's libraries hold, and that memory doe
   place in the contacts file.
 - Reading the From field, and noticing a malformed one or a name that wasn't decoded. Addresses are
   drawn, listed in one spelling and sent from in another. Names are drawn, and written as words,
-  quoted strings, encoded words, comments and mixtures of those, alone and beside other senders.
+  quoted strings, encoded words, comments and mixtures of those, alone and beside other senders. They're
+  also split anywhere into words with byte-order marks.
   Forgeries are tried beside drawn stray lines, bytes, charsets and disguised dots. Names with
   parentheses are drawn in sound and malformed fields.
 - Reading Reply-To fields, noticing a malformed or hidden one, and putting their addresses in the

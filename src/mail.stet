@@ -1,6 +1,7 @@
 // Reads who a message says that it's from, and where it asks for replies to go.
 import extra/mime
 import ./address { Origin }
+import ./encoded_words { with_marks_heeded }
 import ./quoting
 import ./stored
 
@@ -80,14 +81,19 @@ pub fn read(message: [u8]) -> Mail {
   from = read_fields(:from, headers, fields, lines)
   reply_to = read_fields(:reply_to, headers, fields, lines)
   Mail {
-    subject: headers.get_text("subject"),
-    date: headers.get_text("date"),
+    subject: decoded_field(headers, "subject"),
+    date: decoded_field(headers, "date"),
     senders: from.senders,
     doubt: from.doubt,
     replies: reply_to.senders,
     has_unreadable_reply: reply_to.doubt is not none,
     has_doubtful_line: stored.has_doubtful_line(message),
   }
+}
+
+fn decoded_field(headers: mime.Headers, name: Str) -> Text? {
+  value = try headers.get(name)
+  mime.decode_header_text(with_marks_heeded(value) else value)
 }
 
 data Addresses { senders: List<Sender>, doubt: Doubt? }
@@ -280,6 +286,18 @@ fn with_comments_quoted(value: [u8]) -> List<u8>? {
 }
 
 fn read_mailboxes(value: [u8]) -> Addresses {
+  var field = parse_mailboxes(value)
+  heeded = with_marks_heeded(value) else return field
+
+  // Only the names are taken from this, since an address isn't decoded.
+  for at, twin in parse_mailboxes(heeded).senders {
+    if edit field.senders.get(at) is some(sender) { sender.name = twin.name }
+  }
+
+  field
+}
+
+fn parse_mailboxes(value: [u8]) -> Addresses {
   pieces = split_after_addresses(value)
     else return Addresses { senders: senders_in(malformed_groups(value)), doubt: :malformed }
 

@@ -71,7 +71,8 @@ awk -v separator="$separator" 'BEGIN {
   long_from '=?utf-8?q?a?=' ' ""()' '=?utf-8?q?a?= <x@acm3.example>'
   long_from 'x@acm3.example' "$(printf '\343\200\202')" ''  # ideographic full stops
   long_from 'x@acm3.example' '\r.a' ''
-} | expect_summary '5 messages, 5 suspicious, 2 to check by hand'
+  long_from 'Ann ' '=?utf-16?b?//4gAA==?= ' 'Lee <x@y.example>'  # spaces, with byte-order marks
+} | expect_summary '6 messages, 6 suspicious, 2 to check by hand'
 
 # These are read again with their comments, or have many labels to search for mixed alphabets.
 {
