@@ -782,3 +782,39 @@ test "a contact's name in two UTF-16 words is flagged" with scenarios {
     }
   })
 }
+
+const stray_report = """
+  Message 1: Last field
+    From: Billing <billing@papermill.example>
+    Reply-To: Billing <billing@papermi11.example>
+    Reason: papermi11.example imitates the trusted domain papermill.example, with "1" for "l"
+
+  Message 2: Two strays
+    From: Ann Lee <x@e.example>
+    Reason: borrows the name of the contact Ann Lee <ann@acme.example>
+
+  Message 4: Cut short
+    From: <x@acm3.example>
+    Reason: acm3.example imitates the trusted domain acme.example, with "3" for "e"
+  """
+
+test "a forgery in a stray line at the header's end is flagged and listed" with scenarios {
+  messages = [
+    "Subject: Last field\nFrom: Billing <billing@papermill.example>\nReply-To:\n"
+      + "Billing <billing@papermi11.example>\n\nHello\n\n",
+    "From: a@b.example,\nAnn Lee <x@e.example>\nSubject: Two strays\nstray\n\nHello\n\n",
+    "From: b@other.example\nSubject: Harmless\nX-Note: y\nstray\n\nHello\n\n",
+    "From: x@acm3.example\n.test\nSubject: Cut short\n",
+  ]
+  runs_on = "by hand, as its From field runs into a line that isn't indented"
+  with_tool(() => {
+    expect check(messages.map(message => "{separator}{message}").join("")) == CommandResult {
+      exit_code: 1,
+      stdout: "{stray_report}\n\n",
+      stderr: "lookalike: check message 1 by hand, as its Reply-To field is doubtful: Last field\n"
+        + "lookalike: check message 2 {runs_on}: Two strays\n"
+        + "lookalike: check message 4 {runs_on}: Cut short\n"
+        + "lookalike: 4 messages, 3 suspicious, 3 to check by hand\n",
+    }
+  })
+}
