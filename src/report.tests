@@ -752,3 +752,75 @@ test "a sender at the same address doesn't hide a contact's name in Reply-To" (
       is not none
   }
 }
+
+// The parser ends a header at some of these lines, depending on what follows them.
+table HeaderLine | text: Str {
+  field          | "To: a@b"
+  content_field  | "Content-Language: en"
+  dashed_field   | "--x: y"
+  stray          | "stray"
+  parameter      | "x=y"
+  boundary       | "--x"
+  indented       | " more"
+  blank          | " "
+  carriage       | "\r\r"
+}
+
+// What follows the text of a header's last line.
+table Ending | text: Str {
+  body       | "\n\nBody\n"
+  empty_line | "\n\n"
+  line_break | "\n"
+  nothing    | ""
+}
+
+data Surroundings { above: List<HeaderLine>, below: List<HeaderLine>, end: Ending, has_crlf: Bool }
+
+fn Surroundings.around(self, fields: Str) -> Mail {
+  above = @above.map(line => "{line.text}\n").join("")
+  below = @below.map(line => "\n{line.text}").join("")
+  text = "To: a@b\n{above}{fields}{below}{@end.text}"
+  mail.read(if @has_crlf { text.replace("\n", "\r\n") } else { text })
+}
+
+test "a field that runs into a stray line is read the same, whatever is around it" (
+  lines: Surroundings,
+) {
+  fields = each(
+    "From: a@b,\nAnn Lee <x@y>",
+    "From: x@acm3.example\n.test",
+    "From: a@b\nReply-To:\nx@acm3.example",
+    "Reply-To: Ann\nLee\n <x@y>\nFrom: a@b",
+  )
+  (message, sound) = (lines.around("{fields}\nCc: a@b"), mail.read("{fields}\nCc: a@b\n\n"))
+  expect message == sound
+  expect describe(1, message, contacts_file.parse(contacts))?.is_suspicious == true
+  expect warned(message) is not none
+}
+
+test "no lines around a forgery keep it from being flagged" (
+  lines: Surroundings,
+  between: List<HeaderLine>,
+) {
+  field = each("From:", "From: a@b\nReply-To:")
+  strays = between.filter(line => not line.text.has(':')).map(line => "{line.text}\n").join("")
+  forged = each("{field} Ann Lee <x@y>", "{field} c@d,\n{strays}, e@f, Ann Lee <x@y>")
+
+  // The comma keeps the lines below from being part of the address.
+  message = lines.around("{forged},")
+  expect describe(1, message, contacts_file.parse(contacts))?.is_suspicious == true
+}
+
+test "a stray line at the header's end isn't part of another field" (end: Ending) {
+  above = each("From: a@b\n", "From: a@b,\nc@d\n")
+  expect mail.read("{above}Subject: Pay\nstray{end.text}").subject == "Pay"
+  expect mail.read("{above}Date: 5 Jan\nstray{end.text}").date == "5 Jan"
+
+  header = concat(["From: ", [0xe9], " <x@y>\n{ContentType.russian.field}stray{end.text}"])
+  expect mail.read(header).senders[0].name == "И"
+}
+
+test "a field is listed if the parser would take it for part of the body" {
+  hidden = "From: a@b\nTo: a@b\nstray\n{each("From", "Reply-To")}: c@d\nTo: a@b\nstray\n\n"
+  expect warned(mail.read(hidden)) is not none
+}
