@@ -55,7 +55,11 @@
   checked if its address can't be read, and a domain if what comes before its @ can't.
 - It's listed too if a sender who isn't a contact has a name in an unknown charset, or with bytes
   that aren't valid in its charset. That includes the name's comments.
+- A header ends at its first empty line, and has no fields if its first line is stray. So a From field
+  that's straight above a body, with no empty line between, runs into a stray line.
 - A From field that runs into a stray line is checked both with that line and without it.
+- A From field that's hidden behind a stray line is checked as well as listed. One behind a lone CR
+  is only listed.
 - A From field that isn't UTF-8 is checked both in the Content-Type's charset and as it was sent, so
   its sender may be reported twice. An address that isn't UTF-8 counts as one that can't be read.
 - A contacts file with an unknown field, a blank name, or a malformed address or domain is refused.

@@ -106,7 +106,9 @@ To quiet an honest near miss, confirm it by some other route than mail, and edit
 
 ## What's listed to be checked by hand
 - **A sender that can't be read,** as when the From field is missing or malformed. A forgery
-  such as `Ann Lee x@y` or the group `Ann Lee: x@y;` is only listed, with no entry in the report.
+  such as `Ann Lee x@y` or the group `Ann Lee: x@y;` is only listed, with no entry in the report. A
+  field that runs into a line that isn't indented is listed too, and is checked with that line and
+  without it.
 - **A message that may hide another.** An odd separator, such as `From root`, is taken for a line of
   the body, so what follows it isn't checked or numbered. A line of a body is *doubtful* if it begins
   with `From ` as it stands in the file, and a line that begins with `From:`, in any case, follows it
@@ -216,7 +218,8 @@ The proofs take it that the claims of Stet's libraries hold, and that memory doe
   drawn, listed in one spelling and sent from in another. Names are drawn, and written as words,
   quoted strings, encoded words, comments and mixtures of those, alone and beside other senders. They're
   also split anywhere into words with byte-order marks.
-  Forgeries are tried beside drawn stray lines, bytes, charsets and disguised dots. Names with
+  Forgeries are tried beside drawn stray lines, bytes, charsets and disguised dots, and in headers
+  that end in each way. Names with
   parentheses are drawn in sound and malformed fields.
 - Reading Reply-To fields, noticing a malformed or hidden one, and putting their addresses in the
   header's order, which has a check that would end the run if it lost track of one. Jumbles are

@@ -4,6 +4,7 @@ import ./address { Origin }
 import ./encoded_words { with_marks_heeded }
 import ./quoting
 import ./stored
+import ./stray_lines { own_lines, runs_on }
 
 pub table FieldKind | label: Str {
   from              | "From"
@@ -76,10 +77,13 @@ pub fn read(message: [u8]) -> Mail {
   claim result.has_unreadable_reply or result.replies.all(reply => reply.origin is :whole(_))
 
   header = stored.header(message)
-  headers = mime.Headers.parse(header)
-  (fields, lines) = (headers.fields(), field_lines(header))
-  from = read_fields(:from, headers, fields, lines)
-  reply_to = read_fields(:reply_to, headers, fields, lines)
+  parsed = mime.Headers.parse(header)
+  fields = stray_lines.all_fields(header, parsed)
+  mended = stray_lines.mended(header, parsed, name => is_checked(name))
+  headers = mended else parsed
+  hidden = hidden_kinds(header, if mended is none { fields } else { surely_shown(fields, parsed) })
+  from = read_fields(:from, headers, fields, hidden)
+  reply_to = read_fields(:reply_to, headers, fields, hidden)
   Mail {
     subject: decoded_field(headers, "subject"),
     date: decoded_field(headers, "date"),
@@ -98,12 +102,12 @@ fn decoded_field(headers: mime.Headers, name: Str) -> Text? {
 
 data Addresses { senders: List<Sender>, doubt: Doubt? }
 
-// Reads every field of one kind. The kinds share `all_fields` and `lines`, which are slow to find.
+// Reads every field of one kind. The kinds share `all_fields` and `hidden`, which are slow to find.
 fn read_fields(
   kind: FieldKind,
   headers: mime.Headers,
   all_fields: [mime.Field],
-  lines: [FieldKind],
+  hidden: [FieldKind],
 ) -> Addresses {
   var senders = List<Sender>(), doubt: Doubt? = none
   fields = all_fields.filter(field => kind.is_named(field.name))
@@ -124,10 +128,8 @@ fn read_fields(
 
   may_be_empty = kind == :reply_to and values.all(value => value.is_empty())
   doubt = doubt else doubt_about(senders, may_be_empty)
-  if doubt is none and lines.count(line => line == kind) > values.size { doubt = :stray_from }
-  if doubt is none and fields.any(field => own_lines(field.value).size < field.value.size) {
-    doubt = :stray_line
-  }
+  if doubt is none and hidden.has(kind) { doubt = :stray_from }
+  if doubt is none and fields.any(field => runs_on(field)) { doubt = :stray_line }
 
   Addresses { senders, doubt }
 }
@@ -135,6 +137,8 @@ fn read_fields(
 fn FieldKind.is_named(self, field_name: [u8]) -> Bool {
   field_name.trim_end().equals_no_case_ascii(@label)
 }
+
+fn is_checked(field_name: Str) -> Bool { FieldKind.all.any(kind => kind.is_named(field_name)) }
 
 // Returns the senders that a mail program might show in place of those `found` in `values`. The
 // parser joins a stray line to the field above it, and reads all of a field in the Content-Type's
@@ -186,26 +190,21 @@ fn sort_by_place(edit senders: List<Sender>, as_sent: [List<u8>], values: [List<
   )
 }
 
-// Returns a field's value as far as the first line that isn't indented. A lone CR ends a line too.
-fn own_lines(value: [u8]) -> [u8] {
-  for at in 1..value.size {
-    if value[at - 1] is '\r' | '\n' and value[at] is not ' ' | '\t' | '\r' | '\n' {
-      return value[..at]
-    }
-  }
-
-  value
-}
-
 fn doubt_about(senders: [Sender], may_be_empty: Bool) -> Doubt? {
   if senders.is_empty() and not may_be_empty { return :no_sender }
   if senders.any(sender => sender.origin is not :whole(_)) { return :bad_address }
   none
 }
 
-// Returns the kind of each line that some program could take for a From or Reply-To field. The
-// parser may end a header at a line that isn't a field, and doesn't end a line at a lone CR.
-fn field_lines(header: [u8]) -> List<FieldKind> {
+// A field that the parser left out is checked, but some mail programs won't show it. That needs no
+// warning of its own if a From or Reply-To field runs into a stray line, since that gets one.
+fn surely_shown(fields: [mime.Field], parsed: mime.Headers) -> [mime.Field] {
+  if fields.any(field => is_checked(field.name) and runs_on(field)) { return fields }
+  fields.first_items(parsed.fields().size)
+}
+
+// Returns each kind that has more lines than `shown` has fields, if a lone CR ends a line too.
+fn hidden_kinds(header: [u8], shown: [mime.Field]) -> List<FieldKind> {
   var kinds = List<FieldKind>()
   for line in header.split('\n') {
     for part in line.split('\r') {
@@ -214,7 +213,9 @@ fn field_lines(header: [u8]) -> List<FieldKind> {
     }
   }
 
-  kinds
+  FieldKind.all.filter(
+    kind => kinds.count(line => line == kind) > shown.count(field => kind.is_named(field.name))
+  )
 }
 
 fn read_field(value: [u8]) -> Addresses {

@@ -109,8 +109,12 @@ test "doubts a message with no sender" {
 }
 
 test "doubts a message whose malformed header hides a From line" {
-  hidden = each("stray\nFrom: Ann Lee <x@y>\nstray", "To: b@x\rFROM : Ann Lee <x@y>")
-  expect read("From: a@x\n{hidden}\n\nBody\n").doubt == :stray_from
+  (hidden, doubt) = each(
+    ("To: b@x\nstray\nFrom: Ann Lee <x@y>\nTo: b@x\nstray", Doubt.stray_from),
+    ("To: b@x\rFROM : Ann Lee <x@y>", Doubt.stray_from),
+    ("stray\nFrom: Ann Lee <x@y>\nstray", Doubt.malformed),
+  )
+  expect read("From: a@x\n{hidden}\n\nBody\n").doubt == doubt
 }
 
 test "a stray line after a From field doesn't replace its sender" {
@@ -124,7 +128,8 @@ test "a stray line after a From field doesn't replace its sender" {
 test "doesn't doubt a From line in the body or in a folded field" {
   end = each("\n", "\r\n")
   expect read("From: a@x{end}Subject: Fwd{end} From: b@x{end}{end}From: c@x{end}").doubt is none
-  expect read("From: a@x{end}from").doubt is none
+  expect read("From: a@x{end}To: b@x{end}from").doubt is none
+  expect read("From: a@x{end}from").doubt == :bad_address  // It's a stray line, and not a field.
 }
 
 test "the header is read without the mbox's quoting" {
@@ -344,4 +349,33 @@ test "a byte-order mark counts only at the start of a word, and not in an addres
 
   address = "=?utf-16?q?=fe=ff?==?utf-16?q?=fe=ff?=@y"
   expect mail_from("A <{address}>").listed() == ["A/{address}"]
+}
+
+// What decides whether a line is a field, and where a header ends.
+table HeaderPiece | text: Str {
+  from            | "From"
+  colon           | ":"
+  line_feed       | "\n"
+  field           | "\nTo:"
+  carriage        | "\r"
+  space           | " "
+  dashes          | "--"
+  parameter       | ";\na=b"
+  content         | "\nContent-"
+  mark            | "\u{feff}"
+}
+
+test "the parser reads every field of a mended header" (pieces: List<HeaderPiece>) {
+  header = stored.header(each("", "To:") + pieces.map(piece => "{piece.text}").join(""))
+  parsed = mime.Headers.parse(header)
+  fields = stray_lines.all_fields(header, parsed)
+  mended = stray_lines.mended(header, parsed, name => is_checked(name)) else return
+  expect mended.fields().map(field => "{field.name}") == fields.map(field => "{field.name}")
+  expect header.contains(fields.flat_map(field => field.raw.list()))
+}
+
+test "a line that may be a parameter is read the same, however the header ends" {
+  expect read("From: a@b\n;\na=b:\nContent-X:\nstray").senders
+    == read("From: a@b\n;\na=b:\nContent-X:\n\n").senders
+  expect read("To: a@b\nstray\nFrom: x@y;\na=b:\n").doubt == read("From: x@y;\na=b:\n\n").doubt
 }

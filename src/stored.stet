@@ -1,6 +1,6 @@
 // Reads the lines of a message as it stands in an mbox, where ">From " quotes a "From ".
 
-fn is_empty_line(line: [u8]) -> Bool {
+pub fn is_empty_line(line: [u8]) -> Bool {
   claim result == (line.size <= 1 and line.all(byte => byte == '\r'))
 
   line == "" or line == "\r"

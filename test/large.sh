@@ -92,6 +92,16 @@ Reply-To: "=?utf-8?q?Ann?=" "=?utf-8?q?Lee?=" <x@y>' ',a@b' ''
   long_from 'a@b' '\rReply-To:' ''
 } | expect_summary '4 messages, 3 suspicious, 1 to check by hand'
 
+# A million lines are stray, or are fields that the parser leaves out below a stray one.
+{
+  long_from 'a@b,' '\n--a@b,' ' x@acm3.example'
+  long_from 'a@b
+To: c' '\nstray\nCc: d' '
+From: x@acm3.example
+To: c
+stray'
+} | expect_summary '2 messages, 2 suspicious, 2 to check by hand'
+
 # A million lines are like separators, and only the second message has a From field below them.
 for last in '' 'From: a@b'; do
   printf '%s\nFrom: a@b\n\n' "$separator"
