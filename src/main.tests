@@ -818,3 +818,20 @@ test "a forgery in a stray line at the header's end is flagged and listed" with 
     }
   })
 }
+
+test "a stranger whose unencoded name isn't UTF-8 isn't clean" with scenarios {
+  (field, doubt) = each(
+    ("From", "a sender's name can't be decoded"),
+    ("From: a@b\nReply-To", "its Reply-To field is doubtful"),
+  )
+  kind = each("", "Content-Type: text/plain; charset=utf-8\n")
+  mailbox =
+    concat(["{separator}{field}: José Ortiz", [0xff], " <x@e.example>\n{kind}Subject: Pay\n"])
+  with_tool(() => {
+    expect run_command("contacts.json -", input: mailbox) == CommandResult {
+      exit_code: 1,
+      stderr: "lookalike: check message 1 by hand, as {doubt}: Pay\n"
+        + "lookalike: 1 message, 0 suspicious, 1 to check by hand\n",
+    }
+  })
+}
