@@ -1,3 +1,4 @@
+import codec
 import ./contacts_file
 import ./spellings
 
@@ -823,4 +824,98 @@ test "a stray line at the header's end isn't part of another field" (end: Ending
 test "a field is listed if the parser would take it for part of the body" {
   hidden = "From: a@b\nTo: a@b\nstray\n{each("From", "Reply-To")}: c@d\nTo: a@b\nstray\n\n"
   expect warned(mail.read(hidden)) is not none
+}
+
+// Each column after the bytes has what they spell in one charset, or none if they aren't valid in
+// it.
+table RawWord | hex: Str | utf8: Str? | cyrillic: Str? | japanese: Str? {
+  ascii       | "41"     | "A"        | "A"            | "A"
+  everywhere  | "c3a9"   | "é"        | "Г©"           | "ﾃｩ"
+  only_utf8   | "c498"   | "Ę"        | none           | none
+  not_utf8    | "c8c2"   | none       | "ИВ"           | "ﾈﾂ"
+  one_byte    | "ff"     | none       | "я"            | none
+  two_bytes   | "98a0"   | none       | none           | "丐"
+  nowhere     | "98"     | none       | none           | none
+}
+
+table Charset | field: Str {
+  missing     | ""
+  unnamed     | "Content-Type: text/plain\n"
+  unknown     | "Content-Type: text/plain; charset=x-nonesuch\n"
+  not_one     | "Content-Type: text/plain; charset=\"cp1251; a=b\"\n"
+  ascii       | "Content-Type: text/plain; charset=us-ascii\n"
+  utf8        | "Content-Type: text/plain; charset=utf-8\n"
+  utf16       | "Content-Type: text/plain; charset=utf-16\n"
+  cyrillic    | "Content-Type: text/plain; charset=\"Windows-1251\"\n"
+  japanese    | "Content-Type: text/plain; charset=shift_jis\n"
+}
+
+type RawName = List<RawWord> where it.size <= 3
+
+fn raw_bytes(name: [RawWord]) -> List<u8> {
+  name.flat_map(word => concat([codec.from_hex(word.hex) else panic("it's hex"), " "])) + ['Z']
+}
+
+// Returns the name as UTF-8, or else in the charset, or none if it's valid in neither.
+fn decoded_name(name: [RawWord], charset: Charset) -> Text? {
+  is_utf8 = name.all(word => word.utf8 is not none)
+  var text = ""
+  for word in name {
+    spelled = match charset {
+      _ if is_utf8 => word.utf8
+      :cyrillic => word.cyrillic
+      :japanese => word.japanese
+      else => none
+    }
+
+    text.add("{try spelled} ")
+  }
+
+  text + "Z"
+}
+
+test "a stranger's unencoded name is checked if it can be decoded, and is listed if not" (
+  name: RawName,
+  beside: RawName,
+  charset: Charset,
+) {
+  decoded = decoded_name(name, charset)
+  listed: List<Text> = if decoded is some(text) { [text, "({text})"] } else { [] }
+  named = listed.map(text => Contact { name: text, addresses: [], verified_alternates: [] })
+  office = Directory(contacts_file.parse(contacts).contacts + named, [])
+
+  // Whatever is beside the name, it's no stranger's.
+  (own, other) = (raw_bytes(name), raw_bytes(beside))
+  values = [
+    concat([own, " <x@y>"]),
+    concat(["\"", own, "\" <x@y> (", other, ")"]),
+    concat([other, " <ann@acme.example>, x@y (", own, ")"]),
+    concat(["(", own, ") <x@y>, ann@acme.example (", other, ")"]),
+  ]
+  (field, doubt) = each(
+    ("From", "a sender's name can't be decoded"),
+    ("From: a@b\nReply-To", "its Reply-To field is doubtful"),
+  )
+  for value in values {
+    message = mail.read(concat(["{field}: ", value, "\n{charset.field}\n"]))
+    if decoded is none {
+      expect warning(1, message, office) == "check message 1 by hand, as {doubt}: (no subject)"
+    } else {
+      expect warning(1, message, office) is none and describe(1, message, office) is not none
+    }
+  }
+}
+
+test "a name that's listed for its bytes keeps its Reason, and is shown once" {
+  charset = each(Charset.missing, :unknown, :ascii, :utf8, :utf16, :japanese)
+  header = concat(["From: Jos", [0xe9], " <x@y>\n{charset.field}"])
+  expect findings(header)
+    == ["  From: José <x@y>", "  Reason: borrows the name of the contact José"]
+  expect warned(mail.read(header)) is not none
+}
+
+test "a sender who only shows in the charset is read, even if the field has an invalid byte" {
+  // In UTF-8 there's one comment. In Shift_JIS, a backslash after 0x95 is part of a character.
+  value = concat(["ann@acme.example (", [0x95], `\), `, [0xff], " <x@y> (", [0x95], `\\))`])
+  expect warned(mail.read(concat(["From: ", value, "\n{Charset.japanese.field}"]))) is not none
 }
