@@ -14,7 +14,8 @@
    address isn't that contact's.
 5. A stranger who uses a contact's name, or a lookalike of a trusted domain, is always flagged, if
    that name or domain can be read. That holds for a whole name with quotes around it or without.
-6. A message whose sender can't be read is never passed as clean.
+6. A message whose sender can't be read is never passed as clean. Nor is a stranger whose name decodes
+   to a contact's, or can't be decoded, wherever the field stands in the header.
 7. Nothing in a message can forge a line of the report, or send a command to the terminal.
 8. Each reason that's found is in the report.
 9. No message can stop the check of those that follow it.
@@ -55,6 +56,10 @@
   checked if its address can't be read, and a domain if what comes before its @ can't.
 - It's listed too if a sender who isn't a contact has a name in an unknown charset, or with bytes
   that aren't valid in its charset. That includes the name's comments.
+- An unencoded name is judged by its own bytes, whatever else is in its field. Only the first
+  Content-Type in the message's own header counts, and not a part's. US-ASCII has no byte past 127,
+  Latin-1 is taken for Windows-1252, and no unencoded name is valid in UTF-16.
+- An unencoded name that can't be decoded is still checked and printed as Windows-1252.
 - A header ends at its first empty line, and has no fields if its first line is stray. So a From field
   that's straight above a body, with no empty line between, runs into a stray line.
 - A From field that runs into a stray line is checked both with that line and without it.

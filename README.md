@@ -109,6 +109,9 @@ To quiet an honest near miss, confirm it by some other route than mail, and edit
   such as `Ann Lee x@y` or the group `Ann Lee: x@y;` is only listed, with no entry in the report. A
   field that runs into a line that isn't indented is listed too, and is checked with that line and
   without it.
+- **A stranger's name that can't be decoded.** It has an encoded word with an unknown charset or
+  invalid bytes. Or it's unencoded and isn't UTF-8, and the header's Content-Type doesn't name a known
+  charset in which it's valid.
 - **A message that may hide another.** An odd separator, such as `From root`, is taken for a line of
   the body, so what follows it isn't checked or numbered. A line of a body is *doubtful* if it begins
   with `From ` as it stands in the file, and a line that begins with `From:`, in any case, follows it
@@ -217,7 +220,8 @@ The proofs take it that the claims of Stet's libraries hold, and that memory doe
 - Reading the From field, and noticing a malformed one or a name that wasn't decoded. Addresses are
   drawn, listed in one spelling and sent from in another. Names are drawn, and written as words,
   quoted strings, encoded words, comments and mixtures of those, alone and beside other senders. They're
-  also split anywhere into words with byte-order marks.
+  also split anywhere into words with byte-order marks, and drawn as raw bytes under each kind of
+  charset.
   Forgeries are tried beside drawn stray lines, bytes, charsets and disguised dots, and in headers
   that end in each way. Names with
   parentheses are drawn in sound and malformed fields.

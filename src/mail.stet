@@ -1,6 +1,7 @@
 // Reads who a message says that it's from, and where it asks for replies to go.
 import extra/mime
 import ./address { Origin }
+import ./charsets
 import ./encoded_words { with_marks_heeded }
 import ./quoting
 import ./stored
@@ -15,14 +16,23 @@ pub table FieldKind | label: Str {
 //
 // `name` leaves out any comments, but some mail programs show those. So `whole_names` has the name
 // with them, once for each way of reading the field that gives a different one.
-pub data Sender { name: Text, whole_names: List<Text> = [], written_address: Text, origin: Origin }
+//
+// `has_invalid_bytes` says that an unencoded name at this address is valid neither in UTF-8 nor in
+// the header's charset. The parser has then guessed that it's in Windows-1252.
+pub data Sender {
+  name: Text,
+  whole_names: List<Text> = [],
+  has_invalid_bytes: Bool = false,
+  written_address: Text,
+  origin: Origin,
+}
 
 pub fn Sender.names(self) -> List<Text> { @whole_names + [@name] }
 
 pub fn Sender.whole_name(self) -> Text { @whole_names.first() else @name }
 
 pub fn Sender.has_undecoded_name(self) -> Bool {
-  is_undecoded(@name) or @whole_names.any(name => is_undecoded(name))
+  @has_invalid_bytes or is_undecoded(@name) or @whole_names.any(name => is_undecoded(name))
 }
 
 // The parser leaves an encoded word as it is if its charset is unknown, and puts U+FFFD in place of
@@ -122,8 +132,14 @@ fn read_fields(
     fields.map(field => mime.Field { ..field, value: own_lines(field.value) }.unfolded_value())
   found_at_first = senders.size
   add_readings(edit senders, other_senders(as_sent, values, senders))
+  var converted = List<List<u8>>()
+  if values.any(value => value.utf8() is none) {
+    converted = charsets.converted(values, headers)
+    check_raw_names(edit senders, values, converted)
+  }
+
   if kind == :reply_to and senders.size > found_at_first {
-    sort_by_place(edit senders, as_sent, values)
+    sort_by_place(edit senders, [values, as_sent, converted])
   }
 
   may_be_empty = kind == :reply_to and values.all(value => value.is_empty())
@@ -155,6 +171,32 @@ fn other_senders(as_sent: [List<u8>], values: [List<u8>], found: [Sender]) -> Li
   Set.of(senders).difference(Set.of(found)).keys()
 }
 
+// Deals with the `values` that the parser couldn't convert to UTF-8. A sender is added if they can
+// only be read in `converted`, and is marked if their name can't be read there either.
+fn check_raw_names(edit senders: List<Sender>, values: [List<u8>], converted: [List<u8>]) {
+  in_utf8 = values
+    .filter(value => value.utf8() is none)
+    .flat_map(value => read_field(value.utf8_lossy()).senders)
+  in_charset = (converted + converted.filter_map(value => with_quoted_words_apart(value)))
+    .flat_map(reading => read_field(reading).senders)
+    .filter(sender => sender.origin is :whole(_))
+
+  seen = Set.of(in_utf8.map(sender => sender.origin))
+  (not_utf8, not_in_charset) = (undecoded_origins(in_utf8), undecoded_origins(in_charset))
+  added = in_charset.filter(
+    sender => not seen.has(sender.origin)
+      or (not_utf8.has(sender.origin) and not not_in_charset.has(sender.origin))
+  )
+  add_readings(edit senders, Set.of(added).difference(Set.of(senders)).keys())
+
+  invalid = not_utf8.difference(Set.of(added.map(sender => sender.origin)))
+  for edit sender in senders { sender.has_invalid_bytes = invalid.has(sender.origin) }
+}
+
+fn undecoded_origins(senders: [Sender]) -> Set<Origin> {
+  Set.of(senders.filter(sender => sender.has_undecoded_name()).map(sender => sender.origin))
+}
+
 // A reading that differs only in its comments is the same sender, so that it's reported once.
 fn add_readings(edit senders: List<Sender>, take others: List<Sender>) {
   if others.is_empty() { return }
@@ -172,9 +214,9 @@ fn add_readings(edit senders: List<Sender>, take others: List<Sender>) {
 }
 
 // `add_readings` puts a second reading last. This moves it to where its mailbox first stands.
-fn sort_by_place(edit senders: List<Sender>, as_sent: [List<u8>], values: [List<u8>]) {
+fn sort_by_place(edit senders: List<Sender>, versions: [List<List<u8>>]) {
   var places = Map<(Text, Text), (Int, Int)>()
-  for texts in [values, as_sent] {
+  for texts in versions {
     for field_at, text in texts {
       for reading in [copy text, with_quoted_words_apart(text) else []] {
         for at, sender in read_mailboxes(reading).senders {

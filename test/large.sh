@@ -92,6 +92,11 @@ Reply-To: "=?utf-8?q?Ann?=" "=?utf-8?q?Lee?=" <x@y>' ',a@b' ''
   long_from 'a@b' '\rReply-To:' ''
 } | expect_summary '4 messages, 3 suspicious, 1 to check by hand'
 
+# This name is read again in UTF-8 and in its charset, and is valid in neither.
+long_from '' "$(printf '\230 (a) ')" '<x@acm3.example>
+Content-Type: text/plain; charset=windows-1251' |
+  expect_summary '1 message, 1 suspicious, 1 to check by hand'
+
 # A million lines are stray, or are fields that the parser leaves out below a stray one.
 {
   long_from 'a@b,' '\n--a@b,' ' x@acm3.example'
