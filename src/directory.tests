@@ -81,3 +81,12 @@ test "a contact is named once, however many of a sender's names match" {
 test "an empty directory flags nobody" {
   expect not Directory([], []).check(["Ann Lee"], Origin.read("x@acm3.example")).is_flagged()
 }
+
+test "an accent or a style in any script doesn't hide a lookalike domain" {
+  (trusted, forged) = each(
+    ("اتصالات.امارات", "\u{623}تصالات.امارات"),
+    ("山田.example", "\u{2f2d}田.example"),
+    ("ヤマダ.example", "ﾔﾏﾀﾞ.example"),
+  )
+  expect Directory([], [a_domain(trusted)]).check([""], Origin.read("x@{forged}")).is_flagged()
+}

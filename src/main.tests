@@ -835,3 +835,36 @@ test "a stranger whose unencoded name isn't UTF-8 isn't clean" with scenarios {
     }
   })
 }
+
+const accents_report = """
+  Message 1: Accent
+    From: <x@мӹло.рф>
+    Reason: мӹло.рф imitates the trusted domain мыло.рф, with "ӹ" (Cyrillic U+04F9) for "ы" (Cyrillic U+044B)
+
+  Message 2: Punycode
+    From: <news@shop.example>
+    Reply-To: <x@xn--k1abh06e.xn--p1ai>
+    Reason: мӹло.рф imitates the trusted domain мыло.рф, with "ӹ" (Cyrillic U+04F9) for "ы" (Cyrillic U+044B)
+
+  Message 3: Short
+    From: <x@ӝэк.рф>
+    Reason: ӝэк.рф imitates the trusted domain жэк.рф, with "ӝ" (Cyrillic U+04DD) for "ж" (Cyrillic U+0436)
+  """
+
+test "an accent outside Latin doesn't hide a lookalike domain" with scenarios {
+  with_tool(() => {
+    write_file("contacts.json", `{"contacts": [], "trusted_domains": ["мыло.рф", "жэк.рф"]}`)
+    outcome = check_headers([
+      "From: x@мӹло.рф\nSubject: Accent",
+      "From: news@shop.example\nReply-To: x@xn--k1abh06e.xn--p1ai\nSubject: Punycode",
+      "From: x@ӝэк.рф\nSubject: Short",
+      "From: x@мыло.рф\nSubject: Honest",
+      "From: x@мюло.рф\nSubject: Another letter",
+    ])
+    expect outcome == CommandResult {
+      exit_code: 1,
+      stdout: "{accents_report}\n\n",
+      stderr: "lookalike: 5 messages, 3 suspicious\n",
+    }
+  })
+}
