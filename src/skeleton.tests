@@ -109,3 +109,31 @@ test "an enclosing mark is overlooked, but a letter that's only partly ASCII isn
   expect look_alike("acme\u{20dd}", "acme")
   expect skeleton(['\u{bd}']) == ['\u{bd}']  // ½ decomposes to 1, a fraction slash and 2.
 }
+
+// The other forms come from Unicode's tables, so this doesn't depend on which scripts were thought
+// of.
+test "every character looks like itself in another case, with no accent and with no style" {
+  for code in 0..=0x10ffff {
+    c = Char.of(u32(code)) else continue
+    if unicode.category(c) is :unassigned | :private_use { continue }
+
+    unaccented = unicode.nfd("{c}").char_list().filter(part => not is_accent(part))
+    expect look_alike("{c}", Text.from_chars(unaccented))
+    expect look_alike("{c}", "{c}\u{308}\u{200b}")
+
+    // The c-shaped sigmas pass for c, and the others for o. U+0345 is an accent whose capital
+    // isn't.
+    if c is not 'ϲ' | 'Ϲ' { expect look_alike("{c}", unicode.nfkc("{c}")) }
+    if c is not 'ς' | '\u{345}' {
+      expect look_alike("{c}", "{unicode.lower_char(c)}")
+      expect look_alike("{c}", "{unicode.upper_char(c)}")
+    }
+  }
+}
+
+fn is_accent(c: Char) -> Bool { unicode.category(c) == :nonspacing_mark }
+
+test "letters that are apart in their own script stay apart" {
+  letters = "жыэюяцчщδζθλξφψաբդابتثאבגकखगกขคアイウあいう가각나山田".char_list()
+  expect Set.of(letters.map(c => skeleton([c]))).size == letters.size
+}
