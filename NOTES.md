@@ -4,6 +4,9 @@
 - Is mail from a contact's address still exempt if its Reply-To is a forgery? It's taken not to be.
   SPEC.md exempts the sender, who still gets no Reason, but a From address is easy to forge, and a
   stranger in Reply-To must never pass as clean. So the message is reported, for its reply address.
+- Should `οδοσ.example` be flagged when `οδος.example` is trusted? Both are ΟΔΟΣ in capitals, and a
+  skeleton should ignore case in every script. But ς passes for c and σ for o, so joining them would
+  either lose one of those, against rule 5, or make c look like o. They're kept apart.
 
 ## Rules that must always hold
 1. A sender or reply address that's one of a contact's addresses or verified alternates is never
@@ -39,6 +42,8 @@
 - Before the @, only ASCII case, quotes and escapes are ignored. `"Ann"@` is `ann@`, but `ann+bills@`
   and `a.nn@` aren't.
 - A skeleton is made from the domain in lowercase, so the capital I in `paypaI.com` is reported as "i".
+- An accent is any nonspacing or enclosing mark that Unicode splits off a character, such as the
+  voicing mark of ダ. A style is whatever else NFKD removes, so a Korean syllable looks like its letters.
 - Every sender in every From field is checked. Sender, Cc and the mbox's own From line aren't.
 - A sender with no name is named by its first comment that isn't blank: `ann@x.example (Ann Lee)`.
   Otherwise a comment counts as a space, so `Ann(x)Lee` is "Ann Lee".

@@ -50,7 +50,7 @@ both whole and as `Bob Ray`. But if its parentheses are inside quotes or an enco
 programs usually write them, it's only checked whole.
 
 Two domains look alike if they reduce to the same *skeleton*. That ignores case, accents, invisible
-characters and styles such as fullwidth. It joins each digit to a letter (`0` to `o`, `1` to `l`
+characters and styles such as fullwidth, in every script. It joins each digit to a letter (`0` to `o`, `1` to `l`
 and `i`, and so on), `rn` to `m`, `vv` to `w` and `cl` to `d`, and Cyrillic, Greek and Armenian
 letters to the Latin ones that they resemble. Punycode (`xn--…`) is decoded first. The list is in
 src/skeleton.stet. It's chosen by hand, and is smaller than Unicode's list of confusables.
@@ -142,6 +142,8 @@ all of them.
   label may be all Cyrillic, as `аҫе.example` is for `ace.example`. Or the letter may be an unusual
   Latin one, or from another alphabet, such as Cherokee. Mathematical letters such as 𝐚 don't count
   as Latin.
+- **A domain with the other Greek sigma,** such as `οδοσ.example` or `ΟΔΟΣ.example` for `οδος.example`.
+  A skeleton takes ς for c, and σ for o.
 - **A lookalike address outside the brackets.** `x@acm3.example <z@y.example>` is read as mail from z,
   and so is the route `<@a,x@acm3.example:z@y.example>`.
 - **A hidden message with no doubtful line.** After an odd separator, it may have no From field,
@@ -200,7 +202,8 @@ With `--near`, where cutting names into words and domains into stems and parts i
 - Near lines follow an address's Reason lines, which are the same as without the option.
 
 It's also proved that:
-- Reducing a domain's skeleton again changes nothing.
+- Reducing a domain's skeleton again changes nothing. That's checked for each character as it's
+  reduced, and one that failed would be left as it is. That none fails is only tested, on every one.
 - Every message that's found in the mbox is checked against the contacts that were read, and its entry
   and warning are printed, unless the check couldn't finish.
 - A check exits with 0 only if it reached the end of the mbox with nobody flagged, no warning and,
@@ -232,6 +235,7 @@ The proofs take it that the claims of Stet's libraries hold, and that memory doe
   tried in a trusted domain.
 - Which spellings are the same address or domain, how names are folded, and which characters
   look alike. The tests have their own copy of the list of lookalikes, so change both together.
+  Every character is tried against its other cases, and without its accents and style.
 - Cutting a name into words and a domain into its stem and parts, and the skeleton of a name or an
   address. The order of Near lines, that a contact gets only one, and which one that is. Drawn
   offices and senders are compared with a slow model of those rules.

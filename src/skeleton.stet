@@ -13,7 +13,7 @@ pub fn skeleton(domain: [Char]) -> List<Char> {
 }
 
 // A domain is in lowercase and in one normal form already, but other text isn't. `shape` alone
-// would keep the case and the accent of a letter that doesn't look like ASCII.
+// can't tell that a capital sigma ends a word, or put marks in order.
 pub fn text_skeleton(text: Str) -> List<Char> {
   skeleton(unicode.lower(unicode.nfd(text)).char_list())
 }
@@ -24,22 +24,17 @@ pub proof fn skeleton_is_idempotent(domain: [Char]) {
 
 // Whether reducing leaves this character as it is.
 spec fn is_reduced(c: Char) -> Bool {
-  if Int(c) < 128 {
-    c == c.lower_ascii() and ascii_shape(c) == [c]
-  } else {
-    ascii_reading(c) is none
-  }
+  if Int(c) < 128 { c == c.lower_ascii() and ascii_shape(c) == [c] } else { reading(c) is none }
 }
 
-// Returns a character's part of a skeleton, which is empty if it's invisible or an accent. A
-// character either becomes ASCII or stays as it is, so the shapes that come out are final.
+// Returns a character's part of a skeleton, which is empty if it's invisible or an accent.
 pub fn shape(c: Char) -> List<Char> {
   claim every part in result { is_reduced(part) }
   claim if is_reduced(c) { result == [c] }
 
   if Int(c) < 128 { return ascii_shape(c.lower_ascii()) }
-  reading = ascii_reading(c) else return [c]
-  reading.flat_map(letter => ascii_shape(Char(letter.lower_ascii())))
+  parts = reading(c) else return [c]
+  parts.flat_map(part => if Int(part) < 128 { ascii_shape(part.lower_ascii()) } else { [part] })
 }
 
 // The letter i joins l and 1, since a capital I looks like l, and a domain's case doesn't count.
@@ -59,21 +54,39 @@ table ascii_shape(c: Char) -> List<Char> {
   else              => [c]
 }
 
-// Returns the ASCII that a reader could take `c` for, if there is any.
-fn ascii_reading(c: Char) -> List<Ascii>? {
-  // This comes before decomposing, which would turn the c-shaped sigma into an ordinary one.
-  if lookalikes.get(c) is some(letters) { return letters }
+// Returns the characters that a reader could take `c` for, or none if it stands for itself. That's
+// also the answer if one of them could be reduced further, which the tests show never happens.
+fn reading(c: Char) -> List<Char>? {
+  claim if result is some(parts) {
+    every part in parts { Int(part) < 128 or plain_form(part) == [part] }
+  }
 
-  var reading = List<Ascii>()
+  claim if plain_form(c) == [c] { result is none }
+
+  parts = plain_form(c)
+  if parts == [c] { return none }
+  if parts.all(part => Int(part) < 128 or plain_form(part) == [part]) { parts } else { none }
+}
+
+// Returns `c` without its case, accents and style, and with ASCII for each listed lookalike.
+fn plain_form(c: Char) -> List<Char> {
+  // This comes before decomposing, which would turn the c-shaped sigma into an ordinary one.
+  if lookalikes.get(unicode.lower_char(c)) is some(letters) { return letters }
+
+  var plain = List<Char>()
   for part in unicode.lower_simple(unicode.nfkd("{c}")).chars {
-    if Ascii.of(Int(part)) is some(letter) {
-      reading.push(letter)
-    } else if not is_overlooked(part) {
-      reading.extend(try lookalikes.get(part))
+    if is_overlooked(part) { continue }
+
+    // Some letters have several lowercase forms, which folding joins.
+    folded = unicode.fold_char(part)
+    if (lookalikes.get(part) else lookalikes.get(folded)) is some(letters) {
+      plain.extend(letters)
+    } else {
+      plain.push(folded)
     }
   }
 
-  reading
+  plain
 }
 
 fn is_overlooked(c: Char) -> Bool {
@@ -82,7 +95,7 @@ fn is_overlooked(c: Char) -> Bool {
 
 // Each row has some ASCII, and the characters that pass for it: first Cyrillic, then Greek, then
 // Armenian, and last unusual Latin letters and punctuation. Capitals, accented letters and styles
-// such as fullwidth aren't listed, since `ascii_reading` reduces them to these or to ASCII.
+// such as fullwidth aren't listed, since `plain_form` reduces them to these or to ASCII.
 const lookalike_rows: List<(Text, Text)> = [
   ("a", "а α ɑᴀ"),
   ("b", "вьъб β ʙƅƀɓ"),
@@ -118,13 +131,13 @@ const lookalike_rows: List<(Text, Text)> = [
   (".", "。"),
 ]
 
-const lookalikes: Map<Char, List<Ascii>> = index_lookalikes()
+const lookalikes: Map<Char, List<Char>> = index_lookalikes()
 
-fn index_lookalikes() -> Map<Char, List<Ascii>> {
-  var index = Map<Char, List<Ascii>>()
+fn index_lookalikes() -> Map<Char, List<Char>> {
+  var index = Map<Char, List<Char>>()
   for (letters, imitations) in lookalike_rows {
     for c in imitations.chars {
-      if c != ' ' { index[c] = letters.bytes.map(byte => Ascii(byte)) }
+      if c != ' ' { index[c] = letters.char_list() }
     }
   }
 

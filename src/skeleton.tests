@@ -105,9 +105,9 @@ test "two ASCII characters look alike only if they're in the same group" {
   }
 }
 
-test "an enclosing mark is overlooked, but a letter that's only partly ASCII isn't" {
+test "an enclosing mark is overlooked, but a part of a character that isn't ASCII is kept" {
   expect look_alike("acme\u{20dd}", "acme")
-  expect skeleton(['\u{bd}']) == ['\u{bd}']  // ½ decomposes to 1, a fraction slash and 2.
+  expect skeleton(['\u{bd}']) == ['l', '\u{2044}', 'z']  // ½ is 1, a fraction slash and 2.
 }
 
 // The other forms come from Unicode's tables, so this doesn't depend on which scripts were thought
@@ -116,6 +116,8 @@ test "every character looks like itself in another case, with no accent and with
   for code in 0..=0x10ffff {
     c = Char.of(u32(code)) else continue
     if unicode.category(c) is :unassigned | :private_use { continue }
+
+    expect (reading(c) else [c]) == plain_form(c)
 
     unaccented = unicode.nfd("{c}").char_list().filter(part => not is_accent(part))
     expect look_alike("{c}", Text.from_chars(unaccented))
