@@ -57,3 +57,9 @@ test "every contact that fits is found" {
   index = NameIndex(["Ann Lee", "Ann Roe", "Lee, Ann", "Ann", "Ann Lee Roe", "Bob Lee"])
   expect index.find("Roe Lee Ann").sorted() == [0, 1, 2, 4]
 }
+
+test "either sigma may end a Greek word" {
+  expect is_near(each("Νικοσ Παπασ", "Παπάσ, Νίκοσ"), "Νίκος Παπάς")
+  expect is_near("ΠΑΠΑΣ ΝΙΚΟΣ", "Νίκοσ Παπάσ")
+  expect is_near("Hug\u{3c3} Lee", "Hugo Lee")
+}
