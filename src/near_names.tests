@@ -63,3 +63,13 @@ test "either sigma may end a Greek word" {
   expect is_near("ΠΑΠΑΣ ΝΙΚΟΣ", "Νίκοσ Παπάσ")
   expect is_near("Hug\u{3c3} Lee", "Hugo Lee")
 }
+
+test "a word is near itself in capitals, whatever letter it ends with" {
+  for code in 128..0x20000 {
+    c = Char.of(u32(code)) else continue
+    if not unicode.is_lower(c) or not unicode.is_letter(c) { continue }
+
+    first = if unicode.script(c) == :greek { 'λ' } else { c }
+    expect is_near("{unicode.upper_char(first)}{unicode.upper_char(c)}", "{first}{c}")
+  }
+}
