@@ -109,6 +109,7 @@ With `--near`:
   word. Anything else ends a word, including `'`, `|` and a circled letter.
 - An initial is found before its skeleton is made. So `M` and `É` are initials, but a lone digit, a
   Cyrillic letter and a fullwidth one are words.
+- A σ that ends a word of several letters, all Greek, is taken for ς.
 - A contact's own name keeps the words in its parentheses.
 - The letter before or after an address is looked for in the name's skeleton, where an ASCII digit
   or `|` has become a letter.

@@ -12,7 +12,15 @@ pub fn words(name: Str) -> List<Word> {
   runs = visible
     .split_where(c => not is_in_word(c))
     .filter(run => not run.is_empty() and not is_initial(run))
-  Set.of(runs.map(run => text_skeleton(Text.from_chars(run)))).keys().sorted()
+  Set.of(runs.map(run => text_skeleton(spelled(run)))).keys().sorted()
+}
+
+// A Greek word may end in σ for ς, and lowercasing a capital picks the right one. In any other
+// word, σ passes for o.
+fn spelled(run: [Char]) -> Text {
+  is_greek = run.last() == 'σ' and run.all(c => unicode.script(c) == :greek)
+  word = Text.from_chars(run)
+  if is_greek { "{word.trim_suffix("σ")}Σ" } else { word }
 }
 
 // Scripts such as Hindi's write some of their vowels as spacing marks.
