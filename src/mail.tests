@@ -379,3 +379,8 @@ test "a line that may be a parameter is read the same, however the header ends" 
     == read("From: a@b\n;\na=b:\nContent-X:\n\n").senders
   expect read("To: a@b\nstray\nFrom: x@y;\na=b:\n").doubt == read("From: x@y;\na=b:\n\n").doubt
 }
+
+test "a comment before a comma doesn't take the place of the next sender's name" {
+  expect mail_from("(x), x@e.example (Ann Lee)").listed() == ["Ann Lee/x@e.example"]
+  expect mail_from("(Ann Lee), x@e.example").listed() == ["Ann Lee/x@e.example"]
+}
