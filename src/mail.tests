@@ -282,6 +282,9 @@ table Neighbor | text: Str   | joiner: Str {
   named        | "Zed <n@z>" | ", "
   commented    | "n@z (Zed)" | ",\r\n "
   other_field  | "n@z (Zed)" | "\nFROM: "
+  empty_item   | ""          | ","
+  comment_item | "(Zed)"     | ", "
+  empty_items  | "(Y),,(Z)"  | ";"
 }
 
 type DrawnNames = List<DrawnName> where it.size <= 3
