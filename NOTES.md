@@ -47,6 +47,8 @@
 - Every sender in every From field is checked. Sender, Cc and the mbox's own From line aren't.
 - A sender with no name is named by its first comment that isn't blank: `ann@x.example (Ann Lee)`.
   Otherwise a comment counts as a space, so `Ann(x)Lee` is "Ann Lee".
+- A comment that a comma parts from any address, as in `(Ann Lee), x@y`, names the sender beside it
+  only if they have no name or comment of their own.
 - A name is also checked with all of its comments before the `<`, as they're written. If that's a
   contact's name, it's the one that's printed, and its reason comes first.
 - Space between two encoded words doesn't count. If one is quoted, the name is checked both ways.

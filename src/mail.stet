@@ -352,7 +352,7 @@ fn parse_mailboxes(value: [u8]) -> Addresses {
 
     // Mail programs still show the name in the old form, `ann@acme.example (Ann Lee)`.
     if edit senders.last() is some(sender) and sender.name.is_blank() {
-      sender.name = piece.first_comment else ""
+      sender.name = piece.first_comment else piece.spare_comment else ""
     }
   }
 
@@ -373,8 +373,8 @@ fn senders_in(groups: [mime.Group]) -> List<Sender> {
 }
 
 // A part of a field that has at most one address. The mailbox parser doesn't report comments, so
-// this keeps the first that isn't blank.
-data Piece { text: List<u8> = [], first_comment: Text? = none }
+// this keeps the first that isn't blank. One that's in an earlier item of the list is only a spare.
+data Piece { text: List<u8> = [], first_comment: Text? = none, spare_comment: Text? = none }
 
 // A comment counts as a space (RFC 5322, 3.2.2), where the parser would join what's around it. But
 // some programs write parentheses in an encoded word, and the parser keeps those in the name.
@@ -420,6 +420,11 @@ fn split_after_addresses(value: [u8]) -> List<Piece>? {
       pieces.push(replace(edit piece, Piece {}))
       has_address = false
     } else {
+      if byte is ',' | ';' and not has_address {
+        comment = piece.first_comment.take()
+        if piece.spare_comment is none { piece.spare_comment = comment }
+      }
+
       piece.text.extend(rest[..size])
     }
 
