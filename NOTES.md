@@ -1,9 +1,6 @@
 # Notes
 
 ## Open questions about the spec
-- Is mail from a contact's address still exempt if its Reply-To is a forgery? It's taken not to be.
-  SPEC.md exempts the sender, who still gets no Reason, but a From address is easy to forge, and a
-  stranger in Reply-To must never pass as clean. So the message is reported, for its reply address.
 - Should `οδοσ.example` be flagged when `οδος.example` is trusted? Both are ΟΔΟΣ in capitals, and a
   skeleton should ignore case in every script. But ς passes for c and σ for o, so joining them would
   either lose one of those, against rule 5, or make c look like o. They're kept apart.
@@ -17,18 +14,21 @@
    address isn't that contact's.
 5. A stranger who uses a contact's name, or a lookalike of a trusted domain, is always flagged, if
    that name or domain can be read. That holds for a whole name with quotes around it or without.
+   In the Reply-To of a contact's mail, it's shown and listed instead, by rule 15.
 6. A message whose sender can't be read is never passed as clean. Nor is a stranger whose name decodes
    to a contact's, or can't be decoded, wherever the field stands in the header.
 7. Nothing in a message can forge a line of the report, or send a command to the terminal.
 8. Each reason that's found is in the report.
 9. No message can stop the check of those that follow it.
 10. A message that holds a doubtful line, as README.md defines it, is never passed as clean.
-11. `--near` only adds. Every Reason line, every warning and the count of suspicious messages are as
-    without it.
+11. `--near` only adds. Every Reason or Check line, every warning and the count of suspicious
+    messages are as without it.
 12. A contact's address or verified alternate never gets a Near line.
 13. A stranger in Reply-To who uses a contact's name, or a lookalike of a trusted domain, never
     passes as clean, whoever the sender is.
 14. Nothing in Reply-To excuses a sender.
+15. Mail whose senders are all contacts is never flagged, and a forgery in its Reply-To is always
+    shown and listed by hand.
 
 ## Other rules
 - A trusted domain is never said to imitate another, even if the two look alike.
@@ -99,6 +99,9 @@ In Reply-To:
 - A Reply-To field is doubtful for whatever gets a From field listed, even if its addresses are
   skipped, unless it's missing or has only spaces and tabs. So a lone comment, comma or CR is
   doubtful, and so are `<>` and `undisclosed-recipients:;`.
+- Whether mail is a contact's goes by the senders that its entry shows. So a From field that's
+  malformed, but in which only contacts are found, gives Check lines and its own warning.
+- What these notes say of a Reason line goes for a Check line too, but it isn't counted as suspicious.
 
 With `--near`:
 - A sender's Near lines follow its Reason lines: contacts first and then domains, each in the order
