@@ -69,6 +69,18 @@ A reply address is shown only if it has a Reason or Near line, and then every se
 it. One whose name and address are letter for letter a sender's is skipped, unless that would hide a
 contact's name. A message counts once, however many of its addresses are shown.
 
+A contact's mail is never flagged, but its reply address may be a forger's. So if a message has
+senders, and each has a contact's address or verified alternate, its reply addresses get Check lines
+in place of Reason lines:
+
+    Message 1: New bank details
+      From: Ann Lee <ann@acme.example>
+      Reply-To: Ann Lee <ann+bills@acme.example>
+      Check: borrows the name of the contact Ann Lee <ann@acme.example>
+
+Such a message is listed to be checked by hand, and counts neither as suspicious nor as a near miss.
+In all else, what this page says of a Reason line goes for a Check line.
+
 ## Near misses
     tmp/lookalike --near example/contacts.json example/inbox.mbox
 
@@ -121,7 +133,7 @@ To quiet an honest near miss, confirm it by some other route than mail, and edit
   letter and a Cyrillic, Greek or Armenian one, as in `aҫme.example`. That doesn't apply to a
   contact's address, a trusted domain, or a domain that's reported as imitating one.
 - **A doubtful Reply-To field.** That's one that would be listed if it were a From field, except that
-  it may be missing or blank. A message gets one warning at most, and this one comes last.
+  it may be missing or blank. So is one with a Check line. A message gets one warning at most, and this one comes last.
 
 ## What still passes as clean
 Exit code 0 means that none of the rules above applied. Without `--near`, these forgeries get past
@@ -169,7 +181,7 @@ decoded or mixes alphabets. So is deciding which names or addresses are the same
 characters look alike. A forgery that's misread can still pass as clean.
 
 A *stranger* is anyone whose address isn't a contact's address or verified alternate. These four rules
-hold for senders and reply addresses alike:
+hold for senders and reply addresses alike, and a Check line counts as flagging an address:
 - Only a stranger is ever flagged.
 - A stranger is flagged for a name exactly when it's a contact's, apart from case and spacing.
   Whether it's also read without its parentheses is only tested.
@@ -177,13 +189,15 @@ hold for senders and reply addresses alike:
 - A name or domain that was read is checked even if the rest of the address can't be read.
 
 In the report:
-- A message is suspicious exactly when a sender or reply address is flagged, with `--near` or without.
-  So neither can excuse the other, and skipping a reply address never makes a forgery clean.
+- Mail whose senders are all contacts is never suspicious. A flagged reply address in it is always
+  shown, with Check lines in place of Reason lines, and the message isn't a near miss.
+- Any other message is suspicious exactly when a sender or reply address is flagged, with `--near` or
+  without. So no reply address excuses a sender, and skipping one never makes a forgery clean.
 - A reply address is skipped exactly when it repeats a sender's name and address, unless skipping it
   would hide a contact's name.
-- A message gets an entry exactly when it's suspicious or has a Near line.
-- An entry has a Reason line for each contact and trusted domain that a sender or reply address is
-  flagged for, and no other. A skipped reply address gets no lines.
+- A message gets an entry exactly when an address in it is flagged or has a Near line.
+- An entry has a Reason or Check line for each contact and trusted domain that a sender or reply
+  address is flagged for, and no other. A skipped reply address gets no lines.
 - Reply addresses follow the senders, and are shown only with a Reason or Near line. If one is shown,
   so is every sender.
 - No line of an entry or a warning holds a line break or another control character.
@@ -192,6 +206,7 @@ A message gets a warning, to check it by hand, if:
 - No sender was found, or a sender's or reply address couldn't be read.
 - A stranger's name, in From or Reply-To, was found not to have been decoded.
 - A stranger's domain, in either field, was found to mix alphabets, and is neither trusted nor flagged.
+- Its senders are all contacts, and a reply address is flagged.
 - Its body has a doubtful line. Finding those lines is proved too, once the mbox has been split into
   messages.
 

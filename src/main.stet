@@ -93,7 +93,12 @@ fn check_mbox(path: Path?, office: Directory, near: NearIndex?) -> Tally {
     tally.messages += 1
     message = mail.read(stored.bytes)
     if report.describe(tally.messages, message, office, near) is some(entry) {
-      if entry.is_suspicious { tally.suspicious += 1 } else { tally.near_misses += 1 }
+      match entry.outcome {
+        :suspicious => tally.suspicious += 1
+        :near_miss => tally.near_misses += 1
+        :to_check => {}  // It's counted with its warning.
+      }
+
       io.write_stdout("{entry.lines.join("\n")}\n\n")
     }
 

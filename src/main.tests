@@ -323,9 +323,13 @@ fn Office.file(self) -> Text {
     + "\"trusted_domains\": {trusted}}"
 }
 
-fn Office.reasons(self, sent: Sent) -> List<Text> {
+fn Office.is_anns(self, sent: Sent) -> Bool {
   domain = sent.host.decoded
-  if sent.local.is_anns and (domain == "acme.example" or domain == @alternate.decoded) { return [] }
+  sent.local.is_anns and (domain == "acme.example" or domain == @alternate.decoded)
+}
+
+fn Office.reasons(self, sent: Sent) -> List<Text> {
+  if @is_anns(sent) { return [] }
 
   var reasons = List<Text>()
   if sent.name.is_anns {
@@ -333,7 +337,7 @@ fn Office.reasons(self, sent: Sent) -> List<Text> {
   }
 
   if @trusts_acme and sent.host.swaps is some(swaps) {
-    reasons.push("{domain} imitates the trusted domain acme.example, with {swaps}")
+    reasons.push("{sent.host.decoded} imitates the trusted domain acme.example, with {swaps}")
   }
 
   reasons
@@ -343,8 +347,8 @@ fn Sent.address(self) -> Text { "<{@local.written}@{@host.written}>" }
 fn Sent.written(self) -> Text { "{@name.written} {@address()}" }
 fn Sent.shown(self) -> Text { "{@name.shown} {@address()}" }
 
-fn Office.lines(self, field: Str, sent: Sent) -> Text {
-  "  {field}: {sent.shown()}\n" + @reasons(sent).map(reason => "  Reason: {reason}\n").join("")
+fn Office.lines(self, field: Str, sent: Sent, label: Str = "Reason") -> Text {
+  "  {field}: {sent.shown()}\n" + @reasons(sent).map(reason => "  {label}: {reason}\n").join("")
 }
 
 // Two drawn addresses are seldom the same, so a reply address may have just its name drawn.
@@ -352,7 +356,7 @@ type Reply = elsewhere(Sent) | to_sender(Name)
 data Received { sender: Sent, replies: List<Reply> }
 
 test "matches a simple model" (office: Office, received: List<Received>) with scenarios {
-  var mailbox = "", expected = ""
+  var mailbox = "", expected = "", warnings = List<Text>(), suspicious = 0
   for index, message in received {
     sender = message.sender
     replies = message.replies.map(reply => match reply {
@@ -369,14 +373,26 @@ test "matches a simple model" (office: Office, received: List<Received>) with sc
     )
     if office.reasons(sender).is_empty() and forged.is_empty() { continue }
     expected.add("Message {index + 1}: Hi\n{office.lines("From", sender)}")
-    for reply in forged { expected.add(office.lines("Reply-To", reply)) }
+    label = if office.is_anns(sender) { "Check" } else { "Reason" }
+    for reply in forged { expected.add(office.lines("Reply-To", reply, label)) }
     expected.add("\n")
+    if office.is_anns(sender) {
+      warnings.push(
+        "lookalike: check message {index + 1} by hand, as its Reply-To field is doubtful: Hi\n"
+      )
+    } else {
+      suspicious += 1
+    }
   }
+
+  by_hand = if warnings.is_empty() { "" } else { ", {warnings.size} to check by hand" }
+  summary = "{received.size.with_noun("message", "messages")}, {suspicious} suspicious{by_hand}"
 
   with_tool(() => {
     write_file("contacts.json", office.file())
     outcome = check(mailbox)
     expect outcome.stdout == expected
+    expect outcome.stderr == "{warnings.join("")}lookalike: {summary}\n"
     expect outcome.exit_code == if expected.is_empty() { 0 } else { 1 }
   })
 }
@@ -865,6 +881,81 @@ test "an accent outside Latin doesn't hide a lookalike domain" with scenarios {
       exit_code: 1,
       stdout: "{accents_report}\n\n",
       stderr: "lookalike: 5 messages, 3 suspicious\n",
+    }
+  })
+}
+
+const contacts_report = """
+  Message 1: New bank details
+    From: Ann Lee <ann@acme.example>
+    Reply-To: Ann Lee <ann+bills@acme.example>
+    Check: borrows the name of the contact Ann Lee <ann@acme.example>
+
+  Message 2: Two contacts
+    From: <ann.lee@home.example>
+    From: José Ortiz <jose@papermill.example>
+    Reply-To: Ann Lee <ann@acm3.example>
+    Check: borrows the name of the contact Ann Lee <ann@acme.example>
+    Check: acm3.example imitates the trusted domain acme.example, with "3" for "e"
+
+  Message 3: With a stranger
+    From: Ann Lee <ann@acme.example>
+    From: <news@shop.example>
+    Reply-To: <pay@acm3.example>
+    Reason: acm3.example imitates the trusted domain acme.example, with "3" for "e"
+  """
+
+const doubtful_reply = "by hand, as its Reply-To field is doubtful"
+
+test "a contact's mail with a forged reply address is listed, and isn't suspicious" with scenarios {
+  with_tool(() => {
+    outcome = check_headers([
+      "From: Ann Lee <ann@acme.example>\nReply-To: Ann Lee <ann+bills@acme.example>\n"
+        + "Subject: New bank details",
+      "From: ann.lee@home.example, José Ortiz <jose@papermill.example>\n"
+        + "Reply-To: Ann Lee <ann@acm3.example>\nSubject: Two contacts",
+      "From: Ann Lee <ann@acme.example>, news@shop.example\nReply-To: pay@acm3.example\n"
+        + "Subject: With a stranger",
+      "From: Ann Lee <ann@acme.example>\nReply-To: Ann Lee <ann.lee@home.example>\n"
+        + "Subject: Her alternate",
+    ])
+    expect outcome == CommandResult {
+      exit_code: 1,
+      stdout: "{contacts_report}\n\n",
+      stderr: "lookalike: check message 1 {doubtful_reply}: New bank details\n"
+        + "lookalike: check message 2 {doubtful_reply}: Two contacts\n"
+        + "lookalike: 4 messages, 1 suspicious, 2 to check by hand\n",
+    }
+  })
+}
+
+const near_contacts_report = """
+  Message 1: Both
+    From: Ann Lee <ann@acme.example>
+    Reply-To: Ortiz, Jose <pay@acm3.example>
+    Check: acm3.example imitates the trusted domain acme.example, with "3" for "e"
+    Near: the name resembles the contact José Ortiz <jose@papermill.example>
+    Reply-To: <pay@papermil.example>
+    Near: papermil.example resembles the trusted domain papermill.example
+
+  Message 2: Only near
+    From: Ann Lee <ann@acme.example>
+    Reply-To: <ann@acne.example>
+    Near: acne.example resembles the trusted domain acme.example
+  """
+
+test "a contact's mail is a near miss only if it has no Check line" with scenarios {
+  headers: List<Text> = [
+    "From: Ann Lee <ann@acme.example>\n"
+      + "Reply-To: \"Ortiz, Jose\" (Sales) <pay@acm3.example>, pay@papermil.example\nSubject: Both",
+    "From: Ann Lee <ann@acme.example>\nReply-To: ann@acne.example\nSubject: Only near",
+  ]
+  with_tool(() => {
+    expect check_headers(headers, options: "--near ") == CommandResult {
+      exit_code: 1,
+      stdout: "{near_contacts_report}\n\n",
+      stderr: "lookalike: check message 1 {doubtful_reply}: Both\n"
+        + "lookalike: 2 messages, 0 suspicious, 1 near miss, 1 to check by hand\n",
     }
   })
 }

@@ -96,9 +96,9 @@ fn near_lines(from: Str, office: Directory) -> List<Text> {
   lines = with_near?.lines else []
   added = lines.filter(line => line.starts_with("  Near: "))
   if report.describe(1, message, office) is some(without) {
-    expect lines == without.lines + added and with_near?.is_suspicious == true
+    expect lines == without.lines + added and with_near?.outcome == :suspicious
   } else if with_near is some(entry) {
-    expect lines.size == 2 + added.size and not added.is_empty() and not entry.is_suspicious
+    expect lines.size == 2 + added.size and not added.is_empty() and entry.outcome == :near_miss
   }
 
   added

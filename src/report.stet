@@ -9,8 +9,16 @@ import ./near { NearContact, NearIndex, Resemblances }
 import ./repeats { unrepeated_replies }
 import ./skeleton { skeleton }
 
-// An entry that isn't suspicious is a near miss.
-pub data Entry { lines: List<Text>, is_suspicious: Bool }
+// A message that's `to_check` is a contact's, with a forged reply address. It gets a warning too.
+pub type Outcome = suspicious | to_check | near_miss
+
+pub data Entry { lines: List<Text>, outcome: Outcome }
+
+// How a line that gives a forgery begins.
+table Finding | label: Str {
+  reason      | "Reason"
+  check       | "Check"
+}
 
 // Returns a message's entry in the report, or none if there's nothing to say about its senders or
 // its reply addresses. `near` is none unless near misses were asked for.
@@ -18,10 +26,21 @@ pub fn describe(number: Int, message: Mail, office: Directory, near: NearIndex? 
   claim never panics
   claim terminates
 
-  // `near` has no say in whether a message is suspicious, and no address excuses another.
-  claim (result is some(entry) and entry.is_suspicious)
+  // `near` has no say in whether a message is suspicious, and nothing excuses a sender.
+  claim (result is some(entry) and entry.outcome == :suspicious)
     == ((any sender in message.senders { office.must_flag(sender) })
-      or any reply in message.replies { office.must_flag(reply) })
+      or (not is_from_contacts(message, office)
+        and any reply in message.replies { office.must_flag(reply) }))
+
+  claim (result is some(entry) and entry.outcome == :to_check)
+    == (is_from_contacts(message, office)
+      and any reply in message.replies { office.must_flag(reply) })
+
+  // A contact's mail is never flagged, whatever else is in it.
+  claim if result is some(entry) and entry.outcome == :suspicious {
+    message.senders.is_empty()
+      or any sender in message.senders { not office.is_contact(sender.origin) }
+  }
 
   spec checked = unrepeated_replies(message, office)
   spec shows_reply = any reply in checked {
@@ -42,50 +61,82 @@ pub fn describe(number: Int, message: Mail, office: Directory, near: NearIndex? 
     if not office.is_contact(sender.origin)
         and (office.has_name(sender.name)
           or any whole in sender.whole_names { office.has_name(whole) }) {
-      result is some(entry) and entry.is_suspicious
+      result is some(entry) and entry.outcome != :near_miss
     }
   }
 
   // After the heading come all the lines about each sender and then each reply address, in
   // order, and nothing else.
   spec heading_size = if message.date is none { 1 } else { 2 }
+  spec expected = if is_from_contacts(message, office) { Finding.check } else { Finding.reason }
   claim if result is some(entry) {
     entry.lines[heading_size..]
       == (
-        describe_all(:from, message.senders, office, near, always: shows_reply)
-          + describe_all(:reply_to, checked, office, near)
+        describe_all(:from, :reason, message.senders, office, near, always: shows_reply)
+          + describe_all(:reply_to, expected, checked, office, near)
       ).map(line => printable(line))
   }
 
   replies = unrepeated_replies(message, office)
-  about_replies = describe_all(:reply_to, replies, office, near)
-  about_senders =
-    describe_all(:from, message.senders, office, near, always: not about_replies.is_empty())
+  finding = reply_finding(message, office)
+  about_replies = describe_all(:reply_to, finding, replies, office, near)
+  about_senders = describe_all(
+    :from,
+    :reason,
+    message.senders,
+    office,
+    near,
+    always: not about_replies.is_empty(),
+  )
   prove shows_reply == not about_replies.is_empty()
   if about_senders.is_empty() and about_replies.is_empty() { return none }
 
   var lines: List<Text> = ["Message {number}: {subject(message)}"]
   if message.date is some(date) { lines.push("  Date: {date}") }
   lines.append(about_senders + about_replies)
-  Entry {
-    lines: lines.map(line => printable(line)),
-    is_suspicious: any_flagged(message.senders, office) or any_flagged(replies, office),
-  }
+  Entry { lines: lines.map(line => printable(line)), outcome: outcome(message, office) }
+}
+
+// Returns how a message that has an entry is counted.
+fn outcome(message: Mail, office: Directory) -> Outcome {
+  spec is_forged = any reply in message.replies { office.must_flag(reply) }
+  claim (result == :to_check) == (is_from_contacts(message, office) and is_forged)
+  claim (result == :near_miss)
+    == (not is_forged and every sender in message.senders { not office.must_flag(sender) })
+
+  if any_flagged(message.senders, office) { return :suspicious }
+  if not any_flagged(message.replies, office) { return :near_miss }
+  if reply_finding(message, office) == :check { :to_check } else { :suspicious }
+}
+
+// Whether a message has senders, and each has a contact's address or verified alternate.
+pub spec fn is_from_contacts(message: Mail, office: Directory) -> Bool {
+  opaque
+  message.senders.size > 0 and every sender in message.senders { office.is_contact(sender.origin) }
+}
+
+fn reply_finding(message: Mail, office: Directory) -> Finding {
+  claim (result == :check) == is_from_contacts(message, office)
+
+  are_contacts = message.senders.all(sender => office.is_contact(sender.origin))
+  if are_contacts and not message.senders.is_empty() { :check } else { :reason }
 }
 
 fn describe_all(
   field: FieldKind,
+  finding: Finding,
   senders: [Sender],
   office: Directory,
   near: NearIndex?,
   always: Bool = false,
 ) -> List<Text> {
-  claim result == senders.flat_map(sender => describe_address(field, sender, office, near, always))
+  claim result
+    == senders.flat_map(sender => describe_address(field, finding, sender, office, near, always))
   claim result.is_empty() == every sender in senders {
     not always and not office.must_flag(sender) and resemblances(sender, office, near).is_empty()
   }
 
-  senders.flat_map(sender => describe_address(field, sender, office, near, always))
+  senders.flat_map(sender => describe_address(field, finding, sender, office, near, always))
 }
 
 fn any_flagged(senders: [Sender], office: Directory) -> Bool {
@@ -102,13 +153,16 @@ pub fn resemblances(sender: Sender, office: Directory, near: NearIndex?) -> Rese
   index.check(sender.names(), sender.origin, office)
 }
 
-// Returns a warning if the message's senders and reply addresses may not all have been checked.
+// Returns a warning if the message's senders and reply addresses may not all have been checked, or
+// if it's a contact's and has a forged reply address.
 pub fn warning(number: Int, message: Mail, office: Directory) -> Text? {
   claim never panics
   claim (result is none)
     == (message.doubt is none
       and not message.has_doubtful_line
       and not message.has_unreadable_reply
+      and not (is_from_contacts(message, office)
+        and any reply in message.replies { office.must_flag(reply) })
       and every sender in message.senders + message.replies {
         (office.is_contact(sender.origin) or not sender.has_undecoded_name())
           and not office.doubts_domain(sender.origin)
@@ -120,7 +174,7 @@ pub fn warning(number: Int, message: Mail, office: Directory) -> Text? {
       if sender.origin.domain() is some(domain) and domain.mixes_alphabets() {
         office.is_contact(sender.origin)
           or office.trusted_domains.has(domain)
-          or office.check(sender.names(), sender.origin).is_flagged()
+          or office.must_flag(sender)
       }
     }
   }
@@ -142,6 +196,7 @@ fn first_doubt(message: Mail, office: Directory) -> Doubt? {
     or message.replies.any(
       reply => has_bad_name(reply, office) or office.doubts_domain(reply.origin)
     )
+    or (reply_finding(message, office) == :check and any_flagged(message.replies, office))
   if doubts_reply { :reply_to } else { none }
 }
 
@@ -162,6 +217,7 @@ fn subject(message: Mail) -> Text { message.subject else "(no subject)" }
 // If nothing is found, an address gets no lines, unless `always` asks for its first.
 fn describe_address(
   field: FieldKind,
+  finding: Finding,
   sender: Sender,
   office: Directory,
   near: NearIndex?,
@@ -179,7 +235,7 @@ fn describe_address(
   claim if found.is_flagged() {
     result
       == [address_line(field, sender, usual_name(sender, office))]
-        + reason_lines(sender, found)
+        + finding_lines(finding, sender, found)
         + near_lines(sender, alike)
   }
 
@@ -201,7 +257,7 @@ fn describe_address(
   is_near_miss = not verdict.is_flagged() and not resembled.is_empty()
   name = if is_near_miss { sender.whole_name() } else { usual_name(sender, office) }
   [address_line(field, sender, name)]
-    + reason_lines(sender, verdict)
+    + finding_lines(finding, sender, verdict)
     + near_lines(sender, resembled)
 }
 
@@ -215,7 +271,7 @@ fn address_line(field: FieldKind, sender: Sender, name: Str) -> Text {
   "  {field.label}: {shown_name}<{sender.written_address}>"
 }
 
-fn reason_lines(sender: Sender, verdict: Verdict) -> List<Text> {
+fn finding_lines(finding: Finding, sender: Sender, verdict: Verdict) -> List<Text> {
   proved require every trusted in verdict.imitated {
     sender.origin.domain() is some(domain) and skeleton(domain.chars) == skeleton(trusted.chars)
   }
@@ -223,17 +279,20 @@ fn reason_lines(sender: Sender, verdict: Verdict) -> List<Text> {
   // There's one line for each reason in the verdict, and nothing else.
   claim result.size == verdict.impersonated.size + verdict.imitated.size
   claim every at, contact in verdict.impersonated {
-    result[at] == "  Reason: {borrowed_name(contact)}"
+    result[at] == "  {finding.label}: {borrowed_name(contact)}"
   }
 
   claim every at, trusted in verdict.imitated {
     sender.origin.domain() is some(domain)
-      and result[verdict.impersonated.size + at] == "  Reason: {imitation(domain, trusted)}"
+      and result[verdict.impersonated.size + at]
+        == "  {finding.label}: {imitation(domain, trusted)}"
   }
 
-  var lines = verdict.impersonated.map(contact => "  Reason: {borrowed_name(contact)}")
+  var lines = verdict.impersonated.map(contact => "  {finding.label}: {borrowed_name(contact)}")
   if sender.origin.domain() is some(domain) {
-    for trusted in verdict.imitated { lines.push("  Reason: {imitation(domain, trusted)}") }
+    for trusted in verdict.imitated {
+      lines.push("  {finding.label}: {imitation(domain, trusted)}")
+    }
   }
 
   lines

@@ -564,7 +564,7 @@ test "a contact in From doesn't excuse a stranger in Reply-To" {
     "Message 7: (no subject)",
     "  From: Ann Lee <ann@acme.example>",
     "  Reply-To: Ann Lee <x@y>",
-    "  Reason: borrows the name of the contact Ann Lee <ann@acme.example>",
+    "  Check: borrows the name of the contact Ann Lee <ann@acme.example>",
   ]
 }
 
@@ -705,7 +705,7 @@ test "a jumble gets the same lines and doubt in Reply-To as in From" (
   value =
     concat([jumble, each("", `, "=?utf-8?q?The?=" "=?utf-8?q?Bank?=" <x@y>`), "\n", kind.field])
   as_from = concat(["From: ", value])
-  as_reply = concat(["From: Bob <bob@acme.example>\nReply-To: ", value])
+  as_reply = concat(["From: Zed <zed@z.example>\nReply-To: ", value])
 
   // A sender's second readings come last, so the order may differ.
   expected = findings(as_from).map(line => match line.strip_prefix("  From: ") {
@@ -713,7 +713,7 @@ test "a jumble gets the same lines and doubt in Reply-To as in From" (
     none => line
   })
 
-  expect findings(as_reply).filter(line => line != "  From: Bob <bob@acme.example>").sorted()
+  expect findings(as_reply).filter(line => line != "  From: Zed <zed@z.example>").sorted()
     == expected.sorted()
 
   is_blank = value.replace("\r\n", "\n").cut('\n').0.all(byte => byte is ' ' | '\t')
@@ -737,7 +737,7 @@ test "no jumble gets a forgery in Reply-To passed as clean" (parts: List<Fragmen
   before = each("From: ", "From: a@b\nReply-To: ")
   forgery = each("Ann Lee <x@y.example>", "x@acm3.example")
   message = mail.read(concat([before, jumble, "\nReply-To: {forgery}\n\n"]))
-  expect describe(1, message, contacts_file.parse(contacts))?.is_suspicious == true
+  expect describe(1, message, contacts_file.parse(contacts))?.outcome == :suspicious
 }
 
 test "a sender at the same address doesn't hide a contact's name in Reply-To" (
@@ -795,7 +795,7 @@ test "a field that runs into a stray line is read the same, whatever is around i
   )
   (message, sound) = (lines.around("{fields}\nCc: a@b"), mail.read("{fields}\nCc: a@b\n\n"))
   expect message == sound
-  expect describe(1, message, contacts_file.parse(contacts))?.is_suspicious == true
+  expect describe(1, message, contacts_file.parse(contacts))?.outcome == :suspicious
   expect warned(message) is not none
 }
 
@@ -809,7 +809,7 @@ test "no lines around a forgery keep it from being flagged" (
 
   // The comma keeps the lines below from being part of the address.
   message = lines.around("{forged},")
-  expect describe(1, message, contacts_file.parse(contacts))?.is_suspicious == true
+  expect describe(1, message, contacts_file.parse(contacts))?.outcome == :suspicious
 }
 
 test "a stray line at the header's end isn't part of another field" (end: Ending) {
@@ -918,4 +918,51 @@ test "a sender who only shows in the charset is read, even if the field has an i
   // In UTF-8 there's one comment. In Shift_JIS, a backslash after 0x95 is part of a character.
   value = concat(["ann@acme.example (", [0x95], `\), `, [0xff], " <x@y> (", [0x95], `\\))`])
   expect warned(mail.read(concat(["From: ", value, "\n{Charset.japanese.field}"]))) is not none
+}
+
+test "a contact's mail has Check lines for a stranger's Reason lines, and is listed" (
+  parts: List<Fragment>,
+) {
+  // A line break could start another From field.
+  jumble = parts.flat_map(part => part.bytes()).replace("\n", "").replace("\r", "")
+  reply_to = concat(["\nReply-To: ", each("", "Ann Lee <x@y>, ", "Lee Ann <x@y>, "), jumble, "\n"])
+  strangers = concat(["From: Zed <zed@z.example>", reply_to])
+  bobs = concat(["From: Zed <bob@acme.example>", reply_to])
+  expect findings(bobs) == findings(strangers).map(line => match line.strip_prefix("  Reason: ") {
+    some(rest) => "  Check: {rest}"
+    none if line == "  From: Zed <zed@z.example>" => "  From: Zed <bob@acme.example>"
+    none => line
+  })
+
+  is_forged = not reasons_in(findings(strangers)).is_empty()
+  expect warned(mail.read(bobs))
+    == if is_forged { reply_warning } else { warned(mail.read(strangers)) }
+}
+
+test "mail isn't a contact's if any sender is a stranger or can't be read, in either reading" {
+  from = each(
+    "",
+    "ann@acme.example, x@y",
+    "ann@acme.example\nFrom: x@y",
+    "ann@acme.example, root",
+    "ann@acme.example\n.test",
+    "ann@acme.example,\nx@y",
+  )
+  expect described("From: {from}\nReply-To: x@acm3.example\n")?.last()
+    == `  Reason: acm3.example imitates the trusted domain acme.example, with "3" for "e"`
+}
+
+test "a contact's mail keeps its Check line under an earlier kind of warning" {
+  (from, body, doubt) = each(
+    ("ann@acme.example", "From root\nFrom: z@y\n", "it may hide another message"),
+    ("Team: ann@acme.example;", "", "its From field names a group"),
+    (
+      "ann@acme.example,\nbob@acme.example",
+      "",
+      "its From field runs into a line that isn't indented",
+    ),
+  )
+  message = "From: {from}\nReply-To: José <x@y>\n\n{body}"
+  expect described(message)?.last() == "  Check: borrows the name of the contact José"
+  expect warned(mail.read(message)) == "check message 7 by hand, as {doubt}: (no subject)"
 }
