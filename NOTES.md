@@ -4,6 +4,8 @@
 - Should `οδοσ.example` be flagged when `οδος.example` is trusted? Both are ΟΔΟΣ in capitals, and a
   skeleton should ignore case in every script. But ς passes for c and σ for o, so joining them would
   either lose one of those, against rule 5, or make c look like o. They're kept apart.
+- Is a malformed From field a contact's, if only contacts are found in it? It's taken to be, so
+  `From: <x@y> <ann@acme.example>` gives Check lines. It's listed as malformed either way.
 
 ## Rules that must always hold
 1. A sender or reply address that's one of a contact's addresses or verified alternates is never
@@ -99,8 +101,7 @@ In Reply-To:
 - A Reply-To field is doubtful for whatever gets a From field listed, even if its addresses are
   skipped, unless it's missing or has only spaces and tabs. So a lone comment, comma or CR is
   doubtful, and so are `<>` and `undisclosed-recipients:;`.
-- Whether mail is a contact's goes by the senders that its entry shows. So a From field that's
-  malformed, but in which only contacts are found, gives Check lines and its own warning.
+- Whether mail is a contact's goes by the senders that its entry shows.
 - What these notes say of a Reason line goes for a Check line too, but it isn't counted as suspicious.
 
 With `--near`:

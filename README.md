@@ -132,8 +132,9 @@ To quiet an honest near miss, confirm it by some other route than mail, and edit
 - **A domain that mixes alphabets.** One of its labels, with any Punycode decoded, has both a Latin
   letter and a Cyrillic, Greek or Armenian one, as in `aҫme.example`. That doesn't apply to a
   contact's address, a trusted domain, or a domain that's reported as imitating one.
-- **A doubtful Reply-To field.** That's one that would be listed if it were a From field, except that
-  it may be missing or blank. So is one with a Check line. A message gets one warning at most, and this one comes last.
+- **A doubtful Reply-To field.** That's one that would be listed if it were a From field, except
+  that it may be missing or blank. A field with a Check line is doubtful too. A message gets one
+  warning at most, and this one comes last.
 
 ## What still passes as clean
 Exit code 0 means that none of the rules above applied. Without `--near`, these forgeries get past
@@ -141,32 +142,46 @@ all of them.
 - **A contact's address or verified alternate,** even with another contact's name.
 - **A reply address that imitates nobody.** It isn't suspicious just for differing from the sender, so
   mail from a contact passes with `Reply-To: Billing <pay@freemail.example>`.
-- **A forgery anywhere else,** such as in Sender, in Cc or in the body. Those aren't checked.
+- **A forgery anywhere else,** such as in Sender, Cc, Mail-Reply-To or the body. Those aren't checked.
 - **A name that isn't quite a contact's:** "Ann Lee" with a Cyrillic A or an invisible character,
   "Lee, Ann", `'Ann Lee'`, "YILMAZ" for "Yılmaz", or a name that is or holds Ann's address.
+  So is "eeL nnA" after U+202E, which a mail program may show from right to left.
 - **A contact's name with more in parentheses, if it's quoted or encoded,** such as
   `"Ann Lee (Sales)"` for the contact Ann Lee.
+- **A name that's wrapped once more:** `=?utf-8?q?=22Ann_Lee=22?=`, which has its quotes inside the
+  encoded word, or `x@y (Ann Lee (Sales))`.
+- **A name whose punctuation is read as syntax.** `"Ann""Lee"` and `Ann"Lee"` are read as "AnnLee".
+  The contacts `Billing @ Papermill, Ltd` and `Robert "Bob" Ray` are missed unless they're in quotes,
+  with any inner ones escaped.
+- **A name that's valid in its charset, but was meant in another,** such as a Cyrillic one under
+  `charset=iso-8859-1`, or little-endian `utf-16` with no byte-order mark.
 - **A name whose parentheses differ or are elsewhere.** For the contact `Bob Ray (Accounts)`, that
   includes `Bob Ray`, `Bob Ray (Accounts) ()` and `Bob Ray <x@y> (Accounts)`.
 - **A domain with another skeleton.** Trusting `acme.example` catches `acm3.example`, but not
   `mail.acm3.example`, `acm3.test` or `acne.example`. So list each subdomain that a supplier uses.
-- **An unlisted lookalike letter, unless its label mixes Latin with Cyrillic, Greek or Armenian.** The
-  label may be all Cyrillic, as `аҫе.example` is for `ace.example`. Or the letter may be an unusual
-  Latin one, or from another alphabet, such as Cherokee. Mathematical letters such as 𝐚 don't count
-  as Latin.
-- **A domain with the other Greek sigma,** such as `οδοσ.example` or `ΟΔΟΣ.example` for `οδος.example`.
-  A skeleton takes ς for c, and σ for o.
+- **An unlisted lookalike letter, unless its label mixes Latin with Cyrillic, Greek or Armenian.**
+  The label may be all Cyrillic, as `аҫе.example` is for `ace.example`. Or the letter may be an
+  unusual Latin one, or from another alphabet, such as Cherokee. A stroke or a tail that Unicode
+  doesn't split off, as on ҫ or ґ, makes another letter and isn't an accent. Mathematical letters
+  such as 𝐚 don't count as Latin.
+- **A domain with the other Greek sigma,** such as `οδοσ.example` or `ΟΔΟΣ.example` for
+  `οδος.example`. A skeleton takes ς for c, and σ for o.
 - **A lookalike address outside the brackets.** `x@acm3.example <z@y.example>` is read as mail from z,
-  and so is the route `<@a,x@acm3.example:z@y.example>`.
+  and so is the route `<@a,x@acm3.example:z@y.example>`. That's so even if z is a contact, and a mail
+  program may reply to x.
+- **An address that encoded words seem to enclose.** In
+  `=?utf-8?q?(?= <x@acm3.example>, =?utf-8?q?)?= <ann@acme.example>`, or with `"` for the parentheses,
+  only Ann's address is found.
 - **A hidden message with no doubtful line.** After an odd separator, it may have no From field,
-  write it as `From :`, or have it after an empty line or a lone CR.
+  write it as `From :`, or have it after an empty line or a lone CR. Or its separator may not begin a
+  line, as when mail is appended to a file that was cut short, or follows a byte-order mark or NULs.
 
-`--near` shows most of the names and domains in that list. It doesn't help with the first three, an
-address outside the brackets or a hidden message, and these get past it too:
-- **A name with a word missing, misspelled, joined or split:** "A. Lee", "Anne Lee", "AnnLee" or
-  "A n n Lee". So does "Accounts Payable" for the contact "Accounts", a name that's only in a
-  comment after `Bob <x@y>`, and one with a circled letter or an unlisted lookalike. Greek capitals
-  are compared in lowercase, where Ν is ν and passes for v.
+`--near` shows most of the names and domains in that list. It doesn't help with the first three or
+the last three, or with a name that's reversed or in another charset, and these get past it too:
+- **A name with a word missing, misspelled, joined or split:** "A. Lee", "Anne Lee", "AnnLee",
+  `"Ann""Lee"` or "A n n Lee". So does "Accounts Payable" for the contact "Accounts", a name that's
+  only in a comment after `Bob <x@y>`, and one with a circled letter or an unlisted lookalike. Greek
+  capitals are compared in lowercase, where Ν is ν and passes for v.
 - **An address with another skeleton,** such as `ann.lee@hone.example` or `ann.lee@freemail.example`.
   In a name, one gets past if it's reworded or in Punycode, or touches a letter, a digit or `|`.
 - **A stem that's joined to more,** as in `papermillbilling.example` or `papermill_billing.example`.
@@ -205,7 +220,8 @@ In the report:
 A message gets a warning, to check it by hand, if:
 - No sender was found, or a sender's or reply address couldn't be read.
 - A stranger's name, in From or Reply-To, was found not to have been decoded.
-- A stranger's domain, in either field, was found to mix alphabets, and is neither trusted nor flagged.
+- A stranger's domain, in either field, was found to mix alphabets, and is neither trusted nor
+  flagged.
 - Its senders are all contacts, and a reply address is flagged.
 - Its body has a doubtful line. Finding those lines is proved too, once the mbox has been split into
   messages.
@@ -217,8 +233,8 @@ With `--near`, where cutting names into words and domains into stems and parts i
 - Near lines follow an address's Reason lines, which are the same as without the option.
 
 It's also proved that:
-- Reducing a domain's skeleton again changes nothing. That's checked for each character as it's
-  reduced, and one that failed would be left as it is. That none fails is only tested, on every one.
+- Reducing a domain's skeleton again changes nothing. That rests on a check of each character as it's
+  reduced, which would leave one that failed as it is. That none fails is only tested.
 - Every message that's found in the mbox is checked against the contacts that were read, and its entry
   and warning are printed, unless the check couldn't finish.
 - A check exits with 0 only if it reached the end of the mbox with nobody flagged, no warning and,
@@ -237,12 +253,11 @@ The proofs take it that the claims of Stet's libraries hold, and that memory doe
   place in the contacts file.
 - Reading the From field, and noticing a malformed one or a name that wasn't decoded. Addresses are
   drawn, listed in one spelling and sent from in another. Names are drawn, and written as words,
-  quoted strings, encoded words, comments and mixtures of those, alone and beside other senders. They're
-  also split anywhere into words with byte-order marks, and drawn as raw bytes under each kind of
-  charset.
-  Forgeries are tried beside drawn stray lines, bytes, charsets and disguised dots, and in headers
-  that end in each way. Names with
-  parentheses are drawn in sound and malformed fields.
+  quoted strings, encoded words, comments and mixtures of those, alone and beside other senders.
+  They're also split anywhere into words with byte-order marks, and drawn as raw bytes under each
+  kind of charset. Forgeries are tried beside drawn stray lines, bytes, charsets and disguised dots,
+  and in headers that end in each way. Names with parentheses are drawn in sound and malformed
+  fields.
 - Reading Reply-To fields, noticing a malformed or hidden one, and putting their addresses in the
   header's order, which has a check that would end the run if it lost track of one. Jumbles are
   compared with the same text in From, and are tried beside forged senders and reply addresses.
