@@ -966,3 +966,10 @@ test "a contact's mail keeps its Check line under an earlier kind of warning" {
   expect described(message)?.last() == "  Check: borrows the name of the contact José"
   expect warned(mail.read(message)) == "check message 7 by hand, as {doubt}: (no subject)"
 }
+
+test "a stray line doesn't hide a name or a domain in an address that can't be read" (end: Ending) {
+  from = each("\\x@acm3.example\n<y", "root (Ann Lee)\nZed <x@y>")
+  for below in ["", "\nSubject: x"] {
+    expect described("From: {from}{below}{end.text}") is not none
+  }
+}
