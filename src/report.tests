@@ -280,7 +280,15 @@ test "no jumble beside a forgery gets it passed as clean" (parts: List<Fragment>
 test "no later line of the header hides a forgery" (parts: List<Fragment>) {
   // An indented line would be part of the From field.
   later = parts.flat_map(part => part.bytes())
-  forgery = each("Ann Lee <x@y.example>", "x@y.example (Ann Lee)", "x@acm3.example")
+  forgery = each(
+    "Ann Lee <x@y.example>",
+    "x@y.example (Ann Lee)",
+    "x@acm3.example",
+    "Ann Lee <root>",
+    "root (Ann Lee)",
+    "Bob Ray (Accounts) <root>",
+    "x y@acm3.example",
+  )
   end = each("\n", "\r\n", "\r")
   message = mail.read(concat(["From: {forgery}{end}", later.trim_start(), "\nTo: a@b\n\n"]))
   expect describe(1, message, contacts_file.parse(contacts)) is not none
