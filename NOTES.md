@@ -71,7 +71,8 @@
 - An unencoded name that can't be decoded is still checked and printed as Windows-1252.
 - A header ends at its first empty line, and has no fields if its first line is stray. So a From field
   that's straight above a body, with no empty line between, runs into a stray line.
-- A From field that runs into a stray line is checked both with that line and without it.
+- A From field that runs into a stray line is checked both with that line and without it. Without
+  it, a sender whose address can't be read may be left out, unless they have a new name or domain.
 - A From field that's hidden behind a stray line is checked as well as listed. One behind a lone CR
   is only listed.
 - A From field that isn't UTF-8 is checked both in the Content-Type's charset and as it was sent, so

@@ -138,14 +138,17 @@ fn read_fields(
     check_raw_names(edit senders, values, converted)
   }
 
-  if kind == :reply_to and senders.size > found_at_first {
-    sort_by_place(edit senders, [values, as_sent, converted])
-  }
-
   may_be_empty = kind == :reply_to and values.all(value => value.is_empty())
   doubt = doubt else doubt_about(senders, may_be_empty)
   if doubt is none and hidden.has(kind) { doubt = :stray_from }
-  if doubt is none and fields.any(field => runs_on(field)) { doubt = :stray_line }
+  if fields.any(field => runs_on(field)) {
+    doubt = doubt else :stray_line
+    add_readings(edit senders, unreadable_senders(as_sent, senders))
+  }
+
+  if kind == :reply_to and senders.size > found_at_first {
+    sort_by_place(edit senders, [values, as_sent, converted])
+  }
 
   Addresses { senders, doubt }
 }
@@ -169,6 +172,19 @@ fn other_senders(as_sent: [List<u8>], values: [List<u8>], found: [Sender]) -> Li
     .flat_map(reading => read_field(reading).senders)
     .filter(sender => sender.origin is :whole(_) or not sender.written_address.is_ascii())
   Set.of(senders).difference(Set.of(found)).keys()
+}
+
+// A field that's cut off at a stray line may end in part of a mailbox. So a sender there whose
+// address can't be read only counts if they have a name or a domain that wasn't `found`.
+fn unreadable_senders(as_sent: [List<u8>], found: [Sender]) -> List<Sender> {
+  names = Set.of(found.flat_map(sender => sender.names()))
+  domains = Set.of(found.filter_map(sender => sender.origin.domain()?.chars))
+  as_sent
+    .flat_map(reading => read_field(reading).senders)
+    .filter(
+      sender => sender.names().any(name => not name.is_empty() and not names.has(name))
+        or (sender.origin is :only_domain(domain) and not domains.has(domain.chars))
+    )
 }
 
 // Deals with the `values` that the parser couldn't convert to UTF-8. A sender is added if they can
@@ -215,6 +231,8 @@ fn add_readings(edit senders: List<Sender>, take others: List<Sender>) {
 
 // `add_readings` puts a second reading last. This moves it to where its mailbox first stands.
 fn sort_by_place(edit senders: List<Sender>, versions: [List<List<u8>>]) {
+  claim is_permutation(senders, old senders)
+
   var places = Map<(Text, Text), (Int, Int)>()
   for texts in versions {
     for field_at, text in texts {
