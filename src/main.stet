@@ -28,9 +28,15 @@ data Options {
 Options is cli.Cli { contacts as "CONTACTS", mbox as "MBOX" }
 
 // A message may count as doubtful as well as suspicious or a near miss.
-data Tally { messages: Int = 0, suspicious: Int = 0, near_misses: Int = 0, doubtful: Int = 0 }
+data Tally {
+  messages: Int = 0,
+  entries: Int = 0,
+  suspicious: Int = 0,
+  near_misses: Int = 0,
+  doubtful: Int = 0,
+}
 
-fn Tally.is_clean(self) -> Bool { @suspicious == 0 and @near_misses == 0 and @doubtful == 0 }
+fn Tally.is_clean(self) -> Bool { @entries == 0 and @doubtful == 0 }
 
 fn check_mbox(path: Path?, office: Directory, near: NearIndex?) -> Tally {
   // Every message, to the end of the file, is read and is judged against this office.
@@ -88,11 +94,12 @@ fn check_mbox(path: Path?, office: Directory, near: NearIndex?) -> Tally {
   reader.keeps_quoting = true
 
   while reader.next(() => input.next()) is some(stored) {
-    invariant tally.suspicious >= 0 and tally.near_misses >= 0 and tally.doubtful >= 0
+    invariant tally.entries >= 0 and tally.doubtful >= 0
 
     tally.messages += 1
     message = mail.read(stored.bytes)
     if report.describe(tally.messages, message, office, near) is some(entry) {
+      tally.entries += 1
       match entry.outcome {
         :suspicious => tally.suspicious += 1
         :near_miss => tally.near_misses += 1

@@ -157,16 +157,23 @@ pub fn resemblances(sender: Sender, office: Directory, near: NearIndex?) -> Rese
 // if it's a contact's and has a forged reply address.
 pub fn warning(number: Int, message: Mail, office: Directory) -> Text? {
   claim never panics
-  claim (result is none)
-    == (message.doubt is none
-      and not message.has_doubtful_line
-      and not message.has_unreadable_reply
-      and not (is_from_contacts(message, office)
-        and any reply in message.replies { office.must_flag(reply) })
-      and every sender in message.senders + message.replies {
-        (office.is_contact(sender.origin) or not sender.has_undecoded_name())
-          and not office.doubts_domain(sender.origin)
-      })
+  spec is_sound = message.doubt is none
+    and not message.has_doubtful_line
+    and not message.has_unreadable_reply
+    and every sender in message.senders + message.replies {
+      (office.is_contact(sender.origin) or not sender.has_undecoded_name())
+        and not office.doubts_domain(sender.origin)
+    }
+
+  // These are apart so that a caller's proof can use the first without the others.
+  claim if result is none { is_sound }
+  claim if result is none and is_from_contacts(message, office) {
+    every reply in message.replies { not office.must_flag(reply) }
+  }
+
+  claim if result is not none and is_sound {
+    is_from_contacts(message, office) and any reply in message.replies { office.must_flag(reply) }
+  }
 
   // A stranger whose domain mixes alphabets is flagged or warned of, unless it's trusted itself.
   claim if result is none {
