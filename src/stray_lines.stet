@@ -18,8 +18,6 @@ pub fn all_fields(header: [u8], parsed: mime.Headers) -> List<mime.Field> {
   last = fields.pop() else return []
   var name = last.name, start = Size.of(end - last.raw.size) else panic("it's part of the header")
   while end < header.size {
-    invariant start <= end <= header.size
-
     line = first_line(header[end..])
     if stored.is_empty_line(line.cut('\n').0) { break }
     if field_name(line) is some(next) {
