@@ -248,7 +248,7 @@ fn Fragment.bytes(self) -> List<u8> {
 
 fn reasons_in(lines: [Text]) -> List<Text> { lines.filter(line => line.starts_with("  Reason: ")) }
 
-// Checks rules 6, 7 and 11 on a message that starts with this From field.
+// Checks rules 6, 7 and 10 of NOTES.md on a message that starts with this From field.
 fn expect_safe_outcome(from: [u8]) {
   message = mail.read(concat(["From: ", from, "\n\nBody\n"]))
   entry = describe(1, message, contacts_file.parse(contacts))?.lines
