@@ -959,3 +959,224 @@ test "a contact's mail is a near miss only if it has no Check line" with scenari
     }
   })
 }
+
+const borrows_ann = "borrows the name of the contact Ann Lee <ann@acme.example>"
+const imitates_acme = `acm3.example imitates the trusted domain acme.example, with "3" for "e"`
+
+const twins_report = """
+  Message 1: Twins
+    From: Sam Roe <x@ma1l.example>
+    Reason: borrows the name of the contact Sam Roe <sam@a.example>
+    Reason: borrows the name of the contact SAM ROE
+    Reason: ma1l.example imitates the trusted domain mail.example, with "1" for "i"
+    Reason: ma1l.example imitates the trusted domain mall.example, with "1" for "l"
+
+  Message 2: Unseen
+    From: <x@ma\u{200b}il.example>
+    Reason: ma\u{200b}il.example imitates the trusted domain mail.example, with an extra U+200B
+    Reason: ma\u{200b}il.example imitates the trusted domain mall.example, with an extra U+200B, "i" for "l"
+  """
+
+test "contacts or trusted domains that are alike each get a reason" with scenarios {
+  with_tool(() => {
+    write_file(
+      "contacts.json",
+      `{"contacts": [{"name": "Sam Roe", "addresses": ["sam@a.example"]}, `
+        + `{"name": "SAM ROE", "addresses": []}], `
+        + `"trusted_domains": ["mail.example", "mall.example"]}`,
+    )
+    outcome = check_headers([
+      "From: Sam Roe <x@ma1l.example>\nSubject: Twins",
+      "From: x@ma\u{200b}il.example\nSubject: Unseen",
+      "From: x@mall.example\nSubject: Honest",
+    ])
+    expect outcome == CommandResult {
+      exit_code: 1,
+      stdout: "{twins_report}\n\n",
+      stderr: "lookalike: 3 messages, 2 suspicious\n",
+    }
+  })
+}
+
+const second_reading_report = """
+  Message 1: In From
+    From: <pay@acm3.example>
+    Reason: {imitates_acme}
+    From: Ann Lee <x@e.example>
+    Reason: {borrows_ann}
+
+  Message 2: In Reply-To
+    From: <news@shop.example>
+    Reply-To: Ann Lee <x@e.example>
+    Reason: {borrows_ann}
+    Reply-To: <pay@acm3.example>
+    Reason: {imitates_acme}
+  """
+
+test "a second reading comes last in From, but keeps its place in Reply-To" with scenarios {
+  value = `"=?utf-8?q?Ann?=" "=?utf-8?q?Lee?=" <x@e.example>, pay@acm3.example`
+  with_tool(() => {
+    outcome = check_headers([
+      "From: {value}\nSubject: In From",
+      "From: news@shop.example\nReply-To: {value}\nSubject: In Reply-To",
+    ])
+    expect outcome == CommandResult {
+      exit_code: 1,
+      stdout: "{second_reading_report}\n\n",
+      stderr: "lookalike: 2 messages, 2 suspicious\n",
+    }
+  })
+}
+
+// Returns the entry for a message whose one sender borrows Ann's name.
+fn as_ann(number: Int, subject: Str, address: Str = "x@e.example") -> Text {
+  "Message {number}: {subject}\n  From: Ann Lee <{address}>\n  Reason: {borrows_ann}\n\n"
+}
+
+test "a comment names a sender who has no name, and is otherwise a space" with scenarios {
+  with_tool(() => {
+    outcome = check_headers([
+      "From: (x), x@e.example (Ann Lee)\nSubject: Own comment",
+      "From: (Ann Lee), x@e.example\nSubject: Spare comment",
+      "From: Ann(x)Lee <x@e.example>\nSubject: As a space",
+      "From: =?utf-8?q?Ann?= (x) =?utf-8?q?Lee?= <x@e.example>\nSubject: Between words",
+      "From: (Ann Lee), x@e.example (Bob)\nSubject: Not used",
+    ])
+    expect outcome == CommandResult {
+      exit_code: 1,
+      stdout: as_ann(1, "Own comment")
+        + as_ann(2, "Spare comment")
+        + as_ann(3, "As a space")
+        + as_ann(4, "Between words"),
+      stderr: "lookalike: 5 messages, 4 suspicious\n",
+    }
+  })
+}
+
+test "a warning says why a sender can't be read" with scenarios {
+  with_tool(() => {
+    outcome = check_headers([
+      "Subject: No sender",
+      "From: Ann Lee: x@e.example;\nSubject: Group",
+      "From: Ann Lee <x@e.example\nSubject: Unclosed",
+      "From: =?viscii?q?Ann_Lee?= <x@e.example>\nSubject: Unknown charset",
+      "From: =?viscii?q?Ann_Lee?= <ann@acme.example>\nSubject: Her own",
+    ])
+    expect outcome == CommandResult {
+      exit_code: 1,
+      stdout: as_ann(3, "Unclosed"),
+      stderr: "lookalike: check message 1 by hand, as it names no sender: No sender\n"
+        + "lookalike: check message 2 by hand, as its From field names a group: Group\n"
+        + "lookalike: check message 3 by hand, as its From field is malformed: Unclosed\n"
+        + "lookalike: check message 4 by hand, as a sender's name can't be decoded: Unknown charset\n"
+        + "lookalike: 5 messages, 1 suspicious, 4 to check by hand\n",
+    }
+  })
+}
+
+test "a hidden From field is listed, and is checked unless it's behind a lone CR" with scenarios {
+  hidden = "by hand, as its header is malformed, and has another From line"
+  with_tool(() => {
+    outcome = check_headers([
+      "Subject: Behind a stray line\nFrom: a@b.example\nTo: c@d.example\nstray\n"
+        + "From: Ann Lee <x@e.example>\nTo: c@d.example\nstray",
+      "Subject: Behind a lone CR\nFrom: a@b.example\nTo: c@d.example\rFrom: Ann Lee <x@e.example>",
+      "Subject: Above a stray line\nFrom: Ann Lee <root>\nstray",
+    ])
+    expect outcome == CommandResult {
+      exit_code: 1,
+      stdout: as_ann(1, "Behind a stray line") + as_ann(3, "Above a stray line", "root"),
+      stderr: "lookalike: check message 1 {hidden}: Behind a stray line\n"
+        + "lookalike: check message 2 {hidden}: Behind a lone CR\n"
+        + "lookalike: check message 3 by hand, as its From field is malformed: Above a stray line\n"
+        + "lookalike: 3 messages, 2 suspicious, 3 to check by hand\n",
+    }
+  })
+}
+
+const malformed_contacts_report = """
+  Message 1: Malformed
+    From: <ann@acme.example>
+    Reply-To: <pay@acm3.example>
+    Check: {imitates_acme}
+
+  Message 2: No sender
+    Reply-To: <pay@acm3.example>
+    Reason: {imitates_acme}
+
+  Message 3: Unreadable
+    From: <ann@acme.example>
+    From: <root>
+    Reply-To: <pay@acm3.example>
+    Reason: {imitates_acme}
+  """
+
+test "a malformed From field is a contact's if only contacts are found in it" with scenarios {
+  with_tool(() => {
+    outcome = check_headers([
+      "From: <x@e.example> <ann@acme.example>\nReply-To: pay@acm3.example\nSubject: Malformed",
+      "Reply-To: pay@acm3.example\nSubject: No sender",
+      "From: ann@acme.example, root\nReply-To: pay@acm3.example\nSubject: Unreadable",
+    ])
+    expect outcome == CommandResult {
+      exit_code: 1,
+      stdout: "{malformed_contacts_report}\n\n",
+      stderr: "lookalike: check message 1 by hand, as its From field is malformed: Malformed\n"
+        + "lookalike: check message 2 by hand, as it names no sender: No sender\n"
+        + "lookalike: check message 3 by hand, as a sender's address can't be read: Unreadable\n"
+        + "lookalike: 3 messages, 2 suspicious, 3 to check by hand\n",
+    }
+  })
+}
+
+const control_chars_report = """
+  Message 1: Pay\u{fffd}[2J today
+    From: Ann\u{fffd}Lee <x@e.example>
+    Reason: {borrows_ann}
+
+  Message 2: (no subject)
+    From: <pay@acm3.example>
+    Reason: {imitates_acme}
+  """
+
+test "no control character reaches the report, even from mail in CR LF" with scenarios {
+  mailbox = "{separator}From: =?utf-8?Q?Ann=0ALee?= <x@e.example>\n"
+    + "Subject: =?utf-8?Q?Pay=1B[2J?=\n\ttoday\n\nHello\n\n"
+    + "{separator}From: pay@acm3.example\n\nHello\n\n"
+  with_tool(() => {
+    expect check(mailbox.replace("\n", "\r\n")) == CommandResult {
+      exit_code: 1,
+      stdout: "{control_chars_report}\n\n",
+      stderr: "lookalike: 2 messages, 2 suspicious\n",
+    }
+  })
+}
+
+const sigma_report = """
+  Message 1: Name
+    From: Νικοσ Παπασ <x@e.example>
+    Near: the name resembles the contact Νίκος Παπάς <nikos@a.example>
+
+  Message 2: Domain
+    From: <x@οδοσ.example>
+    Near: οδοσ.example resembles the trusted domain οδος.example
+  """
+
+test "a name or a domain with the other Greek sigma is only a near miss" with scenarios {
+  headers: List<Text> = [
+    "From: Νικοσ Παπασ <x@e.example>\nSubject: Name",
+    "From: x@οδοσ.example\nSubject: Domain",
+  ]
+  with_tool(() => {
+    write_file(
+      "contacts.json",
+      `{"contacts": [{"name": "Νίκος Παπάς", "addresses": ["nikos@a.example"]}], `
+        + `"trusted_domains": ["οδος.example"]}`,
+    )
+    expect check_headers(headers, options: "--near ") == CommandResult {
+      exit_code: 1,
+      stdout: "{sigma_report}\n\n",
+      stderr: "lookalike: 2 messages, 0 suspicious, 2 near misses\n",
+    }
+  })
+}
