@@ -2,7 +2,7 @@
 import extra/mime
 import ./address { Origin }
 import ./charsets
-import ./encoded_words { with_marks_heeded }
+import ./encoded_words { with_marks_heeded, with_quoted_words_apart }
 import ./quoting
 import ./stored
 import ./stray_lines { own_lines, runs_on }
@@ -35,16 +35,10 @@ pub fn Sender.has_undecoded_name(self) -> Bool {
   @has_invalid_bytes or is_undecoded(@name) or @whole_names.any(name => is_undecoded(name))
 }
 
-// The parser leaves an encoded word as it is if its charset is unknown, and puts U+FFFD in place of
-// invalid bytes. A mail program might show a contact's name for either.
+// The parser puts U+FFFD in place of invalid bytes. A mail program might show a contact's name for
+// those, or for a word that wasn't decoded.
 fn is_undecoded(name: Str) -> Bool {
-  // An encoded word starts with `=?charset?b?` or `=?charset?q?`.
-  parts = name.split('?').list()
-  for at in 3..parts.size {
-    if parts[at - 3].ends_with("=") and parts[at - 1] is "b" | "B" | "q" | "Q" { return true }
-  }
-
-  name.contains("\u{fffd}")
+  encoded_words.has_undecoded_word(name) or name.contains("\u{fffd}")
 }
 
 // Why a message's senders may not be the ones that a mail program would show. `bad_name` doesn't
@@ -307,7 +301,7 @@ fn with_comments_quoted(value: [u8]) -> List<u8>? {
   while value.get(at) is some(byte) {
     size = if byte is '"' | '(' { quoting.enclosed_size(value[at..]) else break } else { 1 }
     token = value[at..at + size]
-    if skip_encoded_word(value[at..]) is some(after) { encoded_end = value.size - after.size }
+    if encoded_words.skip_word(value[at..]) is some(after) { encoded_end = value.size - after.size }
 
     match byte {
       '>' if progress == :in_brackets => {
@@ -399,12 +393,10 @@ data Piece { text: List<u8> = [], first_comment: Text? = none, spare_comment: Te
 fn Piece.add_comment(edit self, comment: [u8], following: [u8], is_encoded: Bool) {
   require comment.size >= 2
 
-  is_between_encoded_words =
-    starts_encoded_word(following) and @text.trim_end_chars(dropped_between_words).ends_with("?=")
   if is_encoded {
     @text.extend(comment)
-  } else if is_between_encoded_words {
-    @text.extend(encoded_space)
+  } else if encoded_words.is_between_words(@text, following) {
+    @text.extend(encoded_words.encoded_space)
   } else {
     @text.push(' ')
   }
@@ -430,7 +422,7 @@ fn split_after_addresses(value: [u8]) -> List<Piece>? {
     size = if byte is '"' | '(' { try quoting.enclosed_size(rest) } else { 1 }
     if byte != '(' and not byte.is_space() { place = try next_place(place, byte) }
     if byte is '@' | '<' { has_address = true }
-    if skip_encoded_word(rest) is some(after) { after_encoded_word = after }
+    if encoded_words.skip_word(rest) is some(after) { after_encoded_word = after }
 
     if byte == '(' {
       piece.add_comment(rest[..size], rest[size..], is_encoded: rest.size > after_encoded_word.size)
@@ -463,46 +455,4 @@ table next_place(place: Place, byte: u8) -> Place? {
   :inside | _          => :inside
   :after  | ',' or ';' => :before
   :after  | _          => none
-}
-
-const ends_encoded_part = ascii_set("? \t")
-
-// If `text` starts with `=?charset?encoding?text?=`, returns what follows that.
-fn skip_encoded_word(text: [u8]) -> [u8]? {
-  var rest = try text.strip_prefix("=?")
-  for _ in 0..3 {
-    end = try rest.find_in(ends_encoded_part)
-    rest = try rest[end..].strip_prefix("?")
-  }
-
-  rest.strip_prefix("=")
-}
-
-// The parser drops spaces and quotes between two encoded words, but it keeps an encoded space.
-const dropped_between_words = ascii_set(" \t\"")
-const encoded_space = "=?us-ascii?q?_?="
-
-// Adds an encoded space between two encoded words that have both a space and a quote between them.
-// Returns none if there are no such words.
-fn with_quoted_words_apart(value: [u8]) -> List<u8>? {
-  var apart = List<u8>(), rest = value
-  while rest.cut_bytes("?=") is (word, some(after)) {
-    decreases rest.size
-
-    apart.extend(word)
-    apart.extend("?=")
-    gap = after[..after.skip(0, dropped_between_words)]
-    if gap.has('"') and gap.any(byte => byte != '"') and starts_encoded_word(after) {
-      apart.extend(encoded_space)
-    }
-
-    rest = after
-  }
-
-  apart.extend(rest)
-  if apart.size == value.size { none } else { apart }
-}
-
-fn starts_encoded_word(text: [u8]) -> Bool {
-  text[text.skip(0, dropped_between_words)..].starts_with("=?")
 }
