@@ -41,27 +41,15 @@ fn is_undecoded(name: Str) -> Bool {
   encoded_words.has_undecoded_word(name) or name.contains("\u{fffd}")
 }
 
-// Why a message's senders may not be the ones that a mail program would show. `bad_name` doesn't
-// apply to a contact, so it and those after it are left to `report.warning`, which knows who they
-// are.
-pub table Doubt | message: Str {
-  no_sender     | "it names no sender"
-  malformed     | "its From field is malformed"
-  group         | "its From field names a group"
-  bad_address   | "a sender's address can't be read"
-  stray_from    | "its header is malformed, and has another From line"
-  stray_line    | "its From field runs into a line that isn't indented"
-  bad_name      | "a sender's name can't be decoded"
-  doubtful_line | "it may hide another message"
-  mixed_domain  | "a sender's domain mixes alphabets"
-  reply_to      | "its Reply-To field is doubtful"
-}
+// Why the senders that were read may not be the ones that a mail program would show.
+pub type Flaw = no_sender | malformed | group | bad_address | hidden_field | stray_line
 
+// `flaw` is about the From fields. A warning gives no detail of a flaw in Reply-To.
 pub data Mail {
   subject: Text?,
   date: Text?,
   senders: List<Sender>,
-  doubt: Doubt?,
+  flaw: Flaw?,
   replies: List<Sender>,
   has_unreadable_reply: Bool,
   has_doubtful_line: Bool,
@@ -73,8 +61,8 @@ pub fn read(message: [u8]) -> Mail {
   claim terminates
   claim result.has_doubtful_line == stored.has_doubtful_line(message)
 
-  // A message has no doubt only if it has a sender, and every sender's address could be read.
-  claim if result.doubt is none {
+  // A message has no flaw only if it has a sender, and every sender's address could be read.
+  claim if result.flaw is none {
     not result.senders.is_empty() and result.senders.all(sender => sender.origin is :whole(_))
   }
 
@@ -92,9 +80,9 @@ pub fn read(message: [u8]) -> Mail {
     subject: decoded_field(headers, "subject"),
     date: decoded_field(headers, "date"),
     senders: from.senders,
-    doubt: from.doubt,
+    flaw: from.flaw,
     replies: reply_to.senders,
-    has_unreadable_reply: reply_to.doubt is not none,
+    has_unreadable_reply: reply_to.flaw is not none,
     has_doubtful_line: stored.has_doubtful_line(message),
   }
 }
@@ -104,7 +92,7 @@ fn decoded_field(headers: mime.Headers, name: Str) -> Text? {
   mime.decode_header_text(with_marks_heeded(value) else value)
 }
 
-data Addresses { senders: List<Sender>, doubt: Doubt? }
+data Addresses { senders: List<Sender>, flaw: Flaw? }
 
 // Reads every field of one kind. The kinds share `all_fields` and `hidden`, which are slow to find.
 fn read_fields(
@@ -113,13 +101,13 @@ fn read_fields(
   all_fields: [mime.Field],
   hidden: [FieldKind],
 ) -> Addresses {
-  var senders = List<Sender>(), doubt: Doubt? = none
+  var senders = List<Sender>(), flaw: Flaw? = none
   fields = all_fields.filter(field => kind.is_named(field.name))
   values = if fields.is_empty() { [] } else { headers.get_all(kind.label) }
   for value in values {
     field = read_field(value)
     senders.extend(field.senders)
-    doubt = doubt else field.doubt
+    flaw = flaw else field.flaw
   }
 
   as_sent =
@@ -133,10 +121,10 @@ fn read_fields(
   }
 
   may_be_empty = kind == :reply_to and values.all(value => value.is_empty())
-  doubt = doubt else doubt_about(senders, may_be_empty)
-  if doubt is none and hidden.has(kind) { doubt = :stray_from }
+  flaw = flaw else flaw_in(senders, may_be_empty)
+  if flaw is none and hidden.has(kind) { flaw = :hidden_field }
   if fields.any(field => runs_on(field)) {
-    doubt = doubt else :stray_line
+    flaw = flaw else :stray_line
     add_readings(edit senders, unreadable_senders(as_sent, senders))
   }
 
@@ -144,7 +132,7 @@ fn read_fields(
     sort_by_place(edit senders, [values, as_sent, converted])
   }
 
-  Addresses { senders, doubt }
+  Addresses { senders, flaw }
 }
 
 fn FieldKind.is_named(self, field_name: [u8]) -> Bool {
@@ -244,7 +232,7 @@ fn sort_by_place(edit senders: List<Sender>, versions: [List<List<u8>>]) {
   )
 }
 
-fn doubt_about(senders: [Sender], may_be_empty: Bool) -> Doubt? {
+fn flaw_in(senders: [Sender], may_be_empty: Bool) -> Flaw? {
   if senders.is_empty() and not may_be_empty { return :no_sender }
   if senders.any(sender => sender.origin is not :whole(_)) { return :bad_address }
   none
@@ -354,12 +342,12 @@ fn read_mailboxes(value: [u8]) -> Addresses {
 
 fn parse_mailboxes(value: [u8]) -> Addresses {
   pieces = split_after_addresses(value)
-    else return Addresses { senders: senders_in(malformed_groups(value)), doubt: :malformed }
+    else return Addresses { senders: senders_in(malformed_groups(value)), flaw: :malformed }
 
-  var senders = List<Sender>(), doubt: Doubt? = none
+  var senders = List<Sender>(), flaw: Flaw? = none
   for piece in pieces {
     groups = mime.parse_groups_lossy(piece.text)
-    if groups.any(group => group.name is not none) { doubt = :group }
+    if groups.any(group => group.name is not none) { flaw = :group }
     senders.append(senders_in(groups))
 
     // Mail programs still show the name in the old form, `ann@acme.example (Ann Lee)`.
@@ -368,7 +356,7 @@ fn parse_mailboxes(value: [u8]) -> Addresses {
     }
   }
 
-  Addresses { senders, doubt }
+  Addresses { senders, flaw }
 }
 
 // The parser would leave out a mailbox whose bracket isn't closed, but mail programs show it.

@@ -31,7 +31,7 @@ test "reads the name in each of its forms" {
     )
   )
   expect mail.listed() == ["Ann Lee/x@y.example"]
-  expect mail.doubt is none
+  expect mail.flaw is none
 }
 
 test "decodes other charsets, the subject and the date" {
@@ -50,7 +50,7 @@ test "a byte that isn't UTF-8 doesn't garble the sender" {
 }
 
 test "doubts an address that isn't UTF-8" {
-  expect read(concat(["From: x@acm", [0xe9], "\n"])).doubt == :bad_address
+  expect read(concat(["From: x@acm", [0xe9], "\n"])).flaw == :bad_address
 }
 
 test "a name in the Content-Type's charset is read, and casts no doubt" {
@@ -61,25 +61,25 @@ test "a name in the Content-Type's charset is read, and casts no doubt" {
   )
   mail = read(concat(["From: ", written, " <x@y>\nContent-Type: text/plain; charset={charset}\n"]))
   expect mail.listed().first() == "{name}/x@y"
-  expect mail.doubt is none
+  expect mail.flaw is none
 }
 
 test "an address inside a name or a comment isn't the sender's" {
   quoted = mail_from(`"Ann \" <ann@acme.example>" <x@y.example> (a (b) <ann@acme.example>)`)
   expect quoted.listed() == [`Ann " <ann@acme.example>/x@y.example`]
-  expect quoted.doubt is none
+  expect quoted.flaw is none
 }
 
 test "returns every sender of every From field, and none from the body" {
   mail = read("From: A <a@x>, B <b@x>\nFrom: c@x\n\nFrom: d@x\n")
   expect mail.listed() == ["A/a@x", "B/b@x", "/c@x"]
-  expect mail.doubt is none
+  expect mail.flaw is none
 }
 
 test "a sender with no name is named by its own first comment that isn't blank" {
   mail = mail_from("a@x (A) (more), b@x, Lee, Cy <c@x> (C); (D) d@x, <e@x> ( ) (E), f@x, (F)")
   expect mail.listed() == ["A/a@x", "/b@x", "Lee, Cy/c@x", "D/d@x", "E/e@x", "F/f@x"]
-  expect mail.doubt is none
+  expect mail.flaw is none
 }
 
 test "a comment counts as a space, unless it's inside an encoded word" {
@@ -101,20 +101,20 @@ test "a comment can't join two pieces into a contact's address" {
   address = each("an(x)n@acme.example", "ann@acme.ex(x)ample")
   mail = mail_from("Ann Lee <{address}>")
   expect mail.listed() == ["Ann Lee/?"]
-  expect mail.doubt == :bad_address
+  expect mail.flaw == :bad_address
 }
 
 test "doubts a message with no sender" {
-  expect read(each("", "Subject: Hello\n\n", "From:\n\n", "\nFrom: a@x\n")).doubt == :no_sender
+  expect read(each("", "Subject: Hello\n\n", "From:\n\n", "\nFrom: a@x\n")).flaw == :no_sender
 }
 
 test "doubts a message whose malformed header hides a From line" {
-  (hidden, doubt) = each(
-    ("To: b@x\nstray\nFrom: Ann Lee <x@y>\nTo: b@x\nstray", Doubt.stray_from),
-    ("To: b@x\rFROM : Ann Lee <x@y>", Doubt.stray_from),
-    ("stray\nFrom: Ann Lee <x@y>\nstray", Doubt.malformed),
+  (hidden, flaw) = each(
+    ("To: b@x\nstray\nFrom: Ann Lee <x@y>\nTo: b@x\nstray", Flaw.hidden_field),
+    ("To: b@x\rFROM : Ann Lee <x@y>", Flaw.hidden_field),
+    ("stray\nFrom: Ann Lee <x@y>\nstray", Flaw.malformed),
   )
-  expect read("From: a@x\n{hidden}\n\nBody\n").doubt == doubt
+  expect read("From: a@x\n{hidden}\n\nBody\n").flaw == flaw
 }
 
 test "a stray line after a From field doesn't replace its sender" {
@@ -122,14 +122,14 @@ test "a stray line after a From field doesn't replace its sender" {
     each(("x@acm3.example", ".test", "/x@acm3.example"), ("x@y (Ann Lee)", "<z@y>", "Ann Lee/x@y"))
   mail = mail_from("{field}\n{stray}")
   expect mail.listed().has(sender)
-  expect mail.doubt is not none
+  expect mail.flaw is not none
 }
 
 test "doesn't doubt a From line in the body or in a folded field" {
   end = each("\n", "\r\n")
-  expect read("From: a@x{end}Subject: Fwd{end} From: b@x{end}{end}From: c@x{end}").doubt is none
-  expect read("From: a@x{end}To: b@x{end}from").doubt is none
-  expect read("From: a@x{end}from").doubt == :bad_address  // It's a stray line, and not a field.
+  expect read("From: a@x{end}Subject: Fwd{end} From: b@x{end}{end}From: c@x{end}").flaw is none
+  expect read("From: a@x{end}To: b@x{end}from").flaw is none
+  expect read("From: a@x{end}from").flaw == :bad_address  // It's a stray line, and not a field.
 }
 
 test "the header is read without the mbox's quoting" {
@@ -154,12 +154,12 @@ test "doubts a field that mail programs could read differently" {
     `"Ann Lee <x@y.example>`,
     `x@y.example (Ann Lee\`,
   )
-  expect mail_from(value).doubt == :malformed
-  expect mail_from(each("Ann Lee: x@y.example;", "Ann Lee:;")).doubt == :group
+  expect mail_from(value).flaw == :malformed
+  expect mail_from(each("Ann Lee: x@y.example;", "Ann Lee:;")).flaw == :group
 }
 
 test "a sound From field doesn't clear the doubt about another" {
-  expect mail_from(each("<a@x> junk\nFrom: b@x", "b@x\nFrom: <a@x> junk")).doubt == :malformed
+  expect mail_from(each("<a@x> junk\nFrom: b@x", "b@x\nFrom: <a@x> junk")).flaw == :malformed
 }
 
 test "whatever can be read of a doubtful field is kept" {
@@ -170,7 +170,7 @@ test "whatever can be read of a doubtful field is kept" {
 
 test "doubts an address that can't be read, and keeps the name beside it" {
   value = each("Ann Lee", "Ann Lee x@y.example", "Ann Lee, <x@y.example>", "x@y.example junk")
-  expect mail_from(value).doubt == :bad_address
+  expect mail_from(value).flaw == :bad_address
   expect mail_from("Ann Lee <>").listed() == ["Ann Lee/?"]
 }
 
@@ -194,7 +194,7 @@ test "a second reading of a reply address keeps its place in the header" {
 }
 
 test "a reply address doesn't stand in for a sender" {
-  expect read("Reply-To: a@x\n").doubt == :no_sender
+  expect read("Reply-To: a@x\n").flaw == :no_sender
 }
 
 // Returns the names of the contacts that the message's senders are said to impersonate.
@@ -250,7 +250,7 @@ test "a listed address is known in any spelling, and no other is" (
   for address in known + [other] {
     for field in fields_for(address, spelling) {
       mail = mail_from(field)
-      expect mail.doubt is none
+      expect mail.flaw is none
       expect mail.borrowed_names(office) == if known.has(address) { [] } else { ["Ann Lee"] }
     }
   }
@@ -272,7 +272,7 @@ test "whatever is accepted as an address can be written in a From field" (
   address = Address.parse(written) else return
   mail = mail_from("Ann Lee <{written}>")
   expect mail.senders.map(sender => sender.origin) == [:whole(address)]
-  expect mail.doubt is none
+  expect mail.flaw is none
 }
 
 // Another sender of the same message.
@@ -305,7 +305,7 @@ test "a stranger is flagged for a contact's name in any form, and for no other n
       mailbox = used.mailbox("x@y.example", form, gap, is_varied)
       mail = mail_from("{before.text}{before.joiner}{mailbox}{after.joiner}{after.text}")
       expect mail.borrowed_names(office) == expected
-      expect mail.doubt is none
+      expect mail.flaw is none
     }
   }
 }
@@ -318,7 +318,7 @@ test "a stranger is flagged for a name whose words are in different forms" (
   office = contacts_file.parse(`{"trusted_domains": [], "contacts": [` + entry + "]}")
   mail = mail_from("{name.mixed(forms)} <x@y.example>")
   expect mail.borrowed_names(office) == [name.text()]
-  expect mail.doubt is none
+  expect mail.flaw is none
 }
 
 type Runs = List<Run> where it.size >= 1
@@ -380,7 +380,7 @@ test "the parser reads every field of a mended header" (pieces: List<HeaderPiece
 test "a line that may be a parameter is read the same, however the header ends" {
   expect read("From: a@b\n;\na=b:\nContent-X:\nstray").senders
     == read("From: a@b\n;\na=b:\nContent-X:\n\n").senders
-  expect read("To: a@b\nstray\nFrom: x@y;\na=b:\n").doubt == read("From: x@y;\na=b:\n\n").doubt
+  expect read("To: a@b\nstray\nFrom: x@y;\na=b:\n").flaw == read("From: x@y;\na=b:\n\n").flaw
 }
 
 test "a comment before a comma doesn't take the place of the next sender's name" {

@@ -65,7 +65,7 @@ fn check_mbox(path: Path?, office: Directory, near: NearIndex?) -> Tally {
   // A message that needs a look is never counted as clean.
   claim if succeeds and result.is_clean() {
     every mail.read(_) returned message {
-      message.doubt is none
+      message.flaw is none
         and not message.has_doubtful_line
         and not message.has_unreadable_reply
         and every sender in message.senders + message.replies {

@@ -4,7 +4,7 @@ import unicode
 import ./address { Domain }
 import ./confusions { Confusion }
 import ./directory { Contact, Directory, Verdict }
-import ./mail { Doubt, FieldKind, Mail, Sender }
+import ./mail { FieldKind, Flaw, Mail, Sender }
 import ./near { NearContact, NearIndex, Resemblances }
 import ./repeats { unrepeated_replies }
 import ./skeleton { skeleton }
@@ -157,7 +157,7 @@ pub fn resemblances(sender: Sender, office: Directory, near: NearIndex?) -> Rese
 // if it's a contact's and has a forged reply address.
 pub fn warning(number: Int, message: Mail, office: Directory) -> Text? {
   claim never panics
-  spec is_sound = message.doubt is none
+  spec is_sound = message.flaw is none
     and not message.has_doubtful_line
     and not message.has_unreadable_reply
     and every sender in message.senders + message.replies {
@@ -189,12 +189,28 @@ pub fn warning(number: Int, message: Mail, office: Directory) -> Text? {
   claim if result is some(line) { line.char_list().all(c => not c.is_unsafe_to_print()) }
 
   doubt = try first_doubt(message, office)
-  printable("check message {number} by hand, as {doubt.message}: {subject(message)}")
+  printable("check message {number} by hand, as {describe_doubt(doubt)}: {subject(message)}")
+}
+
+// Why a message has to be checked by hand.
+type Doubt = flaw(Flaw) | bad_name | doubtful_line | mixed_domain | reply_to
+
+table describe_doubt(doubt: Doubt) -> Str {
+  :flaw(:no_sender)    => "it names no sender"
+  :flaw(:malformed)    => "its From field is malformed"
+  :flaw(:group)        => "its From field names a group"
+  :flaw(:bad_address)  => "a sender's address can't be read"
+  :flaw(:hidden_field) => "its header is malformed, and has another From line"
+  :flaw(:stray_line)   => "its From field runs into a line that isn't indented"
+  :bad_name            => "a sender's name can't be decoded"
+  :doubtful_line       => "it may hide another message"
+  :mixed_domain        => "a sender's domain mixes alphabets"
+  :reply_to            => "its Reply-To field is doubtful"
 }
 
 // A message gets one warning at most, so the order here says which.
 fn first_doubt(message: Mail, office: Directory) -> Doubt? {
-  if message.doubt is some(doubt) { return doubt }
+  if message.flaw is some(flaw) { return :flaw(flaw) }
   if message.senders.any(sender => has_bad_name(sender, office)) { return :bad_name }
   if message.has_doubtful_line { return :doubtful_line }
   if message.senders.any(sender => office.doubts_domain(sender.origin)) { return :mixed_domain }
