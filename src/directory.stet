@@ -1,7 +1,7 @@
 // The office's contacts and trusted domains, and the rules that judge a sender against them.
 import unicode
 import ./address { Address, Domain, Origin }
-import ./mail { Sender }
+import ./senders { Sender }
 import ./skeleton { skeleton }
 
 pub data Contact { name: Text, addresses: List<Address>, verified_alternates: List<Address> }

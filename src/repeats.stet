@@ -1,7 +1,8 @@
 // Many messages repeat their sender in Reply-To, and the report needn't give that twice.
 import ./address { Origin }
 import ./directory { Directory }
-import ./mail { Mail, Sender }
+import ./mail { Mail }
+import ./senders { Sender }
 
 // Leaves out each reply address that only repeats a sender.
 pub fn unrepeated_replies(message: Mail, office: Directory) -> List<Sender> {

@@ -4,9 +4,10 @@ import unicode
 import ./address { Domain }
 import ./confusions { Confusion }
 import ./directory { Contact, Directory, Verdict }
-import ./mail { FieldKind, Flaw, Mail, Sender }
+import ./mail { FieldKind, Mail }
 import ./near { NearContact, NearIndex, Resemblances }
 import ./repeats { unrepeated_replies }
+import ./senders { Flaw, Sender }
 import ./skeleton { skeleton }
 
 // A message that's `to_check` is a contact's, with a forged reply address. It gets a warning too.
