@@ -4,6 +4,7 @@ import ./address { Origin }
 import ./encoded_words { with_marks_heeded }
 import ./quoting
 import ./senders { Addresses, Flaw, Sender }
+import ./tokens { Progress, Scanner, Token }
 
 // Returns each sender with the name that has no comments, and with any whole name that has them.
 pub fn read(value: [u8]) -> Addresses {
@@ -21,56 +22,43 @@ pub fn read(value: [u8]) -> Addresses {
   field
 }
 
-// How much of a mailbox has gone by, apart from comments and space.
-type Progress = nothing | words | in_brackets | address
-
 // Quotes each comment that comes before a mailbox's <, so that it's read as part of the name.
 // Returns none if that changes nothing.
 fn with_comments_quoted(value: [u8]) -> List<u8>? {
   if not value.has('(') { return none }
 
-  // `name` replaces `value[start..at]` if a < follows. `shown` has replaced `value[..copied]`.
-  var shown = List<u8>(), name = List<u8>(), copied = 0, start = 0, at = 0
-  var progress = Progress.nothing, encoded_end = 0
-  while value.get(at) is some(byte) {
-    size = if byte is '"' | '(' { quoting.enclosed_size(value[at..]) else break } else { 1 }
-    token = value[at..at + size]
-    if encoded_words.skip_word(value[at..]) is some(after) { encoded_end = value.size - after.size }
+  // `name` replaces `shown[name_start..]` if a < follows.
+  var shown = List<u8>(), name = List<u8>(), name_start: Size = 0
+  var scanner = Scanner(value), progress = Progress.nothing
+  while scanner.next() is some(token) {
+    decreases scanner.rest.size
 
-    match byte {
-      '>' if progress == :in_brackets => {
-        start = at + 1
-        progress = :address
-      }
-      _ if progress == :in_brackets => {}
-      '(' => name.extend(quoting.quoted_comment(token))
-      // The parser keeps these in a name, but may not once there's a quoted comment beside them.
-      ',' | ';' | ':' if progress == :words and (byte == ',' or at < encoded_end) =>
-        name.extend(['"', byte, '"'])
-      ',' | ';' | ':' => {
-        name.clear()
-        start = at + 1
-        progress = :nothing
-      }
-      '<' => {
-        shown.extend(value[copied..start])
-        shown.extend(name)
-        name.clear()
-        copied = at
-        start = at
-        progress = :in_brackets
-      }
-      else => {
-        name.extend(token)
-        if progress == :nothing and not byte.is_space() { progress = :words }
-        if token.has('@') { progress = :address }
-      }
+    before = progress
+    progress = before.after(token)
+    if token.first == '<' and before != :in_brackets {
+      shown.truncate(name_start)
+      shown.extend(name)
     }
 
-    at += size
+    shown.extend(token.text)
+    is_separator = token.first is ',' | ';' | ':'
+    if before == :in_brackets or progress == :in_brackets or (is_separator and progress != :words) {
+      name.clear()
+      name_start = shown.size
+    } else if is_separator {
+      // The parser keeps this in a name, but may not once there's a quoted comment beside it.
+      name.extend(['"', token.first, '"'])
+    } else if token.first == '(' {
+      name.extend(quoting.quoted_comment(token.text))
+    } else {
+      name.extend(token.text)
+
+      // The parser ends a name at a comma after any @, even one that's in quotes.
+      if token.text.has('@') { progress = :bare_address }
+    }
   }
 
-  shown.extend(value[copied..])
+  shown.extend(scanner.rest)
   if shown == value { none } else { shown }
 }
 
@@ -126,11 +114,11 @@ data Piece { text: List<u8> = [], first_comment: Text? = none, spare_comment: Te
 
 // A comment counts as a space (RFC 5322, 3.2.2), where the parser would join what's around it. But
 // some programs write parentheses in an encoded word, and the parser keeps those in the name.
-fn Piece.add_comment(edit self, comment: [u8], following: [u8], is_encoded: Bool) {
-  require comment.size >= 2
+fn Piece.add_comment(edit self, comment: Token, following: [u8]) {
+  require comment.text.size >= 2
 
-  if is_encoded {
-    @text.extend(comment)
+  if comment.is_encoded {
+    @text.extend(comment.text)
   } else if encoded_words.is_between_words(@text, following) {
     @text.extend(encoded_words.encoded_space)
   } else {
@@ -138,12 +126,9 @@ fn Piece.add_comment(edit self, comment: [u8], following: [u8], is_encoded: Bool
   }
 
   if @first_comment is not none { return }
-  said = mime.decode_header_text(quoting.contents(comment))
+  said = mime.decode_header_text(quoting.contents(comment.text))
   if not said.is_blank() { @first_comment = said }
 }
-
-// Where a byte is, in relation to the angle brackets of its mailbox.
-type Place = before | inside | after
 
 // A comma before an address doesn't end a piece, since `Lee, Ann <ann@acme.example>` is one sender.
 //
@@ -152,43 +137,40 @@ type Place = before | inside | after
 // a mail program might reply to the other.
 fn split_after_addresses(value: [u8]) -> List<Piece>? {
   var pieces = List<Piece>(), piece = Piece {}
-  var has_address = false, place = Place.before, rest = value
-  var after_encoded_word = value
-  while rest.first() is some(byte) {
-    size = if byte is '"' | '(' { try quoting.enclosed_size(rest) } else { 1 }
-    if byte != '(' and not byte.is_space() { place = try next_place(place, byte) }
-    if byte is '@' | '<' { has_address = true }
-    if encoded_words.skip_word(rest) is some(after) { after_encoded_word = after }
+  var scanner = Scanner(value), progress = Progress.nothing
+  while scanner.next() is some(token) {
+    decreases scanner.rest.size
 
-    if byte == '(' {
-      piece.add_comment(rest[..size], rest[size..], is_encoded: rest.size > after_encoded_word.size)
-    } else if byte is ',' | ';' and has_address and place == :before {
+    if not token.is_blank() and is_misplaced(progress, token.first) { return none }
+
+    ends_item = token.first is ',' | ';' and progress != :in_brackets
+    if token.first == '(' {
+      piece.add_comment(token, scanner.rest)
+    } else if ends_item and progress is :bare_address | :after_brackets {
       pieces.push(replace(edit piece, Piece {}))
-      has_address = false
     } else {
-      if byte is ',' | ';' and not has_address {
+      if ends_item {
         comment = piece.first_comment.take()
         if piece.spare_comment is none { piece.spare_comment = comment }
       }
 
-      piece.text.extend(rest[..size])
+      piece.text.extend(token.text)
     }
 
-    rest = rest[size..]
+    // A colon starts a new name but not a new piece, so this piece still has its address.
+    if token.first != ':' or progress != :bare_address { progress = progress.after(token) }
   }
 
-  if place == :inside { return none }
+  if not scanner.rest.is_empty() or progress == :in_brackets { return none }
   pieces.push(piece)
   pieces
 }
 
-table next_place(place: Place, byte: u8) -> Place? {
-  :before | '<'        => :inside
-  :before | '>'        => none
-  :before | _          => :before
-  :inside | '<'        => none
-  :inside | '>'        => :after
-  :inside | _          => :inside
-  :after  | ',' or ';' => :before
-  :after  | _          => none
+table is_misplaced(progress: Progress, byte: u8) -> Bool {
+  :in_brackets    | '<'        => true
+  :in_brackets    | _          => false
+  :after_brackets | ',' or ';' => false
+  :after_brackets | _          => true
+  _               | '>'        => true
+  _               | _          => false
 }
