@@ -8,22 +8,22 @@ const max_name_bytes = 40
 const name_bytes =
   ascii_set_where(c => c is 'a'..='z' | 'A'..='Z' | '0'..='9' | '-' | '_' | '.' | ':')
 
-// Returns each value that isn't UTF-8 in the header's charset, with U+FFFD for invalid bytes. The
-// others are empty, and there are none at all if the header names no known charset.
-pub fn converted(values: [List<u8>], headers: mime.Headers) -> List<List<u8>> {
-  written = headers.param_lossy("content-type", "charset") else return []
-  charset = written.trim()
-  if charset.size > max_name_bytes or charset.skip(0, name_bytes) < charset.size { return [] }
+// The decoder is told of a charset by a Content-Type that names it.
+pub type Charset { content_type: Text }
 
-  content_type = "text/plain; charset={charset}"
-  if is_guessed(content_type) { return [] }
+// Returns none unless this is the name of a known charset.
+pub fn Charset.named(written: Str) -> Charset? {
+  name = written.trim()
+  if name.size > max_name_bytes or name.skip(0, name_bytes) < name.size { return none }
 
+  content_type = "text/plain; charset={name}"
+  if is_guessed(content_type) { none } else { Charset { content_type } }
+}
+
+// Returns a field's value in UTF-8, with U+FFFD for invalid bytes.
+pub fn Charset.convert(self, value: [u8]) -> List<u8> {
   // The space keeps a value's first bytes from being taken for a byte-order mark.
-  values.map(value => if value.utf8() is none {
-    mime.decode_web_page_lossy(concat([" ", value]), content_type).into_bytes()
-  } else {
-    []
-  })
+  mime.decode_web_page_lossy(concat([" ", value]), @content_type).into_bytes()
 }
 
 // The decoder falls back on Windows-1252 if the charset is unknown, or is US-ASCII.

@@ -1,17 +1,10 @@
 // Reads who a message says that it's from, and where it asks for replies to go.
-import extra/mime
 import ./address { Origin }
-import ./charsets
-import ./encoded_words { with_marks_heeded, with_quoted_words_apart }
+import ./encoded_words { with_quoted_words_apart }
+import ./header { FieldKind, Fields, Header }
 import ./mailboxes
 import ./senders { Addresses, Flaw, Sender }
 import ./stored
-import ./stray_lines { own_lines, runs_on }
-
-pub table FieldKind | label: Str {
-  from              | "From"
-  reply_to          | "Reply-To"
-}
 
 // `flaw` is about the From fields. A warning gives no detail of a flaw in Reply-To.
 pub data Mail {
@@ -37,17 +30,12 @@ pub fn read(message: [u8]) -> Mail {
 
   claim result.has_unreadable_reply or result.replies.all(reply => reply.origin is :whole(_))
 
-  header = stored.header(message)
-  parsed = mime.Headers.parse(header)
-  fields = stray_lines.all_fields(header, parsed)
-  mended = stray_lines.mended(header, parsed, name => is_checked(name))
-  headers = mended else parsed
-  hidden = hidden_kinds(header, if mended is none { fields } else { surely_shown(fields, parsed) })
-  from = read_fields(:from, headers, fields, hidden)
-  reply_to = read_fields(:reply_to, headers, fields, hidden)
+  header = Header.read(stored.header(message))
+  from = read_fields(header, :from)
+  reply_to = read_fields(header, :reply_to)
   Mail {
-    subject: decoded_field(headers, "subject"),
-    date: decoded_field(headers, "date"),
+    subject: header.decoded("subject"),
+    date: header.decoded("date"),
     senders: from.senders,
     flaw: from.flaw,
     replies: reply_to.senders,
@@ -56,41 +44,32 @@ pub fn read(message: [u8]) -> Mail {
   }
 }
 
-fn decoded_field(headers: mime.Headers, name: Str) -> Text? {
-  value = try headers.get(name)
-  mime.decode_header_text(with_marks_heeded(value) else value)
-}
-
-// Reads every field of one kind. The kinds share `all_fields` and `hidden`, which are slow to find.
-fn read_fields(
-  kind: FieldKind,
-  headers: mime.Headers,
-  all_fields: [mime.Field],
-  hidden: [FieldKind],
-) -> Addresses {
+// Reads every field of one kind.
+fn read_fields(header: Header, kind: FieldKind) -> Addresses {
+  Fields { joined: values, as_sent, runs_on, has_hidden } = header.fields(kind)
   var senders = List<Sender>(), flaw: Flaw? = none
-  fields = all_fields.filter(field => kind.is_named(field.name))
-  values = if fields.is_empty() { [] } else { headers.get_all(kind.label) }
   for value in values {
     field = mailboxes.read(value)
     senders.extend(field.senders)
     flaw = flaw else field.flaw
   }
 
-  as_sent =
-    fields.map(field => mime.Field { ..field, value: own_lines(field.value) }.unfolded_value())
   found_at_first = senders.size
   add_readings(edit senders, other_senders(as_sent, values, senders))
   var converted = List<List<u8>>()
   if values.any(value => value.utf8() is none) {
-    converted = charsets.converted(values, headers)
+    if header.charset() is some(charset) {
+      converted =
+        values.map(value => if value.utf8() is none { charset.convert(value) } else { [] })
+    }
+
     check_raw_names(edit senders, values, converted)
   }
 
   may_be_empty = kind == :reply_to and values.all(value => value.is_empty())
   flaw = flaw else flaw_in(senders, may_be_empty)
-  if flaw is none and hidden.has(kind) { flaw = :hidden_field }
-  if fields.any(field => runs_on(field)) {
+  if flaw is none and has_hidden { flaw = :hidden_field }
+  if runs_on {
     flaw = flaw else :stray_line
     add_readings(edit senders, unreadable_senders(as_sent, senders))
   }
@@ -101,12 +80,6 @@ fn read_fields(
 
   Addresses { senders, flaw }
 }
-
-fn FieldKind.is_named(self, field_name: [u8]) -> Bool {
-  field_name.trim_end().equals_no_case_ascii(@label)
-}
-
-fn is_checked(field_name: Str) -> Bool { FieldKind.all.any(kind => kind.is_named(field_name)) }
 
 // Returns the senders that a mail program might show in place of those `found` in `values`. The
 // parser joins a stray line to the field above it, and reads all of a field in the Content-Type's
@@ -203,26 +176,4 @@ fn flaw_in(senders: [Sender], may_be_empty: Bool) -> Flaw? {
   if senders.is_empty() and not may_be_empty { return :no_sender }
   if senders.any(sender => sender.origin is not :whole(_)) { return :bad_address }
   none
-}
-
-// A field that the parser left out is checked, but some mail programs won't show it. That needs no
-// warning of its own if a From or Reply-To field runs into a stray line, since that gets one.
-fn surely_shown(fields: [mime.Field], parsed: mime.Headers) -> [mime.Field] {
-  if fields.any(field => is_checked(field.name) and runs_on(field)) { return fields }
-  fields.first_items(parsed.fields().size)
-}
-
-// Returns each kind that has more lines than `shown` has fields, if a lone CR ends a line too.
-fn hidden_kinds(header: [u8], shown: [mime.Field]) -> List<FieldKind> {
-  var kinds = List<FieldKind>()
-  for line in header.split('\n') {
-    for part in line.split('\r') {
-      (name, some(_)) = part.cut(':') else continue
-      if FieldKind.all.first_where(kind => kind.is_named(name)) is some(kind) { kinds.push(kind) }
-    }
-  }
-
-  FieldKind.all.filter(
-    kind => kinds.count(line => line == kind) > shown.count(field => kind.is_named(field.name))
-  )
 }

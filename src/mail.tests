@@ -354,29 +354,6 @@ test "a byte-order mark counts only at the start of a word, and not in an addres
   expect mail_from("A <{address}>").listed() == ["A/{address}"]
 }
 
-// What decides whether a line is a field, and where a header ends.
-table HeaderPiece | text: Str {
-  from            | "From"
-  colon           | ":"
-  line_feed       | "\n"
-  field           | "\nTo:"
-  carriage        | "\r"
-  space           | " "
-  dashes          | "--"
-  parameter       | ";\na=b"
-  content         | "\nContent-"
-  mark            | "\u{feff}"
-}
-
-test "the parser reads every field of a mended header" (pieces: List<HeaderPiece>) {
-  header = stored.header(each("", "To:") + pieces.map(piece => "{piece.text}").join(""))
-  parsed = mime.Headers.parse(header)
-  fields = stray_lines.all_fields(header, parsed)
-  mended = stray_lines.mended(header, parsed, name => is_checked(name)) else return
-  expect mended.fields().map(field => "{field.name}") == fields.map(field => "{field.name}")
-  expect header.contains(fields.flat_map(field => field.raw.list()))
-}
-
 test "a line that may be a parameter is read the same, however the header ends" {
   expect read("From: a@b\n;\na=b:\nContent-X:\nstray").senders
     == read("From: a@b\n;\na=b:\nContent-X:\n\n").senders

@@ -4,7 +4,8 @@ import unicode
 import ./address { Domain }
 import ./confusions { Confusion }
 import ./directory { Contact, Directory, Verdict }
-import ./mail { FieldKind, Mail }
+import ./header { FieldKind }
+import ./mail { Mail }
 import ./near { NearContact, NearIndex, Resemblances }
 import ./repeats { unrepeated_replies }
 import ./senders { Flaw, Sender }
