@@ -63,7 +63,7 @@ fn with_comments_quoted(value: [u8]) -> List<u8>? {
 }
 
 // Returns each sender with just the name that has no comments.
-pub fn read_without_comments(value: [u8]) -> Addresses {
+fn read_without_comments(value: [u8]) -> Addresses {
   var field = read_ignoring_marks(value)
   heeded = with_marks_heeded(value) else return field
 
