@@ -12,6 +12,7 @@ import system
 import extra/mbox
 import ./contacts_file
 import ./directory { Directory }
+import ./judgment
 import ./mail
 import ./near { NearIndex }
 import ./repeats
@@ -79,7 +80,7 @@ fn check_mbox(path: Path?, office: Directory, near: NearIndex?) -> Tally {
   claim if succeeds and result.is_clean() {
     every mail.read(_) returned message {
       every sender in message.senders + repeats.unrepeated_replies(message, office) {
-        report.resemblances(sender, office, near).is_empty()
+        judgment.resemblances(sender, office, near).is_empty()
       }
     }
   }

@@ -5,14 +5,12 @@ import ./address { Domain }
 import ./confusions { Confusion }
 import ./directory { Contact, Directory, Verdict }
 import ./header { FieldKind }
+import ./judgment { Doubt, Outcome, is_from_contacts, resemblances }
 import ./mail { Mail }
 import ./near { NearContact, NearIndex, Resemblances }
 import ./repeats { unrepeated_replies }
-import ./senders { Flaw, Sender }
+import ./senders { Sender }
 import ./skeleton { skeleton }
-
-// A message that's `to_check` is a contact's, with a forged reply address. It gets a warning too.
-pub type Outcome = suspicious | to_check | near_miss
 
 pub data Entry { lines: List<Text>, outcome: Outcome }
 
@@ -80,7 +78,7 @@ pub fn describe(number: Int, message: Mail, office: Directory, near: NearIndex? 
   }
 
   replies = unrepeated_replies(message, office)
-  finding = reply_finding(message, office)
+  finding = if judgment.is_contacts_mail(message, office) { Finding.check } else { Finding.reason }
   about_replies = describe_all(:reply_to, finding, replies, office, near)
   about_senders = describe_all(
     :from,
@@ -96,32 +94,7 @@ pub fn describe(number: Int, message: Mail, office: Directory, near: NearIndex? 
   var lines: List<Text> = ["Message {number}: {subject(message)}"]
   if message.date is some(date) { lines.push("  Date: {date}") }
   lines.append(about_senders + about_replies)
-  Entry { lines: lines.map(line => printable(line)), outcome: outcome(message, office) }
-}
-
-// Returns how a message that has an entry is counted.
-fn outcome(message: Mail, office: Directory) -> Outcome {
-  spec is_forged = any reply in message.replies { office.must_flag(reply) }
-  claim (result == :to_check) == (is_from_contacts(message, office) and is_forged)
-  claim (result == :near_miss)
-    == (not is_forged and every sender in message.senders { not office.must_flag(sender) })
-
-  if any_flagged(message.senders, office) { return :suspicious }
-  if not any_flagged(message.replies, office) { return :near_miss }
-  if reply_finding(message, office) == :check { :to_check } else { :suspicious }
-}
-
-// Whether a message has senders, and each has a contact's address or verified alternate.
-pub spec fn is_from_contacts(message: Mail, office: Directory) -> Bool {
-  opaque
-  message.senders.size > 0 and every sender in message.senders { office.is_contact(sender.origin) }
-}
-
-fn reply_finding(message: Mail, office: Directory) -> Finding {
-  claim (result == :check) == is_from_contacts(message, office)
-
-  are_contacts = message.senders.all(sender => office.is_contact(sender.origin))
-  if are_contacts and not message.senders.is_empty() { :check } else { :reason }
+  Entry { lines: lines.map(line => printable(line)), outcome: judgment.outcome(message, office) }
 }
 
 fn describe_all(
@@ -139,20 +112,6 @@ fn describe_all(
   }
 
   senders.flat_map(sender => describe_address(field, finding, sender, office, near, always))
-}
-
-fn any_flagged(senders: [Sender], office: Directory) -> Bool {
-  claim result == any sender in senders { office.must_flag(sender) }
-
-  senders.any(sender => office.check(sender.names(), sender.origin).is_flagged())
-}
-
-pub fn resemblances(sender: Sender, office: Directory, near: NearIndex?) -> Resemblances {
-  claim if near is none { result.is_empty() }
-  claim if near is some(given) { result == given.check(sender.names(), sender.origin, office) }
-
-  index = near else return Resemblances {}
-  index.check(sender.names(), sender.origin, office)
 }
 
 // Returns a warning if the message's senders and reply addresses may not all have been checked, or
@@ -190,12 +149,9 @@ pub fn warning(number: Int, message: Mail, office: Directory) -> Text? {
 
   claim if result is some(line) { line.char_list().all(c => not c.is_unsafe_to_print()) }
 
-  doubt = try first_doubt(message, office)
+  doubt = try judgment.first_doubt(message, office)
   printable("check message {number} by hand, as {describe_doubt(doubt)}: {subject(message)}")
 }
-
-// Why a message has to be checked by hand.
-type Doubt = flaw(Flaw) | bad_name | doubtful_line | mixed_domain | reply_to
 
 table describe_doubt(doubt: Doubt) -> Str {
   :flaw(:no_sender)    => "it names no sender"
@@ -208,26 +164,6 @@ table describe_doubt(doubt: Doubt) -> Str {
   :doubtful_line       => "it may hide another message"
   :mixed_domain        => "a sender's domain mixes alphabets"
   :reply_to            => "its Reply-To field is doubtful"
-}
-
-// A message gets one warning at most, so the order here says which.
-fn first_doubt(message: Mail, office: Directory) -> Doubt? {
-  if message.flaw is some(flaw) { return :flaw(flaw) }
-  if message.senders.any(sender => has_bad_name(sender, office)) { return :bad_name }
-  if message.has_doubtful_line { return :doubtful_line }
-  if message.senders.any(sender => office.doubts_domain(sender.origin)) { return :mixed_domain }
-
-  doubts_reply = message.has_unreadable_reply
-    or message.replies.any(
-      reply => has_bad_name(reply, office) or office.doubts_domain(reply.origin)
-    )
-    or (reply_finding(message, office) == :check and any_flagged(message.replies, office))
-  if doubts_reply { :reply_to } else { none }
-}
-
-// A contact is never flagged, so their name doesn't have to be read.
-fn has_bad_name(sender: Sender, office: Directory) -> Bool {
-  sender.has_undecoded_name() and not office.is_contact(sender.origin)
 }
 
 // A long header is often folded with a tab, which stands for a space.
