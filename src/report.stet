@@ -20,6 +20,22 @@ table Finding | label: Str {
   check       | "Check"
 }
 
+// How an entry gives the addresses of one kind of field. An address that nothing was found in gets
+// no lines, unless `shows_all` asks for its first.
+data Section { field: FieldKind, finding: Finding, shows_all: Bool }
+
+fn from_section(shows_all: Bool) -> Section {
+  Section { field: :from, finding: :reason, shows_all }
+}
+
+fn reply_section(is_contacts_mail: Bool) -> Section {
+  Section {
+    field: :reply_to,
+    finding: if is_contacts_mail { :check } else { :reason },
+    shows_all: false,
+  }
+}
+
 // Returns a message's entry in the report, or none if there's nothing to say about its senders or
 // its reply addresses. `near` is none unless near misses were asked for.
 pub fn describe(number: Int, message: Mail, office: Directory, near: NearIndex? = none) -> Entry? {
@@ -69,25 +85,21 @@ pub fn describe(number: Int, message: Mail, office: Directory, near: NearIndex? 
   // order, and nothing else.
   spec heading_size = if message.date is none { 1 } else { 2 }
   spec expected = if is_from_contacts(message, office) { Finding.check } else { Finding.reason }
+  spec of_senders = Section { field: :from, finding: :reason, shows_all: shows_reply }
+  spec of_replies = Section { field: :reply_to, finding: expected, shows_all: false }
   claim if result is some(entry) {
     entry.lines[heading_size..]
       == (
-        describe_all(:from, :reason, message.senders, office, near, always: shows_reply)
-          + describe_all(:reply_to, expected, checked, office, near)
+        of_senders.describe_all(message.senders, office, near)
+          + of_replies.describe_all(checked, office, near)
       ).map(line => printable(line))
   }
 
   replies = unrepeated_replies(message, office)
-  finding = if judgment.is_contacts_mail(message, office) { Finding.check } else { Finding.reason }
-  about_replies = describe_all(:reply_to, finding, replies, office, near)
-  about_senders = describe_all(
-    :from,
-    :reason,
-    message.senders,
-    office,
-    near,
-    always: not about_replies.is_empty(),
-  )
+  about_replies =
+    reply_section(judgment.is_contacts_mail(message, office)).describe_all(replies, office, near)
+  about_senders = from_section(shows_all: not about_replies.is_empty())
+    .describe_all(message.senders, office, near)
   prove shows_reply == not about_replies.is_empty()
   if about_senders.is_empty() and about_replies.is_empty() { return none }
 
@@ -95,23 +107,6 @@ pub fn describe(number: Int, message: Mail, office: Directory, near: NearIndex? 
   if message.date is some(date) { lines.push("  Date: {date}") }
   lines.append(about_senders + about_replies)
   Entry { lines: lines.map(line => printable(line)), outcome: judgment.outcome(message, office) }
-}
-
-fn describe_all(
-  field: FieldKind,
-  finding: Finding,
-  senders: [Sender],
-  office: Directory,
-  near: NearIndex?,
-  always: Bool = false,
-) -> List<Text> {
-  claim result
-    == senders.flat_map(sender => describe_address(field, finding, sender, office, near, always))
-  claim result.is_empty() == every sender in senders {
-    not always and not office.must_flag(sender) and resemblances(sender, office, near).is_empty()
-  }
-
-  senders.flat_map(sender => describe_address(field, finding, sender, office, near, always))
 }
 
 // Returns a warning if the message's senders and reply addresses may not all have been checked, or
@@ -175,33 +170,46 @@ fn printable(line: Str) -> Text {
 
 fn subject(message: Mail) -> Text { message.subject else "(no subject)" }
 
-// If nothing is found, an address gets no lines, unless `always` asks for its first.
-fn describe_address(
-  field: FieldKind,
-  finding: Finding,
+fn Section.describe_all(
+  self,
+  senders: [Sender],
+  office: Directory,
+  near: NearIndex?,
+) -> List<Text> {
+  claim result == senders.flat_map(sender => @describe_address(sender, office, near))
+  claim result.is_empty() == every sender in senders {
+    not @shows_all
+      and not office.must_flag(sender)
+      and resemblances(sender, office, near).is_empty()
+  }
+
+  senders.flat_map(sender => @describe_address(sender, office, near))
+}
+
+fn Section.describe_address(
+  self,
   sender: Sender,
   office: Directory,
   near: NearIndex?,
-  always: Bool = false,
 ) -> List<Text> {
   // Near lines only add to a sender's other lines.
   spec found = office.check(sender.names(), sender.origin)
   spec alike = resemblances(sender, office, near)
   claim found.is_flagged() == office.must_flag(sender)
-  claim result.is_empty() == (not always and not found.is_flagged() and alike.is_empty())
-  claim if always and not found.is_flagged() and alike.is_empty() {
-    result == [address_line(field, sender, usual_name(sender, office))]
+  claim result.is_empty() == (not @shows_all and not found.is_flagged() and alike.is_empty())
+  claim if @shows_all and not found.is_flagged() and alike.is_empty() {
+    result == [address_line(@field, sender, usual_name(sender, office))]
   }
 
   claim if found.is_flagged() {
     result
-      == [address_line(field, sender, usual_name(sender, office))]
-        + finding_lines(finding, sender, found)
+      == [address_line(@field, sender, usual_name(sender, office))]
+        + finding_lines(@finding, sender, found)
         + near_lines(sender, alike)
   }
 
   claim if not found.is_flagged() and not alike.is_empty() {
-    result == [address_line(field, sender, sender.whole_name())] + near_lines(sender, alike)
+    result == [address_line(@field, sender, sender.whole_name())] + near_lines(sender, alike)
   }
 
   claim if not office.is_contact(sender.origin)
@@ -212,13 +220,13 @@ fn describe_address(
 
   verdict = office.check(sender.names(), sender.origin)
   resembled = resemblances(sender, office, near)
-  if not always and not verdict.is_flagged() and resembled.is_empty() { return [] }
+  if not @shows_all and not verdict.is_flagged() and resembled.is_empty() { return [] }
 
   // A near miss keeps its comments, since those may be what's near.
   is_near_miss = not verdict.is_flagged() and not resembled.is_empty()
   name = if is_near_miss { sender.whole_name() } else { usual_name(sender, office) }
-  [address_line(field, sender, name)]
-    + finding_lines(finding, sender, verdict)
+  [address_line(@field, sender, name)]
+    + finding_lines(@finding, sender, verdict)
     + near_lines(sender, resembled)
 }
 
