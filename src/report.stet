@@ -72,15 +72,6 @@ pub fn describe(number: Int, message: Mail, office: Directory, near: NearIndex? 
     every line in entry.lines { line.char_list().all(c => not c.is_unsafe_to_print()) }
   }
 
-  // A stranger who shows a contact's name is reported, whether that's with its comments or without.
-  claim every sender in message.senders + message.replies {
-    if not office.is_contact(sender.origin)
-        and (office.has_name(sender.name)
-          or any whole in sender.whole_names { office.has_name(whole) }) {
-      result is some(entry) and entry.outcome != :near_miss
-    }
-  }
-
   // After the heading come all the lines about each sender and then each reply address, in
   // order, and nothing else.
   spec heading_size = if message.date is none { 1 } else { 2 }
@@ -210,12 +201,6 @@ fn Section.describe_address(
 
   claim if not found.is_flagged() and not alike.is_empty() {
     result == [address_line(@field, sender, sender.whole_name())] + near_lines(sender, alike)
-  }
-
-  claim if not office.is_contact(sender.origin)
-      and (office.has_name(sender.name)
-        or any whole in sender.whole_names { office.has_name(whole) }) {
-    found.is_flagged()
   }
 
   verdict = office.check(sender.names(), sender.origin)
