@@ -136,7 +136,7 @@ fn as_field(name: Str, raw: [u8]) -> mime.Field {
 // Returns each kind that has a hidden field: a line with its name, which isn't one of the first
 // `parsed_count` fields that were `sent`. That's a line behind a lone CR, or one that only mending
 // finds. The second sort is let off if a checked field runs on, since that's warned of instead.
-fn hidden_kinds(text: [u8], sent: [mime.Field], parsed_count: Int) -> List<FieldKind> {
+fn hidden_kinds(text: [u8], sent: [mime.Field], parsed_count: Size) -> List<FieldKind> {
   var lines = List<FieldKind>()
   for line in text.split('\n') {
     for part in line.split('\r') {
