@@ -43,6 +43,8 @@ fn starts_word(text: [u8]) -> Bool {
 // Adds an encoded space between two words that have both a space and a quote between them. Returns
 // none if there are no such words.
 pub fn with_quoted_words_apart(value: [u8]) -> List<u8>? {
+  if not value.has('"') { return none }
+
   var apart = List<u8>(), rest = value
   while rest.cut_bytes("?=") is (word, some(after)) {
     decreases rest.size

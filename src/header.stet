@@ -40,11 +40,11 @@ pub fn Header.read(text: [u8]) -> Header {
   unmended = mime.Headers.parse(text)
   var sent = unmended.fields()
   parsed_count = sent.size
-  parsed = mend(edit sent, text, unmended.raw) else unmended
+  mended = mend(edit sent, text, unmended.raw)
   hidden = hidden_kinds(text, sent, parsed_count)
-  from = Fields(:from, sent, parsed, hidden)
-  reply_to = Fields(:reply_to, sent, parsed, hidden)
-  Header { parsed, from, reply_to }
+  from = Fields(:from, sent, mended else unmended, hidden)
+  reply_to = Fields(:reply_to, sent, mended else unmended, hidden)
+  Header { parsed: mended else unmended, from, reply_to }
 }
 
 pub fn Header.fields(self, kind: FieldKind) -> read Fields {
@@ -70,15 +70,17 @@ fn Fields.new(
   parsed: mime.Headers,
   hidden: [FieldKind],
 ) -> Fields {
-  own = sent.filter(field => kind.is_named(field.name))
-  Fields {
-    joined: if own.is_empty() { [] } else { parsed.get_all(kind.label) },
-    as_sent: own.map(
-      field => mime.Field { ..field, value: own_lines(field.value) }.unfolded_value()
-    ),
-    runs_on: own.any(field => runs_on(field)),
-    has_hidden: hidden.has(kind),
+  var as_sent = List<List<u8>>(), runs_on = false
+  for field in sent {
+    if not kind.is_named(field.name) { continue }
+
+    value = own_lines(field.value)
+    as_sent.push(mime.Field { ..field, value }.unfolded_value())
+    if value.size < field.value.size { runs_on = true }
   }
+
+  joined = if as_sent.is_empty() { [] } else { parsed.get_all(kind.label) }
+  Fields { joined, as_sent, runs_on, has_hidden: hidden.has(kind) }
 }
 
 const indent = ascii_set(" \t")
@@ -145,8 +147,8 @@ fn hidden_kinds(text: [u8], sent: [mime.Field], parsed_count: Size) -> List<Fiel
     }
   }
 
-  is_let_off =
-    sent.size > parsed_count and sent.any(field => is_checked(field.name) and runs_on(field))
+  is_let_off = sent.size > parsed_count
+    and sent.any(field => is_checked(field.name) and own_lines(field.value).size < field.value.size)
   in_view = if is_let_off { sent } else { sent.first_items(parsed_count) }
   FieldKind.all.filter(
     kind => lines.count(line => line == kind) > in_view.count(field => kind.is_named(field.name))
@@ -163,5 +165,3 @@ fn own_lines(field: [u8]) -> [u8] {
 
   field
 }
-
-fn runs_on(field: mime.Field) -> Bool { own_lines(field.value).size < field.value.size }

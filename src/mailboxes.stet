@@ -27,24 +27,24 @@ pub fn read(value: [u8]) -> Addresses {
 fn with_comments_quoted(value: [u8]) -> List<u8>? {
   if not value.has('(') { return none }
 
-  // `name` replaces `shown[name_start..]` if a < follows.
-  var shown = List<u8>(), name = List<u8>(), name_start: Size = 0
+  // `name` replaces `value[name_start..]` up to a <. `shown` has replaced `value[..copied]`.
+  var shown = List<u8>(), name = List<u8>(), copied = 0, name_start = 0
   var scanner = Scanner(value), progress = Progress.nothing
   while scanner.next() is some(token) {
     decreases scanner.rest.size
 
+    end = value.size - scanner.rest.size
     before = progress
     progress = before.after(token)
-    if token.first == '<' and before != :in_brackets {
-      shown.truncate(name_start)
-      shown.extend(name)
-    }
-
-    shown.extend(token.text)
     is_separator = token.first is ',' | ';' | ':'
-    if before == :in_brackets or progress == :in_brackets or (is_separator and progress != :words) {
+    if before == :in_brackets or (is_separator and progress != :words) {
       name.clear()
-      name_start = shown.size
+      name_start = end
+    } else if token.first == '<' {
+      shown.extend(value[copied..name_start])
+      shown.extend(name)
+      copied = end - 1
+      name_start = end
     } else if is_separator {
       // The parser keeps this in a name, but may not once there's a quoted comment beside it.
       name.extend(['"', token.first, '"'])
@@ -58,7 +58,7 @@ fn with_comments_quoted(value: [u8]) -> List<u8>? {
     }
   }
 
-  shown.extend(scanner.rest)
+  shown.extend(value[copied..])
   if shown == value { none } else { shown }
 }
 
@@ -77,14 +77,16 @@ fn read_without_comments(value: [u8]) -> Addresses {
 
 // A name from this may be garbled, if one of its encoded words has a byte-order mark.
 fn read_ignoring_marks(value: [u8]) -> Addresses {
-  pieces = split_after_addresses(value)
-    else return Addresses { senders: senders_in(malformed_groups(value)), flaw: :malformed }
-
   var senders = List<Sender>(), flaw: Flaw? = none
+  pieces = split_after_addresses(value) else {
+    add_senders(edit senders, malformed_groups(value))
+    return Addresses { senders, flaw: :malformed }
+  }
+
   for piece in pieces {
     groups = mime.parse_groups_lossy(piece.text)
     if groups.any(group => group.name is not none) { flaw = :group }
-    senders.append(senders_in(groups))
+    add_senders(edit senders, groups)
 
     // Mail programs still show the name in the old form, `ann@acme.example (Ann Lee)`.
     if edit senders.last() is some(sender) and sender.name.is_blank() {
@@ -100,12 +102,13 @@ fn malformed_groups(value: [u8]) -> List<mime.Group> {
   mime.parse_groups_strict(value) catch _ { mime.parse_groups_lossy(concat([value, ">"])) }
 }
 
-fn senders_in(groups: [mime.Group]) -> List<Sender> {
-  groups.flat_map(group => group.mailboxes).map(mailbox => Sender {
-    name: mailbox.name,
-    written_address: mailbox.address,
-    origin: Origin.read(mailbox.address),
-  })
+fn add_senders(edit senders: List<Sender>, take groups: List<mime.Group>) {
+  for group in take groups {
+    for mailbox in take group.mailboxes {
+      origin = Origin.read(mailbox.address)
+      senders.push(Sender { name: mailbox.name, written_address: mailbox.address, origin })
+    }
+  }
 }
 
 // A part of a field that has at most one address. The mailbox parser doesn't report comments, so
@@ -136,7 +139,7 @@ fn Piece.add_comment(edit self, comment: Token, following: [u8]) {
 // mailbox's address. The parser reads `<evil@x.example> <ann@acme.example>` as Ann's address, where
 // a mail program might reply to the other.
 fn split_after_addresses(value: [u8]) -> List<Piece>? {
-  var pieces = List<Piece>(), piece = Piece {}
+  var pieces = List<Piece>(), piece = Piece {}, copied = 0
   var scanner = Scanner(value), progress = Progress.nothing
   while scanner.next() is some(token) {
     decreases scanner.rest.size
@@ -144,17 +147,20 @@ fn split_after_addresses(value: [u8]) -> List<Piece>? {
     if not token.is_blank() and is_misplaced(progress, token.first) { return none }
 
     ends_item = token.first is ',' | ';' and progress != :in_brackets
+    ends_piece = ends_item and progress is :bare_address | :after_brackets
+    if token.first == '(' or ends_piece {
+      end = value.size - scanner.rest.size
+      piece.text.extend(value[copied..end - token.text.size])
+      copied = end
+    }
+
     if token.first == '(' {
       piece.add_comment(token, scanner.rest)
-    } else if ends_item and progress is :bare_address | :after_brackets {
+    } else if ends_piece {
       pieces.push(replace(edit piece, Piece {}))
-    } else {
-      if ends_item {
-        comment = piece.first_comment.take()
-        if piece.spare_comment is none { piece.spare_comment = comment }
-      }
-
-      piece.text.extend(token.text)
+    } else if ends_item and piece.first_comment is not none {
+      comment = piece.first_comment.take()
+      if piece.spare_comment is none { piece.spare_comment = comment }
     }
 
     // A colon starts a new name but not a new piece, so this piece still has its address.
@@ -162,6 +168,7 @@ fn split_after_addresses(value: [u8]) -> List<Piece>? {
   }
 
   if not scanner.rest.is_empty() or progress == :in_brackets { return none }
+  piece.text.extend(value[copied..])
   pieces.push(piece)
   pieces
 }

@@ -17,7 +17,8 @@ pub fn Scanner.new(value: [u8]) -> Scanner { Scanner { rest: value, after_word: 
 // Returns none at the end, or at a quote or a comment that isn't closed. That's left in `rest`.
 pub fn Scanner.next(edit self) -> Token? {
   claim if result is some(token) {
-    @rest.size < old @rest.size and (token.first != '(' or token.text.size >= 2)
+    @rest.size + token.text.size == old @rest.size
+      and token.text.size >= if token.first == '(' { 2 } else { 1 }
   }
 
   rest = @rest
@@ -28,7 +29,7 @@ pub fn Scanner.next(edit self) -> Token? {
     else => 1 + (rest[1..].find_in(specials) else rest.size - 1)
   }
 
-  if encoded_words.skip_word(rest) is some(after) { @after_word = after.size }
+  if first == '=' and encoded_words.skip_word(rest) is some(after) { @after_word = after.size }
   @rest = rest[size..]
   Token { first, text: rest[..size], is_encoded: rest.size > @after_word }
 }
