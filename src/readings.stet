@@ -6,66 +6,67 @@ import ./header { FieldKind, Fields, Header }
 import ./mailboxes
 import ./senders { Addresses, Flaw, Sender }
 
-// Those that end in `apart` keep the space between encoded words that are quoted, as some mail
-// programs do.
-type Way =
-  | joined  // as the parser gives it, which is the main reading
-  | joined_apart
-  | as_sent  // without its stray lines, and not converted
-  | as_sent_apart
+// The texts that a field is read from.
+type Version =
+  | joined      // as the parser gives it, which is the main reading
+  | as_sent     // without its stray lines, and not converted
   | in_charset  // converted from the header's charset, even though some bytes aren't valid in it
-  | in_charset_apart
-  | in_utf8  // only to tell which names are valid UTF-8, so it adds no sender
+  | in_utf8     // only to tell which names are valid UTF-8, so it adds no sender
 
-data Reading { way: Way, field_at: Int, text: List<u8> }
+// Some mail programs keep the space between encoded words that are quoted. If that changes `text`,
+// it's read as `apart` too.
+data Reading { version: Version, field_at: Int, text: List<u8>, apart: List<u8>? }
+
+fn Reading.new(version: Version, field_at: Int, take text: List<u8>) -> Reading {
+  apart = if version == :in_utf8 { none } else { with_quoted_words_apart(text) }
+  Reading { version, field_at, text, apart }
+}
 
 // Returns every reading that the fields have. A sound field has only the main one.
 fn all_readings(fields: Fields, header: Header) -> List<Reading> {
   var readings = List<Reading>(), not_utf8 = List<(Int, [u8])>()
   for at, text in fields.joined {
-    add_pair(edit readings, :joined, :joined_apart, at, text)
+    readings.push(Reading(:joined, at, text))
     if text.utf8() is none { not_utf8.push((at, text)) }
   }
 
   for at, text in fields.as_sent {
-    if fields.joined.get(at) != text { add_pair(edit readings, :as_sent, :as_sent_apart, at, text) }
+    if fields.joined.get(at) != text { readings.push(Reading(:as_sent, at, text)) }
   }
 
-  if not not_utf8.is_empty() and header.charset() is some(charset) {
-    for (at, text) in not_utf8 {
-      add_pair(edit readings, :in_charset, :in_charset_apart, at, charset.convert(text))
-    }
-  }
+  if not_utf8.is_empty() { return readings }
 
+  charset = header.charset()
   for (at, text) in not_utf8 {
-    readings.push(Reading { way: :in_utf8, field_at: at, text: text.utf8_lossy().into_bytes() })
+    if charset is some(known) { readings.push(Reading(:in_charset, at, known.convert(text))) }
+    readings.push(Reading(:in_utf8, at, text.utf8_lossy().into_bytes()))
   }
 
   readings
 }
 
-fn add_pair(edit readings: List<Reading>, way: Way, way_apart: Way, field_at: Int, text: [u8]) {
-  readings.push(Reading { way, field_at, text })
-  if with_quoted_words_apart(text) is some(apart) {
-    readings.push(Reading { way: way_apart, field_at, text: apart })
-  }
-}
-
-// Returns every sender of the main reading, and those of the others who might be shown instead.
+// Returns every sender of the main reading, and those of the others who might be shown instead. A
+// huge field's senders take gigabytes, so each version is only read when it's needed.
 pub fn merge(header: Header, kind: FieldKind) -> Addresses {
   fields = header.fields(kind)
   readings = all_readings(fields, header)
 
   // What another reading adds comes last in From, but stays in the header's order in Reply-To.
-  needs_order = kind == :reply_to and readings.size > fields.joined.size
-  Findings { main, others, flaw: main_flaw } = take read_each(readings, needs_order)
+  needs_order = kind == :reply_to
+    and readings.any(reading => reading.version != :joined or reading.apart is not none)
+  var places = Places { are_shared: needs_order }
+  Findings { found: main, apart, flaw: syntax_flaw } = take find(readings, :joined, edit places)
   var kept = main
   main_size = kept.size
 
-  add_new(edit kept, variants(others))
-  add_converted(edit kept, others)
-  flaw = main_flaw else flaw_in(kept, fields, kind)
-  if fields.runs_on { add_new(edit kept, cut_off(others, kept)) }
+  as_sent = find(readings, :as_sent, edit places)
+  add_new(edit kept, chosen([as_sent.found, apart, as_sent.apart], sender => is_credible(sender)))
+  if readings.any(reading => reading.version == :in_utf8) {
+    add_converted(edit kept, readings, edit places)
+  }
+
+  flaw = syntax_flaw else flaw_in(kept, fields, kind)
+  if fields.runs_on { add_new(edit kept, cut_off(as_sent.found, kept)) }
   if needs_order and kept.size > main_size { sort_by_place(edit kept) }
 
   var senders = List<Sender>()
@@ -78,67 +79,70 @@ pub fn merge(header: Header, kind: FieldKind) -> Addresses {
 // Which field a mailbox is in, and which of that field's it is.
 type Place = (Int, Int)
 
-data Found { sender: Sender, way: Way, place: Place }
+data Found { sender: Sender, place: Place }
 
 // Senders who differ only in their comments are the same, so that they're reported once.
 fn identity(sender: Sender) -> (Text, Text) { (sender.name, sender.written_address) }
 
-// `flaw` is the first in the main reading.
-data Findings { main: List<Found> = [], others: List<Found> = [], flaw: Flaw? = none }
+// If places `are_shared`, a sender who's found again has the one where they were first found.
+data Places { are_shared: Bool, first: Map<(Text, Text), Place> = Map() }
 
-// With `shares_places`, a sender who's found again has the place where they were first found.
-fn read_each(readings: [Reading], shares_places: Bool) -> Findings {
-  var findings = Findings {}, first_places = Map<(Text, Text), Place>()
+fn Places.locate(edit self, take sender: Sender, here: Place) -> Found {
+  place = if @are_shared { @first.get_or_insert(identity(sender), here) } else { here }
+  Found { sender, place }
+}
+
+// `apart` has the senders that are read differently with their words apart.
+data Findings { found: List<Found> = [], apart: List<Found> = [], flaw: Flaw? = none }
+
+fn find(readings: [Reading], version: Version, edit places: Places) -> Findings {
+  var findings = Findings {}
   for reading in readings {
-    Addresses { senders, flaw } = take mailboxes.read(reading.text)
-    if reading.way == :joined { findings.flaw = findings.flaw else flaw }
+    if reading.version != version { continue }
 
-    edit list = if reading.way == :joined { findings.main } else { findings.others }
-    list.reserve(senders.size)
+    Addresses { senders, flaw } = take mailboxes.read(reading.text)
+    findings.flaw = findings.flaw else flaw
+    start = findings.found.size
+    findings.found.reserve(senders.size)
     for at, sender in take senders {
-      here = (reading.field_at, at)
-      place = if shares_places { first_places.get_or_insert(identity(sender), here) } else { here }
-      list.push(Found { sender, way: reading.way, place })
+      findings.found.push(places.locate(sender, (reading.field_at, at)))
+    }
+
+    text = reading.apart else continue
+    for at, sender in take mailboxes.read(text).senders {
+      if findings.found.get(start + at) is some(twin) and twin.sender == sender { continue }
+      findings.apart.push(places.locate(sender, (reading.field_at, at)))
     }
   }
 
   findings
 }
 
-// Returns those that were found in these ways and that `is_wanted`, one way after another.
-fn found_in(others: [Found], ways: [Way], is_wanted: fn(Sender) -> Bool) -> List<read Found> {
-  from others
-
-  var chosen = List<read Found>()
-  for way in ways {
-    for found in others {
-      if found.way == way and is_wanted(found.sender) { chosen.push(found) }
+fn chosen(lists: [[Found]], is_wanted: fn(Sender) -> Bool) -> List<read Found> {
+  var wanted = List<read Found>()
+  for list in lists {
+    for found in list {
+      if is_wanted(found.sender) { wanted.push(found) }
     }
   }
 
-  chosen
+  wanted
 }
 
 // A name in ISO-2022-JP is full of ASCII punctuation, which splits off senders that aren't there.
-// So one whose address is ASCII only counts if it can be read.
-fn variants(others: [Found]) -> List<read Found> {
-  found_in(
-    others,
-    [:as_sent, :joined_apart, :as_sent_apart],
-    sender => sender.origin is :whole(_) or not sender.written_address.is_ascii(),
-  )
+fn is_credible(sender: Sender) -> Bool {
+  sender.origin is :whole(_) or not sender.written_address.is_ascii()
 }
 
 // A field that's cut off at a stray line may end in part of a mailbox. So a sender there whose
 // address can't be read only counts if they have a name or a domain that wasn't `kept`.
-fn cut_off(others: [Found], kept: [Found]) -> List<read Found> {
-  from others
+fn cut_off(as_sent: [Found], kept: [Found]) -> List<read Found> {
+  from as_sent
 
   names = Set.of(kept.flat_map(found => found.sender.names()))
   domains = Set.of(kept.filter_map(found => found.sender.origin.domain()?.chars))
-  found_in(
-    others,
-    [:as_sent],
+  chosen(
+    [as_sent],
     sender => sender.names().any(name => not name.is_empty() and not names.has(name))
       or (sender.origin is :only_domain(domain) and not domains.has(domain.chars)),
   )
@@ -146,14 +150,10 @@ fn cut_off(others: [Found], kept: [Found]) -> List<read Found> {
 
 // Deals with the fields that the parser couldn't convert to UTF-8. A sender is added if they can
 // only be read in the header's charset, and is marked if their name can't be read there either.
-fn add_converted(edit kept: List<Found>, others: [Found]) {
-  in_utf8 = found_in(others, [:in_utf8], _ => true)
-  in_charset =
-    found_in(others, [:in_charset, :in_charset_apart], sender => sender.origin is :whole(_))
-  if in_utf8.is_empty() and in_charset.is_empty() { return }
-
-  seen = origins(in_utf8)
-  not_utf8 = origins(in_utf8.filter(found => found.sender.has_undecoded_name()))
+fn add_converted(edit kept: List<Found>, readings: [Reading], edit places: Places) {
+  (seen, not_utf8) = origins_in_utf8(readings)
+  converted = find(readings, :in_charset, edit places)
+  in_charset = chosen([converted.found, converted.apart], sender => sender.origin is :whole(_))
   not_in_charset = origins(in_charset.filter(found => found.sender.has_undecoded_name()))
   added = in_charset.filter(found => {
     origin = found.sender.origin
@@ -167,15 +167,30 @@ fn add_converted(edit kept: List<Found>, others: [Found]) {
   }
 }
 
-fn origins(chosen: [read Found]) -> Set<Origin> { Set.of(chosen.map(found => found.sender.origin)) }
+// Returns the origins of all senders in UTF-8, and those of the ones whose names aren't valid in
+// it.
+fn origins_in_utf8(readings: [Reading]) -> (Set<Origin>, Set<Origin>) {
+  var all = Set<Origin>(), undecoded = Set<Origin>()
+  for reading in readings {
+    if reading.version != :in_utf8 { continue }
+    for sender in mailboxes.read(reading.text).senders {
+      all.add(sender.origin)
+      if sender.has_undecoded_name() { undecoded.add(sender.origin) }
+    }
+  }
 
-// Adds each of `chosen` at the end, or just their whole names if the same sender is there already.
-fn add_new(edit kept: List<Found>, chosen: [read Found]) {
-  if chosen.is_empty() { return }
+  (all, undecoded)
+}
+
+fn origins(list: [read Found]) -> Set<Origin> { Set.of(list.map(found => found.sender.origin)) }
+
+// Adds each of `others` at the end, or just their whole names if the same sender is there already.
+fn add_new(edit kept: List<Found>, others: [read Found]) {
+  if others.is_empty() { return }
 
   var seen = Set<Sender>()
   for found in kept { seen.add(found.sender) }
-  unseen = chosen.filter(found => seen.add(found.sender))
+  unseen = others.filter(found => seen.add(found.sender))
   if unseen.is_empty() { return }
 
   var positions = Map<(Text, Text), Int>()
