@@ -155,11 +155,15 @@ fn hidden_kinds(text: [u8], sent: [mime.Field], parsed_count: Size) -> List<Fiel
   )
 }
 
+const line_breaks = ascii_set("\r\n")
+
 // Returns a field as far as the first line that isn't indented. A lone CR ends a line too.
 fn own_lines(field: [u8]) -> [u8] {
-  for at in 1..field.size {
-    if field[at - 1] is '\r' | '\n' and field[at] is not ' ' | '\t' | '\r' | '\n' {
-      return field[..at]
+  var end = 0
+  while field[end..].find_in(line_breaks) is some(distance) {
+    end += distance + 1
+    if field.get(end) is some(next) and not line_breaks.has(next) and not indent.has(next) {
+      return field[..end]
     }
   }
 
