@@ -1,24 +1,7 @@
 import codec
 import ./contacts_file
+import ./samples { described, findings, outcome_of, sample_office, warned }
 import ./spellings
-
-const contacts = `
-  {
-    "contacts": [
-      {"name": "Ann Lee", "addresses": ["ann@acme.example"]},
-      {"name": "Bob Ray (Accounts)", "addresses": ["bob@acme.example"]},
-      {"name": "José", "addresses": []},
-      {"name": "The Bank", "addresses": []}
-    ],
-    "trusted_domains": ["acme.example", "müller.example", "q\u0301.example"]
-  }
-  `
-
-fn described(header: Str) -> List<Text>? {
-  describe(7, mail.read(header), contacts_file.parse(contacts))?.lines
-}
-
-fn warned(message: Mail) -> Text? { warning(7, message, contacts_file.parse(contacts)) }
 
 fn reason_for(from: Str) -> Text? { (try described("From: {from}\n")).last() }
 
@@ -106,9 +89,9 @@ test "a comment that's read in two charsets is checked in both, as one sender" {
 
 test "a stranger isn't clean if the parentheses in their name can't be decoded" {
   name = "Bob Ray (=?viscii?q?Accounts?=)"
-  expect warned(mail.read("From: {name} <x@y>\n"))
+  expect warned("From: {name} <x@y>\n")
     == "check message 7 by hand, as a sender's name can't be decoded: (no subject)"
-  expect warned(mail.read("From: {name} <bob@acme.example>\n")) is none
+  expect warned("From: {name} <bob@acme.example>\n") is none
 }
 
 test "gives all of the confused characters" {
@@ -139,7 +122,7 @@ test "a disguised dot doesn't hide a lookalike domain" {
 }
 
 test "a disguised dot doesn't get Punycode passed as clean" {
-  expect warned(mail.read("From: x@xn--acm-dma\u{3002}example\n")) is not none
+  expect warned("From: x@xn--acm-dma\u{3002}example\n") is not none
 }
 
 test "an unclosed bracket neither hides a borrowed name nor accuses a contact" {
@@ -151,8 +134,7 @@ test "an unclosed bracket neither hides a borrowed name nor accuses a contact" {
 test "a subject that's folded with a tab reads as one line" {
   subject = "Subject: Our new\n\tbank details\n"
   expect described("From: The Bank <x@y>\n{subject}")?.first() == "Message 7: Our new bank details"
-  expect warned(mail.read(subject))
-    == "check message 7 by hand, as it names no sender: Our new bank details"
+  expect warned(subject) == "check message 7 by hand, as it names no sender: Our new bank details"
 }
 
 test "a sender can't add a line or an escape sequence" {
@@ -165,9 +147,8 @@ test "a sender can't add a line or an escape sequence" {
 }
 
 test "warns of a message whose sender is in doubt" {
-  expect warned(mail.read("From: a@x\n")) is none
-  expect warned(mail.read("To: a@x\n"))
-    == "check message 7 by hand, as it names no sender: (no subject)"
+  expect warned("From: a@x\n") is none
+  expect warned("To: a@x\n") == "check message 7 by hand, as it names no sender: (no subject)"
 }
 
 test "an unreadable sender comes before a doubtful line, and that before mixed alphabets" {
@@ -176,7 +157,7 @@ test "an unreadable sender comes before a doubtful line, and that before mixed a
     ("=?viscii?q?Ann?= <x@y>", "a sender's name can't be decoded"),
     ("x@y", "it may hide another message"),
   )
-  expect warned(mail.read("From: x@a\u{4ab}me.example, {from}\n\nFrom root\nFrom: z@y\n"))
+  expect warned("From: x@a\u{4ab}me.example, {from}\n\nFrom root\nFrom: z@y\n")
     == "check message 7 by hand, as {doubt}: (no subject)"
 }
 
@@ -184,13 +165,13 @@ test "a borrowed name doesn't excuse a domain that mixes alphabets" {
   header = "From: Ann Lee <x@AC\u{39c}E.example>\n"
   expect described(header)?.last()
     == "  Reason: borrows the name of the contact Ann Lee <ann@acme.example>"
-  expect warned(mail.read(header))
+  expect warned(header)
     == "check message 7 by hand, as a sender's domain mixes alphabets: (no subject)"
 }
 
 test "question marks in a name aren't taken for an encoded word" {
   name = each("Who? Me? q?", "=?", "a=?b?c?d?=", "=?utf-8?q?Q=3F?=")
-  expect warned(mail.read("From: {name} <x@y>\n")) is none
+  expect warned("From: {name} <x@y>\n") is none
 }
 
 // What a From field is made of. Text that's drawn a character at a time seldom gets past its
@@ -250,12 +231,13 @@ fn reasons_in(lines: [Text]) -> List<Text> { lines.filter(line => line.starts_wi
 
 // Checks rules 6, 7 and 10 of NOTES.md on a message that starts with this From field.
 fn expect_safe_outcome(from: [u8]) {
-  message = mail.read(concat(["From: ", from, "\n\nBody\n"]))
-  entry = describe(1, message, contacts_file.parse(contacts))?.lines
-  by_hand = warned(message)
-  if by_hand is none { expect from.has('@') and not message.senders.is_empty() }
-  office = contacts_file.parse(contacts)
-  with_near = describe(1, message, office, NearIndex(office))?.lines else []
+  message = concat(["From: ", from, "\n\nBody\n"])
+  (entry, by_hand) = (described(message), warned(message))
+  if by_hand is none {
+    expect from.has('@') and not mail.read(message).senders.is_empty()
+  }
+
+  with_near = described(message, with_near: true) else []
   expect reasons_in(with_near) == reasons_in(entry else [])
   for line in (entry else []) + with_near + [by_hand else ""] {
     expect line.chars.all(c => not c.is_unsafe_to_print())
@@ -273,8 +255,8 @@ test "no jumble beside a forgery gets it passed as clean" (parts: List<Fragment>
   jumble = parts.flat_map(part => part.bytes()).replace("\n", "")
   forgery = each("Ann Lee <x@y.example>", "x@acm3.example")
   fields = if is_first { [concat([forgery]), jumble] } else { [jumble, concat([forgery])] }
-  message = mail.read(concat(["From: ", fields[0], "\nFrom: ", fields[1], "\n\n"]))
-  expect describe(1, message, contacts_file.parse(contacts)) is not none
+  message = concat(["From: ", fields[0], "\nFrom: ", fields[1], "\n\n"])
+  expect described(message) is not none
 }
 
 test "no later line of the header hides a forgery" (parts: List<Fragment>) {
@@ -290,8 +272,8 @@ test "no later line of the header hides a forgery" (parts: List<Fragment>) {
     "x y@acm3.example",
   )
   end = each("\n", "\r\n", "\r")
-  message = mail.read(concat(["From: {forgery}{end}", later.trim_start(), "\nTo: a@b\n\n"]))
-  expect describe(1, message, contacts_file.parse(contacts)) is not none
+  message = concat(["From: {forgery}{end}", later.trim_start(), "\nTo: a@b\n\n"])
+  expect described(message) is not none
 }
 
 test "a lookalike domain is named, whatever comes before its @" (parts: List<Fragment>) {
@@ -299,8 +281,8 @@ test "a lookalike domain is named, whatever comes before its @" (parts: List<Fra
   encloses = ascii_set("<>()[]\"\\\n")
   local = parts.flat_map(part => part.bytes()).filter(byte => not encloses.has(byte))
   (open, close) = each(("<", ">"), ("Pay <", ""), ("", ""))
-  message = mail.read(concat(["From: {open}", local, "@4crn3.example{close}\n\n"]))
-  entry = describe(1, message, contacts_file.parse(contacts))?.lines else []
+  message = concat(["From: {open}", local, "@4crn3.example{close}\n\n"])
+  entry = described(message) else []
   expect entry.any(line => line.starts_with("  Reason: 4crn3.example imitates"))
 }
 
@@ -323,16 +305,15 @@ test "no bytes or charset beside a forgery hide it" (bytes: List<HighByte>, kind
     ("", " <x@\u{430}cme.example>"),
     ("x@\u{430}cme.example (", ")"),
   )
-  message =
-    mail.read(concat(["From: {before}", bytes.map(byte => u8(byte)), "{after}\n{kind.field}"]))
-  expect describe(1, message, contacts_file.parse(contacts)) is not none
+  message = concat(["From: {before}", bytes.map(byte => u8(byte)), "{after}\n{kind.field}"])
+  expect described(message) is not none
 }
 
 test "an address that isn't UTF-8 is never clean" (bytes: List<HighByte>, kind: ContentType) {
   (before, after) = each(("x", "@y.example"), ("x@y", ".example"))
   address = concat([before, bytes.map(byte => u8(byte)), after])
   if address.utf8() is not none { return }
-  expect warned(mail.read(concat(["From: ", address, "\n{kind.field}"]))) is not none
+  expect warned(concat(["From: ", address, "\n{kind.field}"])) is not none
 }
 
 // IDNA takes each of these for a dot, and drops each Invisible.
@@ -357,8 +338,8 @@ test "no spelling of a lookalike domain passes as clean" (
   label = each("acm3", "\u{430}cme", "xn--acm-dma", "\u{ff58}n--acm-dma")
   domain = "{hidden[0].text}{label}{hidden[1].text}{dot.text}example"
     + "{hidden[2].text}{final_dot?.text else ""}{hidden[3].text}"
-  message = mail.read("From: x@{domain}\n")
-  is_flagged = describe(1, message, contacts_file.parse(contacts)) is not none
+  message = "From: x@{domain}\n"
+  is_flagged = described(message) is not none
   expect is_flagged or (label.contains("--") and warned(message) is not none)
 }
 
@@ -373,7 +354,7 @@ test "how a header is folded doesn't change the report" (folds: [Fold; 4]) {
   folded = "From: \"Ann{a}Lee\" <x@y>,{b}root\nSubject: Pay{c}me\nDate: 5{d}Jan\n"
   unfolded = "From: \"Ann Lee\" <x@y>, root\nSubject: Pay me\nDate: 5 Jan\n"
   expect described(folded) == described(unfolded)
-  expect warned(mail.read(folded)) == warned(mail.read(unfolded))
+  expect warned(folded) == warned(unfolded)
 }
 
 // A part of a name, as it's written, as a mail program shows it, and without its comments.
@@ -505,7 +486,7 @@ test "just the unknown domains with a label of mixed alphabets are listed" (
 }
 
 test "no Cyrillic, Greek or Armenian letter in a trusted domain passes as clean" {
-  office = contacts_file.parse(contacts)
+  office = sample_office()
   for code in 0..0x20000 {
     c = Char.of(u32(code)) else continue
     if not unicode.is_letter(c) or unicode.script(c) is not :cyrillic | :greek | :armenian {
@@ -517,21 +498,14 @@ test "no Cyrillic, Greek or Armenian letter in a trusted domain passes as clean"
   }
 }
 
-// Returns what --near says about the senders in a From field.
-fn shown_with_near(from: Str) -> List<Text> {
-  office = contacts_file.parse(contacts)
-  entry = describe(1, mail.read("From: {from}\n"), office, NearIndex(office)) else return []
-  copy entry.lines[1..]
-}
-
 test "a near name is checked with its parentheses and without" {
-  expect shown_with_near("Ray, Bob (Accounts) <x@y>") == [
+  expect findings("From: Ray, Bob (Accounts) <x@y>\n") == [
     "  From: Ray, Bob (Accounts) <x@y>",
     "  Near: the name resembles the contact Bob Ray (Accounts) <bob@acme.example>",
   ]
-  expect shown_with_near("Jose (Sales) <x@y>")
+  expect findings("From: Jose (Sales) <x@y>\n")
     == ["  From: Jose (Sales) <x@y>", "  Near: the name resembles the contact José"]
-  expect shown_with_near("Bob Ray <x@y>").is_empty()
+  expect findings("From: Bob Ray <x@y>\n").is_empty()
 }
 
 test "a near miss is printed with the comments before its <, whatever was near" {
@@ -542,11 +516,11 @@ test "a near miss is printed with the comments before its <, whatever was near" 
     ("Payroll (EU) <x@acme.test>", "Payroll (EU) <x@acme.test>"),
     ("x@y (Lee, Ann)", "Lee, Ann <x@y>"),
   )
-  expect shown_with_near(from).first() == "  From: {shown}"
+  expect findings("From: {from}\n").first() == "  From: {shown}"
 }
 
 test "a contact who has a Reason gets no Near line, but another does" {
-  expect shown_with_near("The Bank (Ann Lee) <x@y>") == [
+  expect findings("From: The Bank (Ann Lee) <x@y>\n") == [
     "  From: The Bank <x@y>",
     "  Reason: borrows the name of the contact The Bank",
     "  Near: the name resembles the contact Ann Lee <ann@acme.example>",
@@ -554,14 +528,14 @@ test "a contact who has a Reason gets no Near line, but another does" {
 }
 
 test "a near name or domain is shown even if the rest of the address can't be read" {
-  expect shown_with_near(`Lee Ann <"a"b@acme.test>`)[1..] == [
+  expect findings(`From: Lee Ann <"a"b@acme.test>` + "\n")[1..] == [
     "  Near: the name resembles the contact Ann Lee <ann@acme.example>",
     "  Near: acme.test resembles the trusted domain acme.example",
   ]
 }
 
 test "a near miss can't add a line or an escape sequence" {
-  expect shown_with_near("=?utf-8?Q?Lee=0A__Reason=3A_=1B=5B2J_Ann?= <x@y>") == [
+  expect findings("From: =?utf-8?Q?Lee=0A__Reason=3A_=1B=5B2J_Ann?= <x@y>\n") == [
     "  From: Lee\u{fffd}  Reason: \u{fffd}[2J Ann <x@y>",
     "  Near: the name resembles the contact Ann Lee <ann@acme.example>",
   ]
@@ -608,7 +582,7 @@ test "a reply address can't add a line or an escape sequence" {
 
 // Returns the Reply-To lines that --near gives for these two fields.
 fn reply_lines(from: Str, reply_to: Str) -> List<Text> {
-  shown_with_near("{from}\nReply-To: {reply_to}").filter(line => line.starts_with("  Reply-To: "))
+  findings("From: {from}\nReply-To: {reply_to}\n").filter(line => line.starts_with("  Reply-To: "))
 }
 
 test "a reply address that repeats a sender is skipped" {
@@ -622,7 +596,7 @@ test "a reply address that repeats a sender is skipped" {
     (`"Bob Ray (Accounts)" <x@y>`, "Bob Ray (Accounts) <x@y>"),
   )
   expect not reply_lines("a@b", reply_to).is_empty()
-  expect shown_with_near("{from}\nReply-To: {reply_to}") == shown_with_near(from)
+  expect findings("From: {from}\nReply-To: {reply_to}\n") == findings("From: {from}\n")
 }
 
 test "a reply address that differs from each sender in any letter is checked" {
@@ -666,21 +640,21 @@ test "warns of a Reply-To field that would be listed as a From field" {
     "\r\r",
     "\nx@y\nTo: a@b",
   )
-  expect warned(mail.read("From: {value}\n\n")) is not none
-  expect warned(mail.read("From: a@b\nReply-To: {value}\n\n")) == reply_warning
+  expect warned("From: {value}\n\n") is not none
+  expect warned("From: a@b\nReply-To: {value}\n\n") == reply_warning
 }
 
 test "warns of a header that hides a Reply-To line, even beside a blank one" {
   seen = each("", "Reply-To:\n", "Reply-To: c@d\n")
   hidden = each("stray\nReply-To: Ann Lee <x@y>\nstray", "Cc: b@x\rREPLY-TO : Ann Lee <x@y>")
-  expect warned(mail.read("From: a@b\n{seen}To: a@b\n{hidden}\n\nBody\n")) == reply_warning
+  expect warned("From: a@b\n{seen}To: a@b\n{hidden}\n\nBody\n") == reply_warning
 }
 
 test "a blank Reply-To gets no warning, and nor does a contact's undecoded name" {
   value =
     each("", " \t", "\r\n ", "\nReply-To:", "\nReply-To: c@d", "=?viscii?q?A?= <ann@acme.example>")
   end = each("\n", "\r\n")
-  expect warned(mail.read("From: a@b{end}Reply-To:{value}{end}{end}")) is none
+  expect warned("From: a@b{end}Reply-To:{value}{end}{end}") is none
 }
 
 test "every other warning comes before one about Reply-To" {
@@ -692,16 +666,9 @@ test "every other warning comes before one about Reply-To" {
     ("x@y", "From root\nFrom: z@y\n"),
     ("x@a\u{4ab}me.example", ""),
   )
-  older = warned(mail.read("From: {from}\n\n{body}"))
+  older = warned("From: {from}\n\n{body}")
   expect older is not none
-  expect warned(mail.read("Reply-To: <nobody\nFrom: {from}\n\n{body}")) == older
-}
-
-// Returns what --near says below a message's heading.
-fn findings(header: [u8]) -> List<Text> {
-  office = contacts_file.parse(contacts)
-  entry = describe(1, mail.read(header), office, NearIndex(office)) else return []
-  entry.lines.filter(line => line.starts_with("  ") and not line.starts_with("  Date: "))
+  expect warned("Reply-To: <nobody\nFrom: {from}\n\n{body}") == older
 }
 
 test "a jumble gets the same lines and doubt in Reply-To as in From" (
@@ -725,8 +692,7 @@ test "a jumble gets the same lines and doubt in Reply-To as in From" (
     == expected.sorted()
 
   is_blank = value.replace("\r\n", "\n").cut('\n').0.all(byte => byte is ' ' | '\t')
-  expect (warned(mail.read(as_reply)) is not none)
-    == (warned(mail.read(as_from)) is not none and not is_blank)
+  expect (warned(as_reply) is not none) == (warned(as_from) is not none and not is_blank)
 }
 
 test "no jumble in Reply-To excuses a sender, or forges a line" (parts: List<Fragment>) {
@@ -736,7 +702,7 @@ test "no jumble in Reply-To excuses a sender, or forges a line" (parts: List<Fra
   (alone, lines) = (findings(from), findings(header))
   expect lines.first_items(alone.size) == alone
   expect lines.all(line => line.chars.all(c => not c.is_unsafe_to_print()))
-  if warned(mail.read(from)) is not none { expect warned(mail.read(header)) is not none }
+  if warned(from) is not none { expect warned(header) is not none }
 }
 
 test "no jumble gets a forgery in Reply-To passed as clean" (parts: List<Fragment>) {
@@ -744,8 +710,8 @@ test "no jumble gets a forgery in Reply-To passed as clean" (parts: List<Fragmen
   jumble = parts.flat_map(part => part.bytes()).replace("\n", "")
   before = each("From: ", "From: a@b\nReply-To: ")
   forgery = each("Ann Lee <x@y.example>", "x@acm3.example")
-  message = mail.read(concat([before, jumble, "\nReply-To: {forgery}\n\n"]))
-  expect describe(1, message, contacts_file.parse(contacts))?.outcome == :suspicious
+  message = concat([before, jumble, "\nReply-To: {forgery}\n\n"])
+  expect outcome_of(message) == :suspicious
 }
 
 test "a sender at the same address doesn't hide a contact's name in Reply-To" (
@@ -785,11 +751,11 @@ table Ending | text: Str {
 
 data Surroundings { above: List<HeaderLine>, below: List<HeaderLine>, end: Ending, has_crlf: Bool }
 
-fn Surroundings.around(self, fields: Str) -> Mail {
+fn Surroundings.around(self, fields: Str) -> Text {
   above = @above.map(line => "{line.text}\n").join("")
   below = @below.map(line => "\n{line.text}").join("")
   text = "To: a@b\n{above}{fields}{below}{@end.text}"
-  mail.read(if @has_crlf { text.replace("\n", "\r\n") } else { text })
+  if @has_crlf { text.replace("\n", "\r\n") } else { text }
 }
 
 test "a field that runs into a stray line is read the same, whatever is around it" (
@@ -801,9 +767,9 @@ test "a field that runs into a stray line is read the same, whatever is around i
     "From: a@b\nReply-To:\nx@acm3.example",
     "Reply-To: Ann\nLee\n <x@y>\nFrom: a@b",
   )
-  (message, sound) = (lines.around("{fields}\nCc: a@b"), mail.read("{fields}\nCc: a@b\n\n"))
-  expect message == sound
-  expect describe(1, message, contacts_file.parse(contacts))?.outcome == :suspicious
+  message = lines.around("{fields}\nCc: a@b")
+  expect mail.read(message) == mail.read("{fields}\nCc: a@b\n\n")
+  expect outcome_of(message) == :suspicious
   expect warned(message) is not none
 }
 
@@ -817,7 +783,7 @@ test "no lines around a forgery keep it from being flagged" (
 
   // The comma keeps the lines below from being part of the address.
   message = lines.around("{forged},")
-  expect describe(1, message, contacts_file.parse(contacts))?.outcome == :suspicious
+  expect outcome_of(message) == :suspicious
 }
 
 test "a stray line at the header's end isn't part of another field" (end: Ending) {
@@ -831,7 +797,7 @@ test "a stray line at the header's end isn't part of another field" (end: Ending
 
 test "a field is listed if the parser would take it for part of the body" {
   hidden = "From: a@b\nTo: a@b\nstray\n{each("From", "Reply-To")}: c@d\nTo: a@b\nstray\n\n"
-  expect warned(mail.read(hidden)) is not none
+  expect warned(hidden) is not none
 }
 
 // Each column after the bytes has what they spell in one charset, or none if they aren't valid in
@@ -890,7 +856,7 @@ test "a stranger's unencoded name is checked if it can be decoded, and is listed
   decoded = decoded_name(name, charset)
   listed: List<Text> = if decoded is some(text) { [text, "({text})"] } else { [] }
   named = listed.map(text => Contact { name: text, addresses: [], verified_alternates: [] })
-  office = Directory(contacts_file.parse(contacts).contacts + named, [])
+  office = Directory(sample_office().contacts + named, [])
 
   // Whatever is beside the name, it's no stranger's.
   (own, other) = (raw_bytes(name), raw_bytes(beside))
@@ -919,13 +885,13 @@ test "a name that's listed for its bytes keeps its Reason, and is shown once" {
   header = concat(["From: Jos", [0xe9], " <x@y>\n{charset.field}"])
   expect findings(header)
     == ["  From: José <x@y>", "  Reason: borrows the name of the contact José"]
-  expect warned(mail.read(header)) is not none
+  expect warned(header) is not none
 }
 
 test "a sender who only shows in the charset is read, even if the field has an invalid byte" {
   // In UTF-8 there's one comment. In Shift_JIS, a backslash after 0x95 is part of a character.
   value = concat(["ann@acme.example (", [0x95], `\), `, [0xff], " <x@y> (", [0x95], `\\))`])
-  expect warned(mail.read(concat(["From: ", value, "\n{Charset.japanese.field}"]))) is not none
+  expect warned(concat(["From: ", value, "\n{Charset.japanese.field}"])) is not none
 }
 
 test "a contact's mail has Check lines for a stranger's Reason lines, and is listed" (
@@ -943,8 +909,7 @@ test "a contact's mail has Check lines for a stranger's Reason lines, and is lis
   })
 
   is_forged = not reasons_in(findings(strangers)).is_empty()
-  expect warned(mail.read(bobs))
-    == if is_forged { reply_warning } else { warned(mail.read(strangers)) }
+  expect warned(bobs) == if is_forged { reply_warning } else { warned(strangers) }
 }
 
 test "mail isn't a contact's if any sender is a stranger or can't be read, in either reading" {
@@ -972,7 +937,7 @@ test "a contact's mail keeps its Check line under an earlier kind of warning" {
   )
   message = "From: {from}\nReply-To: José <x@y>\n\n{body}"
   expect described(message)?.last() == "  Check: borrows the name of the contact José"
-  expect warned(mail.read(message)) == "check message 7 by hand, as {doubt}: (no subject)"
+  expect warned(message) == "check message 7 by hand, as {doubt}: (no subject)"
 }
 
 test "a stray line doesn't hide a name or a domain in an address that can't be read" (end: Ending) {

@@ -1,0 +1,41 @@
+// Helpers that several modules' tests share: an office, and what the report says of mail to it.
+import ./contacts_file
+import ./directory { Directory }
+import ./judgment { Outcome }
+import ./mail
+import ./near { NearIndex }
+import ./report
+
+const contacts = `
+  {
+    "contacts": [
+      {"name": "Ann Lee", "addresses": ["ann@acme.example"]},
+      {"name": "Bob Ray (Accounts)", "addresses": ["bob@acme.example"]},
+      {"name": "José", "addresses": []},
+      {"name": "The Bank", "addresses": []}
+    ],
+    "trusted_domains": ["acme.example", "müller.example", "q\u0301.example"]
+  }
+  `
+
+pub fn sample_office() -> Directory { contacts_file.parse(contacts) }
+
+// Returns the lines of a message's entry, as message 7.
+pub fn described(message: [u8], with_near: Bool = false) -> List<Text>? {
+  office = sample_office()
+  near: NearIndex? = if with_near { NearIndex(office) } else { none }
+  report.describe(7, mail.read(message), office, near)?.lines
+}
+
+// Returns just what --near says below a message's heading.
+pub fn findings(message: [u8]) -> List<Text> {
+  (described(message, with_near: true) else []).filter(
+    line => line.starts_with("  ") and not line.starts_with("  Date: ")
+  )
+}
+
+pub fn outcome_of(message: [u8]) -> Outcome? {
+  report.describe(7, mail.read(message), sample_office())?.outcome
+}
+
+pub fn warned(message: [u8]) -> Text? { report.warning(7, mail.read(message), sample_office()) }
