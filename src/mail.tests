@@ -1,21 +1,12 @@
 import json
 import ./address { Address }
+import ./charsets { ContentType }
 import ./contacts_file
 import ./directory { Directory }
+import ./samples { mail_from, spelled }
 import ./spellings { DrawnAddress, DrawnName, Gap, NameForm, Run, Spelling, WordSpelling }
 
-const latin_1_type = "Content-Type: text/plain; charset=iso-8859-1\n"
-
-fn mail_from(value: Str) -> Mail { read("From: {value}\nSubject: Hello\n\nBody\n") }
-
 fn Mail.listed(self) -> List<Text> { spelled(@senders) }
-
-fn spelled(senders: [Sender]) -> List<Text> {
-  senders.map(sender => match sender.origin {
-    :whole(address) => "{sender.name}/{address.text()}"
-    :only_domain(_) | :unreadable => "{sender.name}/?"
-  })
-}
 
 test "reads the name in each of its forms" {
   mail = mail_from(
@@ -42,26 +33,6 @@ test "decodes other charsets, the subject and the date" {
   expect mail.listed() == ["Иван/x@y.example"]
   expect mail.subject == "café"
   expect mail.date == "Tue, 5 Jan 2027 09:00:00 +0000"
-}
-
-test "a byte that isn't UTF-8 doesn't garble the sender" {
-  header = concat(["From: José <x@\u{430}cme> (", [0xff], ")\n", latin_1_type])
-  expect read(header).listed().has("José/x@\u{430}cme")
-}
-
-test "doubts an address that isn't UTF-8" {
-  expect read(concat(["From: x@acm", [0xe9], "\n"])).flaw == :bad_address
-}
-
-test "a name in the Content-Type's charset is read, and casts no doubt" {
-  (charset, written, name) = each(
-    ("iso-8859-1", concat(["Jos", [0xe9]]), "José"),
-    ("shift_jis", concat(["\"", [0x90, 0x5c, 0x95, 0x5c], "\""]), "申表"),
-    ("iso-2022-jp", concat(["\u{1b}$B;3ED\u{1b}(B"]), "山田"),
-  )
-  mail = read(concat(["From: ", written, " <x@y>\nContent-Type: text/plain; charset={charset}\n"]))
-  expect mail.listed().first() == "{name}/x@y"
-  expect mail.flaw is none
 }
 
 test "an address inside a name or a comment isn't the sender's" {
@@ -189,7 +160,7 @@ test "a second reading of a reply address keeps its place in the header" {
   expect spelled(read("Reply-To: {fields}\n").replies)
     == ["/a@x", "AnnLee/x@y", "Ann Lee/x@y", "/b@x"]
 
-  header = concat(["Reply-To: x@\u{430}cme (", [0xe9], "){joiner}b@x\n", latin_1_type])
+  header = concat(["Reply-To: x@\u{430}cme (", [0xe9], "){joiner}b@x\n", ContentType.latin.field])
   expect spelled(read(header).replies)[1..] == ["é/x@\u{430}cme", "/b@x"]
 }
 

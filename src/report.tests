@@ -1,4 +1,4 @@
-import codec
+import ./charsets { ContentType }
 import ./contacts_file
 import ./samples { described, findings, outcome_of, sample_office, warned }
 import ./spellings
@@ -79,12 +79,6 @@ test "a name with parentheses and a lookalike domain is one sender" {
   (name, shown) = each(("Bob Ray (Accounts)", "Bob Ray (Accounts)"), ("Ann Lee (Sales)", "Ann Lee"))
   lines = described("From: {name} <x@acm3.example>\n") else []
   expect lines.size == 4 and lines[1] == "  From: {shown} <x@acm3.example>"
-}
-
-test "a comment that's read in two charsets is checked in both, as one sender" {
-  header = concat(["From: Ann Lee (Caf", [0xe9], ") <x@y>\n{ContentType.russian.field}"])
-  expect mail.read(header).senders.map(sender => sender.names())
-    == [["Ann Lee (CafИ)", "Ann Lee (Café)", "Ann Lee"]]
 }
 
 test "a stranger isn't clean if the parentheses in their name can't be decoded" {
@@ -284,36 +278,6 @@ test "a lookalike domain is named, whatever comes before its @" (parts: List<Fra
   message = concat(["From: {open}", local, "@4crn3.example{close}\n\n"])
   entry = described(message) else []
   expect entry.any(line => line.starts_with("  Reason: 4crn3.example imitates"))
-}
-
-// A Content-Type field, whose charset the parser uses for a From field that isn't UTF-8.
-table ContentType | field: Str {
-  missing         | ""
-  utf8            | "Content-Type: text/plain; charset=utf-8\n"
-  latin           | "Content-Type: text/plain; charset=iso-8859-1\n"
-  russian         | "Content-Type: text/plain; charset=koi8-r\n"
-  japanese        | "Content-Type: text/plain; charset=shift_jis\n"
-  chinese         | "Content-Type: text/plain; charset=gbk\n"
-}
-
-type HighByte = u8 where it >= 128
-
-test "no bytes or charset beside a forgery hide it" (bytes: List<HighByte>, kind: ContentType) {
-  (before, after) = each(
-    ("José <x@y.example> (", ")"),
-    ("José <x", "@y.example>"),
-    ("", " <x@\u{430}cme.example>"),
-    ("x@\u{430}cme.example (", ")"),
-  )
-  message = concat(["From: {before}", bytes.map(byte => u8(byte)), "{after}\n{kind.field}"])
-  expect described(message) is not none
-}
-
-test "an address that isn't UTF-8 is never clean" (bytes: List<HighByte>, kind: ContentType) {
-  (before, after) = each(("x", "@y.example"), ("x@y", ".example"))
-  address = concat([before, bytes.map(byte => u8(byte)), after])
-  if address.utf8() is not none { return }
-  expect warned(concat(["From: ", address, "\n{kind.field}"])) is not none
 }
 
 // IDNA takes each of these for a dot, and drops each Invisible.
@@ -798,100 +762,6 @@ test "a stray line at the header's end isn't part of another field" (end: Ending
 test "a field is listed if the parser would take it for part of the body" {
   hidden = "From: a@b\nTo: a@b\nstray\n{each("From", "Reply-To")}: c@d\nTo: a@b\nstray\n\n"
   expect warned(hidden) is not none
-}
-
-// Each column after the bytes has what they spell in one charset, or none if they aren't valid in
-// it.
-table RawWord | hex: Str | utf8: Str? | cyrillic: Str? | japanese: Str? {
-  ascii       | "41"     | "A"        | "A"            | "A"
-  everywhere  | "c3a9"   | "é"        | "Г©"           | "ﾃｩ"
-  only_utf8   | "c498"   | "Ę"        | none           | none
-  not_utf8    | "c8c2"   | none       | "ИВ"           | "ﾈﾂ"
-  one_byte    | "ff"     | none       | "я"            | none
-  two_bytes   | "98a0"   | none       | none           | "丐"
-  nowhere     | "98"     | none       | none           | none
-}
-
-table Charset | field: Str {
-  missing     | ""
-  unnamed     | "Content-Type: text/plain\n"
-  unknown     | "Content-Type: text/plain; charset=x-nonesuch\n"
-  not_one     | "Content-Type: text/plain; charset=\"cp1251; a=b\"\n"
-  ascii       | "Content-Type: text/plain; charset=us-ascii\n"
-  utf8        | "Content-Type: text/plain; charset=utf-8\n"
-  utf16       | "Content-Type: text/plain; charset=utf-16\n"
-  cyrillic    | "Content-Type: text/plain; charset=\"Windows-1251\"\n"
-  japanese    | "Content-Type: text/plain; charset=shift_jis\n"
-}
-
-type RawName = List<RawWord> where it.size <= 3
-
-fn raw_bytes(name: [RawWord]) -> List<u8> {
-  name.flat_map(word => concat([codec.from_hex(word.hex) else panic("it's hex"), " "])) + ['Z']
-}
-
-// Returns the name as UTF-8, or else in the charset, or none if it's valid in neither.
-fn decoded_name(name: [RawWord], charset: Charset) -> Text? {
-  is_utf8 = name.all(word => word.utf8 is not none)
-  var text = ""
-  for word in name {
-    spelled = match charset {
-      _ if is_utf8 => word.utf8
-      :cyrillic => word.cyrillic
-      :japanese => word.japanese
-      else => none
-    }
-
-    text.add("{try spelled} ")
-  }
-
-  text + "Z"
-}
-
-test "a stranger's unencoded name is checked if it can be decoded, and is listed if not" (
-  name: RawName,
-  beside: RawName,
-  charset: Charset,
-) {
-  decoded = decoded_name(name, charset)
-  listed: List<Text> = if decoded is some(text) { [text, "({text})"] } else { [] }
-  named = listed.map(text => Contact { name: text, addresses: [], verified_alternates: [] })
-  office = Directory(sample_office().contacts + named, [])
-
-  // Whatever is beside the name, it's no stranger's.
-  (own, other) = (raw_bytes(name), raw_bytes(beside))
-  values = [
-    concat([own, " <x@y>"]),
-    concat(["\"", own, "\" <x@y> (", other, ")"]),
-    concat([other, " <ann@acme.example>, x@y (", own, ")"]),
-    concat(["(", own, ") <x@y>, ann@acme.example (", other, ")"]),
-  ]
-  (field, doubt) = each(
-    ("From", "a sender's name can't be decoded"),
-    ("From: a@b\nReply-To", "its Reply-To field is doubtful"),
-  )
-  for value in values {
-    message = mail.read(concat(["{field}: ", value, "\n{charset.field}\n"]))
-    if decoded is none {
-      expect warning(1, message, office) == "check message 1 by hand, as {doubt}: (no subject)"
-    } else {
-      expect warning(1, message, office) is none and describe(1, message, office) is not none
-    }
-  }
-}
-
-test "a name that's listed for its bytes keeps its Reason, and is shown once" {
-  charset = each(Charset.missing, :unknown, :ascii, :utf8, :utf16, :japanese)
-  header = concat(["From: Jos", [0xe9], " <x@y>\n{charset.field}"])
-  expect findings(header)
-    == ["  From: José <x@y>", "  Reason: borrows the name of the contact José"]
-  expect warned(header) is not none
-}
-
-test "a sender who only shows in the charset is read, even if the field has an invalid byte" {
-  // In UTF-8 there's one comment. In Shift_JIS, a backslash after 0x95 is part of a character.
-  value = concat(["ann@acme.example (", [0x95], `\), `, [0xff], " <x@y> (", [0x95], `\\))`])
-  expect warned(concat(["From: ", value, "\n{Charset.japanese.field}"])) is not none
 }
 
 test "a contact's mail has Check lines for a stranger's Reason lines, and is listed" (

@@ -2,9 +2,10 @@
 import ./contacts_file
 import ./directory { Directory }
 import ./judgment { Outcome }
-import ./mail
+import ./mail { Mail }
 import ./near { NearIndex }
 import ./report
+import ./senders { Sender }
 
 const contacts = `
   {
@@ -39,3 +40,13 @@ pub fn outcome_of(message: [u8]) -> Outcome? {
 }
 
 pub fn warned(message: [u8]) -> Text? { report.warning(7, mail.read(message), sample_office()) }
+
+pub fn mail_from(value: Str) -> Mail { mail.read("From: {value}\nSubject: Hello\n\nBody\n") }
+
+// Returns each sender as `name/address`.
+pub fn spelled(senders: [Sender]) -> List<Text> {
+  senders.map(sender => match sender.origin {
+    :whole(address) => "{sender.name}/{address.text()}"
+    :only_domain(_) | :unreadable => "{sender.name}/?"
+  })
+}
