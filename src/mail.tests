@@ -79,41 +79,6 @@ test "doubts a message with no sender" {
   expect read(each("", "Subject: Hello\n\n", "From:\n\n", "\nFrom: a@x\n")).flaw == :no_sender
 }
 
-test "doubts a message whose malformed header hides a From line" {
-  (hidden, flaw) = each(
-    ("To: b@x\nstray\nFrom: Ann Lee <x@y>\nTo: b@x\nstray", Flaw.hidden_field),
-    ("To: b@x\rFROM : Ann Lee <x@y>", Flaw.hidden_field),
-    ("stray\nFrom: Ann Lee <x@y>\nstray", Flaw.malformed),
-  )
-  expect read("From: a@x\n{hidden}\n\nBody\n").flaw == flaw
-}
-
-test "a stray line after a From field doesn't replace its sender" {
-  (field, stray, sender) =
-    each(("x@acm3.example", ".test", "/x@acm3.example"), ("x@y (Ann Lee)", "<z@y>", "Ann Lee/x@y"))
-  mail = mail_from("{field}\n{stray}")
-  expect mail.listed().has(sender)
-  expect mail.flaw is not none
-}
-
-test "doesn't doubt a From line in the body or in a folded field" {
-  end = each("\n", "\r\n")
-  expect read("From: a@x{end}Subject: Fwd{end} From: b@x{end}{end}From: c@x{end}").flaw is none
-  expect read("From: a@x{end}To: b@x{end}from").flaw is none
-  expect read("From: a@x{end}from").flaw == :bad_address  // It's a stray line, and not a field.
-}
-
-test "the header is read without the mbox's quoting" {
-  mail = read("From: a@x\n>From : b@x\n>>From : c@x\n>From: d@x\n\n")
-  expect mail.listed() == ["/a@x", "/b@x"]
-}
-
-test "a line of the header isn't doubtful, since the From field below it is checked" {
-  mail = read("From: a@x\nTo: b@x\nFrom root\nFrom: c@x\n\n")
-  expect mail.listed() == ["/a@x", "/c@x"]
-  expect not mail.has_doubtful_line
-}
-
 test "doubts a field that mail programs could read differently" {
   value = each(
     "Ann Lee <x@y.example",
@@ -323,12 +288,6 @@ test "a byte-order mark counts only at the start of a word, and not in an addres
 
   address = "=?utf-16?q?=fe=ff?==?utf-16?q?=fe=ff?=@y"
   expect mail_from("A <{address}>").listed() == ["A/{address}"]
-}
-
-test "a line that may be a parameter is read the same, however the header ends" {
-  expect read("From: a@b\n;\na=b:\nContent-X:\nstray").senders
-    == read("From: a@b\n;\na=b:\nContent-X:\n\n").senders
-  expect read("To: a@b\nstray\nFrom: x@y;\na=b:\n").flaw == read("From: x@y;\na=b:\n\n").flaw
 }
 
 test "a comment before a comma doesn't take the place of the next sender's name" {

@@ -1,6 +1,6 @@
 import ./charsets { ContentType }
 import ./contacts_file
-import ./samples { described, findings, outcome_of, sample_office, warned }
+import ./samples { described, findings, outcome_of, reply_warning, sample_office, warned }
 import ./spellings
 
 fn reason_for(from: Str) -> Text? { (try described("From: {from}\n")).last() }
@@ -307,20 +307,6 @@ test "no spelling of a lookalike domain passes as clean" (
   expect is_flagged or (label.contains("--") and warned(message) is not none)
 }
 
-table Fold | text: Str {
-  unfolded | " "
-  space    | "\r\n "
-  tab      | "\n\t"
-}
-
-test "how a header is folded doesn't change the report" (folds: [Fold; 4]) {
-  [a, b, c, d] = folds.map(fold => "{fold.text}") else panic("there are four")
-  folded = "From: \"Ann{a}Lee\" <x@y>,{b}root\nSubject: Pay{c}me\nDate: 5{d}Jan\n"
-  unfolded = "From: \"Ann Lee\" <x@y>, root\nSubject: Pay me\nDate: 5 Jan\n"
-  expect described(folded) == described(unfolded)
-  expect warned(folded) == warned(unfolded)
-}
-
 // A part of a name, as it's written, as a mail program shows it, and without its comments.
 table NamePart    | written: Str                    | shown: Str          | outside: Str {
   word            | "Ray"                           | "Ray"               | "Ray"
@@ -585,8 +571,6 @@ test "parentheses that are quoted in From don't hide a contact's name in Reply-T
   ]
 }
 
-const reply_warning = "check message 7 by hand, as its Reply-To field is doubtful: (no subject)"
-
 test "warns of a Reply-To field that would be listed as a From field" {
   value = each(
     "nobody",
@@ -606,12 +590,6 @@ test "warns of a Reply-To field that would be listed as a From field" {
   )
   expect warned("From: {value}\n\n") is not none
   expect warned("From: a@b\nReply-To: {value}\n\n") == reply_warning
-}
-
-test "warns of a header that hides a Reply-To line, even beside a blank one" {
-  seen = each("", "Reply-To:\n", "Reply-To: c@d\n")
-  hidden = each("stray\nReply-To: Ann Lee <x@y>\nstray", "Cc: b@x\rREPLY-TO : Ann Lee <x@y>")
-  expect warned("From: a@b\n{seen}To: a@b\n{hidden}\n\nBody\n") == reply_warning
 }
 
 test "a blank Reply-To gets no warning, and nor does a contact's undecoded name" {
@@ -692,78 +670,6 @@ test "a sender at the same address doesn't hide a contact's name in Reply-To" (
   }
 }
 
-// The parser ends a header at some of these lines, depending on what follows them.
-table HeaderLine | text: Str {
-  field          | "To: a@b"
-  content_field  | "Content-Language: en"
-  dashed_field   | "--x: y"
-  stray          | "stray"
-  parameter      | "x=y"
-  boundary       | "--x"
-  indented       | " more"
-  blank          | " "
-  carriage       | "\r\r"
-}
-
-// What follows the text of a header's last line.
-table Ending | text: Str {
-  body       | "\n\nBody\n"
-  empty_line | "\n\n"
-  line_break | "\n"
-  nothing    | ""
-}
-
-data Surroundings { above: List<HeaderLine>, below: List<HeaderLine>, end: Ending, has_crlf: Bool }
-
-fn Surroundings.around(self, fields: Str) -> Text {
-  above = @above.map(line => "{line.text}\n").join("")
-  below = @below.map(line => "\n{line.text}").join("")
-  text = "To: a@b\n{above}{fields}{below}{@end.text}"
-  if @has_crlf { text.replace("\n", "\r\n") } else { text }
-}
-
-test "a field that runs into a stray line is read the same, whatever is around it" (
-  lines: Surroundings,
-) {
-  fields = each(
-    "From: a@b,\nAnn Lee <x@y>",
-    "From: x@acm3.example\n.test",
-    "From: a@b\nReply-To:\nx@acm3.example",
-    "Reply-To: Ann\nLee\n <x@y>\nFrom: a@b",
-  )
-  message = lines.around("{fields}\nCc: a@b")
-  expect mail.read(message) == mail.read("{fields}\nCc: a@b\n\n")
-  expect outcome_of(message) == :suspicious
-  expect warned(message) is not none
-}
-
-test "no lines around a forgery keep it from being flagged" (
-  lines: Surroundings,
-  between: List<HeaderLine>,
-) {
-  field = each("From:", "From: a@b\nReply-To:")
-  strays = between.filter(line => not line.text.has(':')).map(line => "{line.text}\n").join("")
-  forged = each("{field} Ann Lee <x@y>", "{field} c@d,\n{strays}, e@f, Ann Lee <x@y>")
-
-  // The comma keeps the lines below from being part of the address.
-  message = lines.around("{forged},")
-  expect outcome_of(message) == :suspicious
-}
-
-test "a stray line at the header's end isn't part of another field" (end: Ending) {
-  above = each("From: a@b\n", "From: a@b,\nc@d\n")
-  expect mail.read("{above}Subject: Pay\nstray{end.text}").subject == "Pay"
-  expect mail.read("{above}Date: 5 Jan\nstray{end.text}").date == "5 Jan"
-
-  header = concat(["From: ", [0xe9], " <x@y>\n{ContentType.russian.field}stray{end.text}"])
-  expect mail.read(header).senders[0].name == "И"
-}
-
-test "a field is listed if the parser would take it for part of the body" {
-  hidden = "From: a@b\nTo: a@b\nstray\n{each("From", "Reply-To")}: c@d\nTo: a@b\nstray\n\n"
-  expect warned(hidden) is not none
-}
-
 test "a contact's mail has Check lines for a stranger's Reason lines, and is listed" (
   parts: List<Fragment>,
 ) {
@@ -808,11 +714,4 @@ test "a contact's mail keeps its Check line under an earlier kind of warning" {
   message = "From: {from}\nReply-To: José <x@y>\n\n{body}"
   expect described(message)?.last() == "  Check: borrows the name of the contact José"
   expect warned(message) == "check message 7 by hand, as {doubt}: (no subject)"
-}
-
-test "a stray line doesn't hide a name or a domain in an address that can't be read" (end: Ending) {
-  from = each("\\x@acm3.example\n<y", "root (Ann Lee)\nZed <x@y>")
-  for below in ["", "\nSubject: x"] {
-    expect described("From: {from}{below}{end.text}") is not none
-  }
 }

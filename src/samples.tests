@@ -50,3 +50,5 @@ pub fn spelled(senders: [Sender]) -> List<Text> {
     :only_domain(_) | :unreadable => "{sender.name}/?"
   })
 }
+
+pub const reply_warning = "check message 7 by hand, as its Reply-To field is doubtful: (no subject)"
