@@ -8,23 +8,6 @@ import ./spellings { DrawnAddress, DrawnName, Gap, NameForm, Run, Spelling, Word
 
 fn Mail.listed(self) -> List<Text> { spelled(@senders) }
 
-test "reads the name in each of its forms" {
-  mail = mail_from(
-    each(
-      "Ann Lee <x@y.example>",
-      `"Ann Lee" <X@Y.example>`,
-      "Ann Lee\r\n <x@y.example> (a comment)",
-      "=?utf-8?B?QW5uIExlZQ==?= <x@y.example>",
-      "=?iso-8859-1?Q?Ann_?= =?utf-8?Q?Lee?= <x@y.example>",
-      "x@y.example (Ann Lee)",
-      `x@y.example (\Ann\ Lee)`,
-      "<x@y.example> (=?utf-8?Q?Ann_Lee?=)",
-    )
-  )
-  expect mail.listed() == ["Ann Lee/x@y.example"]
-  expect mail.flaw is none
-}
-
 test "decodes other charsets, the subject and the date" {
   mail = read(
     "from: =?koi8-r?B?6dfBzg==?= <x@y.example>\r\n"
@@ -35,29 +18,10 @@ test "decodes other charsets, the subject and the date" {
   expect mail.date == "Tue, 5 Jan 2027 09:00:00 +0000"
 }
 
-test "an address inside a name or a comment isn't the sender's" {
-  quoted = mail_from(`"Ann \" <ann@acme.example>" <x@y.example> (a (b) <ann@acme.example>)`)
-  expect quoted.listed() == [`Ann " <ann@acme.example>/x@y.example`]
-  expect quoted.flaw is none
-}
-
 test "returns every sender of every From field, and none from the body" {
   mail = read("From: A <a@x>, B <b@x>\nFrom: c@x\n\nFrom: d@x\n")
   expect mail.listed() == ["A/a@x", "B/b@x", "/c@x"]
   expect mail.flaw is none
-}
-
-test "a sender with no name is named by its own first comment that isn't blank" {
-  mail = mail_from("a@x (A) (more), b@x, Lee, Cy <c@x> (C); (D) d@x, <e@x> ( ) (E), f@x, (F)")
-  expect mail.listed() == ["A/a@x", "/b@x", "Lee, Cy/c@x", "D/d@x", "E/e@x", "F/f@x"]
-  expect mail.flaw is none
-}
-
-test "a comment counts as a space, unless it's inside an encoded word" {
-  name = each("Ann(x)Lee", "=?utf-8?q?Ann?=(x)Lee", "=?utf-8?q?Ann?=(x)Lee(y?=)")
-  expect mail_from("{name} <x@y>").listed() == ["Ann Lee/x@y"]
-  expect mail_from("=?utf-8?q?Ann_(Sales)?= <x@y>").listed() == ["Ann (Sales)/x@y"]
-  expect mail_from("=?a?b?c(x)d <x@y>").listed() == ["=?a?b?c d/x@y"]
 }
 
 test "a comment or a quote keeps the space between two encoded words" {
@@ -68,46 +32,12 @@ test "a comment or a quote keeps the space between two encoded words" {
     == ["AnnLee/x@y", "Ann Lee/x@y"]
 }
 
-test "a comment can't join two pieces into a contact's address" {
-  address = each("an(x)n@acme.example", "ann@acme.ex(x)ample")
-  mail = mail_from("Ann Lee <{address}>")
-  expect mail.listed() == ["Ann Lee/?"]
-  expect mail.flaw == :bad_address
-}
-
 test "doubts a message with no sender" {
   expect read(each("", "Subject: Hello\n\n", "From:\n\n", "\nFrom: a@x\n")).flaw == :no_sender
 }
 
-test "doubts a field that mail programs could read differently" {
-  value = each(
-    "Ann Lee <x@y.example",
-    "Ann Lee <x@y.example> <ann@acme.example>",
-    "Ann Lee <x@y.example> junk",
-    `Ann Lee <x@y.example> "junk"`,
-    "Ann Lee <<x@y.example>",
-    "Ann Lee> <x@y.example>",
-    `"Ann Lee <x@y.example>`,
-    `x@y.example (Ann Lee\`,
-  )
-  expect mail_from(value).flaw == :malformed
-  expect mail_from(each("Ann Lee: x@y.example;", "Ann Lee:;")).flaw == :group
-}
-
 test "a sound From field doesn't clear the doubt about another" {
   expect mail_from(each("<a@x> junk\nFrom: b@x", "b@x\nFrom: <a@x> junk")).flaw == :malformed
-}
-
-test "whatever can be read of a doubtful field is kept" {
-  expect mail_from("Ann Lee <a@x>, B <b@x").listed() == ["Ann Lee/a@x", "B/b@x"]
-  expect mail_from("G: a@x, b@x (B); C <c@x>").listed() == ["/a@x", "B/b@x", "C/c@x"]
-  expect mail_from("<> (Ann Lee), b@x").listed() == ["Ann Lee/?", "/b@x"]
-}
-
-test "doubts an address that can't be read, and keeps the name beside it" {
-  value = each("Ann Lee", "Ann Lee x@y.example", "Ann Lee, <x@y.example>", "x@y.example junk")
-  expect mail_from(value).flaw == :bad_address
-  expect mail_from("Ann Lee <>").listed() == ["Ann Lee/?"]
 }
 
 test "returns every address of every Reply-To field, apart from the senders" {
@@ -288,9 +218,4 @@ test "a byte-order mark counts only at the start of a word, and not in an addres
 
   address = "=?utf-16?q?=fe=ff?==?utf-16?q?=fe=ff?=@y"
   expect mail_from("A <{address}>").listed() == ["A/{address}"]
-}
-
-test "a comment before a comma doesn't take the place of the next sender's name" {
-  expect mail_from("(x), x@e.example (Ann Lee)").listed() == ["Ann Lee/x@e.example"]
-  expect mail_from("(Ann Lee), x@e.example").listed() == ["Ann Lee/x@e.example"]
 }

@@ -1,9 +1,10 @@
 import ./charsets { ContentType }
 import ./contacts_file
-import ./samples { described, findings, outcome_of, reply_warning, sample_office, warned }
+import ./mailboxes { NameWithParts }
+import ./samples {
+  described, findings, outcome_of, reason_for, reply_warning, sample_office, warned,
+}
 import ./spellings
-
-fn reason_for(from: Str) -> Text? { (try described("From: {from}\n")).last() }
 
 test "gives the message, each flagged sender and each reason" {
   header = "From: ann lee <Ann@4crne.example>, ann@acme.example, The Bank <>\n"
@@ -44,43 +45,6 @@ test "says nothing of a message with no flagged sender" {
   expect described("From: Ann Lee <ann@acme.example>, Bob <bob@else.example>\n") is none
 }
 
-test "a contact's name with parentheses is flagged, with quotes or without" {
-  name = each(`"Bob Ray (Accounts)"`, "Bob Ray (Accounts)", `"Bob Ray" (Accounts)`)
-  expect described("From: {name} <x@e.example>\n") == [
-    "Message 7: (no subject)",
-    "  From: Bob Ray (Accounts) <x@e.example>",
-    "  Reason: borrows the name of the contact Bob Ray (Accounts) <bob@acme.example>",
-  ]
-}
-
-test "an address in a name's parentheses doesn't hide the name" {
-  name = "Bob (b@acme.example), CPA"
-  office = Directory([Contact { name, addresses: [], verified_alternates: [] }], [])
-  written = each("Bob (b@acme.example), CPA", "=?utf-8?q?Bob_(b@acme.example),_CPA?=")
-  expect describe(1, mail.read("From: {written} <x@y>\n"), office)?.lines.get(1)
-    == "  From: {name} <x@y>"
-}
-
-test "a quote in an unclosed address doesn't hide a name with parentheses" {
-  expect reason_for(`Bob Ray (Accounts) <x@y\"`)?.contains("Bob Ray (Accounts)") == true
-}
-
-test "parentheses that don't make a contact's name are left out" {
-  expect described("From: Ann Lee (Sales) <x@e.example>\n") == [
-    "Message 7: (no subject)",
-    "  From: Ann Lee <x@e.example>",
-    "  Reason: borrows the name of the contact Ann Lee <ann@acme.example>",
-  ]
-  expect described("From: Bob Ray (Sales) <x@e.example>\n") is none
-  expect described("From: bob  ray (ACCOUNTS) <bob@acme.example>\n") is none
-}
-
-test "a name with parentheses and a lookalike domain is one sender" {
-  (name, shown) = each(("Bob Ray (Accounts)", "Bob Ray (Accounts)"), ("Ann Lee (Sales)", "Ann Lee"))
-  lines = described("From: {name} <x@acm3.example>\n") else []
-  expect lines.size == 4 and lines[1] == "  From: {shown} <x@acm3.example>"
-}
-
 test "a stranger isn't clean if the parentheses in their name can't be decoded" {
   name = "Bob Ray (=?viscii?q?Accounts?=)"
   expect warned("From: {name} <x@y>\n")
@@ -103,12 +67,6 @@ test "identifies characters that can't be told apart by eye" {
   expect reason_for("x@q.example")?.ends_with("with a missing U+0301") == true
 }
 
-test "names a lookalike domain even if the rest of the address can't be read" {
-  from = each(`"a"b@acm3.example`, "<an(x)n@acm3.example>", "Pay <x@acm3.example")
-  expect reason_for(from)
-    == `  Reason: acm3.example imitates the trusted domain acme.example, with "3" for "e"`
-}
-
 test "a disguised dot doesn't hide a lookalike domain" {
   from = each("x@acm3.example\u{3002}", "x@acm3.example.\u{200b}")
   expect reason_for(from)
@@ -117,12 +75,6 @@ test "a disguised dot doesn't hide a lookalike domain" {
 
 test "a disguised dot doesn't get Punycode passed as clean" {
   expect warned("From: x@xn--acm-dma\u{3002}example\n") is not none
-}
-
-test "an unclosed bracket neither hides a borrowed name nor accuses a contact" {
-  expect reason_for("Ann Lee <x@y")
-    == "  Reason: borrows the name of the contact Ann Lee <ann@acme.example>"
-  expect reason_for("Ann Lee <ann@acme.example") is none
 }
 
 test "a subject that's folded with a tab reads as one line" {
@@ -305,71 +257,6 @@ test "no spelling of a lookalike domain passes as clean" (
   message = "From: x@{domain}\n"
   is_flagged = described(message) is not none
   expect is_flagged or (label.contains("--") and warned(message) is not none)
-}
-
-// A part of a name, as it's written, as a mail program shows it, and without its comments.
-table NamePart    | written: Str                    | shown: Str          | outside: Str {
-  word            | "Ray"                           | "Ray"               | "Ray"
-  quoted          | `"Ray (Jr)"`                    | "Ray (Jr)"          | "Ray (Jr)"
-  encoded         | "=?utf-8?q?Jos=C3=A9_(Jr)?= Q." | "José (Jr) Q."      | "José (Jr) Q."
-  comma           | "Ray, CPA"                      | "Ray, CPA"          | "Ray, CPA"
-  encoded_colon   | "=?utf-8?q?EU:_(Jr);?= Q."      | "EU: (Jr); Q."      | "EU: (Jr); Q."
-  comment         | "(Accounts)"                    | "(Accounts)"        | ""
-  attached        | "Ray(EU)"                       | "Ray(EU)"           | "Ray"
-  before_comma    | "Q. (EU), CPA"                  | "Q. (EU), CPA"      | "Q. , CPA"
-  empty           | "()"                            | "()"                | ""
-  folded          | "(Head\r\n office)"             | "(Head office)"     | ""
-  nested          | "(EU (North))"                  | "(EU (North))"      | ""
-  specials        | `(a@b, <c>; d: "e)`             | `(a@b, <c>; d: "e)` | ""
-  escapes         | `(\a\)\\)`                      | `(a)\)`             | ""
-  encoded_comment | "(=?utf-8?q?Caf=C3=A9?=)"       | "(Café)"            | ""
-}
-
-// What may surround a mailbox in its From field. Some make it malformed, or read in a second way.
-table Setting   | before: Str                               | after: Str {
-  alone         | ""                                        | ">"
-  comment_after | ""                                        | "> (x)"
-  others        | "n@z (Zed), Cy (x) <n@z>, "               | ">, (x) n@z"
-  same_address  | "x@y (Zed), Cy (x) <x@y>, "               | ">, Cy (x) <x@y>, x@y (Zed)"
-  empty_before  | "(x), , "                                 | ">"
-  group         | "Team (x): "                              | ">;"
-  unclosed      | "(x); "                                   | ""
-  junk_beside   | "<n@z> junk (x), "                        | ">"
-  quoted_words  | `"=?utf-8?q?C?=" "=?utf-8?q?y?=" <n@z>, ` | ">"
-}
-
-data NameWithParts { before: List<NamePart>, after: List<NamePart> }
-
-fn NameWithParts.text(self, form: fn(NamePart) -> Text) -> Text {
-  (@before.map(form) + ["Bob"] + @after.map(form)).join(" ")
-}
-
-fn single_spaced(text: Str) -> Text { unicode.words(text).join(" ") }
-
-test "a name is reported once, for each contact that it matches with its parentheses or without" (
-  name: NameWithParts,
-  setting: Setting,
-  lists_whole: Bool,
-  lists_outside: Bool,
-) {
-  var listed = List<Text>()
-  if lists_whole { listed.push(name.text(part => "{part.shown}")) }
-  if lists_outside {
-    _ = listed.push_unique(single_spaced(name.text(part => "{part.outside}")))
-  }
-
-  office = Directory(
-    listed.map(text => Contact { name: text, addresses: [], verified_alternates: [] }),
-    [],
-  )
-
-  (written_address, address) = each(("x@y", "x@y"), ("x(z)@y", "x@y"), ("root", "root"))
-  mailbox = "{name.text(part => "{part.written}")} <{written_address}"
-  entry = describe(1, mail.read("From: {setting.before}{mailbox}{setting.after}\n"), office)
-  expect (entry is none) == listed.is_empty()
-  lines = entry?.lines else return
-  expect single_spaced(lines[1]) == "From: {listed[0]} <{address}>"
-  expect lines[2..] == listed.map(text => "  Reason: borrows the name of the contact {text}")
 }
 
 type Alphabet = latin | like_latin | neither

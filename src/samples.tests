@@ -52,3 +52,6 @@ pub fn spelled(senders: [Sender]) -> List<Text> {
 }
 
 pub const reply_warning = "check message 7 by hand, as its Reply-To field is doubtful: (no subject)"
+
+// Returns the last line of the entry for a message with this From field.
+pub fn reason_for(from: Str) -> Text? { (try described("From: {from}\n")).last() }
