@@ -1,3 +1,5 @@
+import ./samples { described, reason_for, warned }
+
 fn domain_text(written: Str) -> Text? { Domain.parse(written)?.text() }
 fn address_text(written: Str) -> Text? { Address.parse(written)?.text() }
 
@@ -69,4 +71,41 @@ test "quotes and escapes are only a spelling, and are kept where they're needed"
 test "refuses a local part with a line break, or with quotes that don't enclose a word" {
   local = each("\n", "\"a\rb\"", `"Ann Lee" "x"`, `"an""n"`, `"an"n`, `an"n"`, `"ann\"`)
   expect Address.parse("{local}@a") is none
+}
+
+test "a disguised dot doesn't hide a lookalike domain" {
+  from = each("x@acm3.example\u{3002}", "x@acm3.example.\u{200b}")
+  expect reason_for(from)
+    == `  Reason: acm3.example imitates the trusted domain acme.example, with "3" for "e"`
+}
+
+test "a disguised dot doesn't get Punycode passed as clean" {
+  expect warned("From: x@xn--acm-dma\u{3002}example\n") is not none
+}
+
+// IDNA takes each of these for a dot, and drops each Invisible.
+table Dot     | text: Str {
+  ascii       | "."
+  ideographic | "\u{3002}"
+  fullwidth   | "\u{ff0e}"
+  halfwidth   | "\u{ff61}"
+}
+
+table Invisible | text: Str {
+  nothing       | ""
+  zero_width    | "\u{200b}"
+  soft_hyphen   | "\u{ad}"
+}
+
+test "no spelling of a lookalike domain passes as clean" (
+  dot: Dot,
+  final_dot: Dot?,
+  hidden: [Invisible; 4],
+) {
+  label = each("acm3", "\u{430}cme", "xn--acm-dma", "\u{ff58}n--acm-dma")
+  domain = "{hidden[0].text}{label}{hidden[1].text}{dot.text}example"
+    + "{hidden[2].text}{final_dot?.text else ""}{hidden[3].text}"
+  message = "From: x@{domain}\n"
+  is_flagged = described(message) is not none
+  expect is_flagged or (label.contains("--") and warned(message) is not none)
 }

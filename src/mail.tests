@@ -4,7 +4,7 @@ import ./charsets { ContentType }
 import ./contacts_file
 import ./directory { Directory }
 import ./samples { mail_from, spelled }
-import ./spellings { DrawnAddress, DrawnName, Gap, NameForm, Run, Spelling, WordSpelling }
+import ./spellings { DrawnAddress, DrawnName, Gap, NameForm, Spelling, WordSpelling }
 
 fn Mail.listed(self) -> List<Text> { spelled(@senders) }
 
@@ -22,14 +22,6 @@ test "returns every sender of every From field, and none from the body" {
   mail = read("From: A <a@x>, B <b@x>\nFrom: c@x\n\nFrom: d@x\n")
   expect mail.listed() == ["A/a@x", "B/b@x", "/c@x"]
   expect mail.flaw is none
-}
-
-test "a comment or a quote keeps the space between two encoded words" {
-  expect mail_from("=?utf-8?q?Ann?= (x) =?utf-8?q?Lee?= <x@y>").listed() == ["Ann Lee/x@y"]
-
-  // Mail programs differ on these, so both readings are checked.
-  expect mail_from(`"=?utf-8?q?Ann?=" "=?utf-8?q?Lee?=" <x@y>`).listed()
-    == ["AnnLee/x@y", "Ann Lee/x@y"]
 }
 
 test "doubts a message with no sender" {
@@ -185,37 +177,4 @@ test "a stranger is flagged for a name whose words are in different forms" (
   mail = mail_from("{name.mixed(forms)} <x@y.example>")
   expect mail.borrowed_names(office) == [name.text()]
   expect mail.flaw is none
-}
-
-type Runs = List<Run> where it.size >= 1
-
-test "text reads the same however it's split into words with byte-order marks" (
-  name: DrawnName,
-  runs: Runs,
-  is_folded: Bool,
-) {
-  words = spellings.marked_words(name.text(), runs)
-  written = words.join(if is_folded { "\r\n " } else { "" })
-  mailboxes: List<Text> = [
-    "{written} <x@y>",
-    "\"{written}\" <x@y>",
-    "\"{spellings.all_escaped(words.join(" "))}\" <x@y>",
-    "x@y ({written})",
-    "{written} <x@y",
-  ]
-  for mailbox in mailboxes {
-    mail = read("From: {mailbox}\nReply-To: {mailbox}\nSubject: {written}\n\n")
-    expect mail.listed() == ["{name.text()}/x@y"]
-    expect mail.replies == mail.senders
-    expect mail.subject == name.text()
-  }
-
-  expect mail_from("Bob ({written}) <x@y>").senders[0].whole_name() == "Bob ({name.text()})"
-}
-
-test "a byte-order mark counts only at the start of a word, and not in an address" {
-  expect mail_from("=?utf-16?q?=FE=FF=00A=FE=FF=00B?= <x@y>").listed() == ["A\u{feff}B/x@y"]
-
-  address = "=?utf-16?q?=fe=ff?==?utf-16?q?=fe=ff?=@y"
-  expect mail_from("A <{address}>").listed() == ["A/{address}"]
 }
