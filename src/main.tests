@@ -15,6 +15,17 @@ fn with_tool(scene: fn()) {
 
 fn check(mailbox: Str) -> CommandResult { run_command("contacts.json -", input: mailbox) }
 
+// Checks a message with each of `headers`. `office` is the text of the contacts file.
+fn check_headers(
+  headers: [Text],
+  office: [u8] = contacts,
+  with_near: Bool = false,
+) -> CommandResult {
+  write_file("contacts.json", office)
+  mailbox = headers.map(header => "{separator}{header}\n\nHello\n\n").join("")
+  run_command(if with_near { "--near contacts.json -" } else { "contacts.json -" }, input: mailbox)
+}
+
 fn refused(message: Str) -> CommandResult {
   CommandResult { exit_code: 2, stderr: "lookalike: {message}\n" }
 }
@@ -225,26 +236,26 @@ test "a reader that goes away exits with 2" with scenarios {
 
 // This office has a name with parentheses, and an alternate and a trusted domain that mix
 // alphabets.
-fn check_for_unusual_office(messages: [Text]) -> CommandResult {
-  write_file(
-    "contacts.json",
-    `{"contacts": [{"name": "Ann Lee", "addresses": ["ann@acme.example"]}, `
-      + `{"name": "Bob Ray (Accounts)", "addresses": ["bob@acme.example"], `
-      + `"verified_alternates": ["bob@rayдом.example"]}], `
-      + `"trusted_domains": ["acme.example", "μlab.example"]}`,
-  )
-  check(messages.map(message => "{separator}{message}\n\nHello\n\n").join(""))
-}
+const unusual_office = `
+  {
+    "contacts": [
+      {"name": "Ann Lee", "addresses": ["ann@acme.example"]},
+      {"name": "Bob Ray (Accounts)", "addresses": ["bob@acme.example"],
+        "verified_alternates": ["bob@rayдом.example"]}
+    ],
+    "trusted_domains": ["acme.example", "μlab.example"]
+  }
+  `
 
 test "the message after one that may hide another is reported" with scenarios {
   hidden =
     "From a\rb@e.example Tue Jan  5 09:00:00 2027\nSubject: Pay today\nFROM: Ann Lee <x@e.example>"
+  headers: List<Text> = [
+    "From: z@y.example\nSubject: Hello\n\nHello\n\n{hidden}",
+    "From: x@acm3.example\nSubject: Invoice",
+  ]
   with_tool(() => {
-    outcome = check_for_unusual_office([
-      "From: z@y.example\nSubject: Hello\n\nHello\n\n{hidden}",
-      "From: x@acm3.example\nSubject: Invoice",
-    ])
-    expect outcome == CommandResult {
+    expect check_headers(headers, unusual_office) == CommandResult {
       exit_code: 1,
       stdout: "Message 2: Invoice\n  From: <x@acm3.example>\n"
         + "  Reason: acm3.example imitates the trusted domain acme.example, with \"3\" for \"e\"\n\n",
@@ -265,14 +276,14 @@ const parentheses_report = """
   """
 
 test "reports just the names with parentheses that are borrowed" with scenarios {
+  headers: List<Text> = [
+    "From: bob  ray (ACCOUNTS) <bob@acme.example>\nSubject: Payroll",
+    "From: Bob Ray (Accounts) <x@e.example>\nSubject: New bank details",
+    "From: Ann Lee (Sales) <x@e.example>\nSubject: Gift cards",
+    "From: Bob Ray (Sales) <x@e.example>\nSubject: Offer",
+  ]
   with_tool(() => {
-    outcome = check_for_unusual_office([
-      "From: bob  ray (ACCOUNTS) <bob@acme.example>\nSubject: Payroll",
-      "From: Bob Ray (Accounts) <x@e.example>\nSubject: New bank details",
-      "From: Ann Lee (Sales) <x@e.example>\nSubject: Gift cards",
-      "From: Bob Ray (Sales) <x@e.example>\nSubject: Offer",
-    ])
-    expect outcome == CommandResult {
+    expect check_headers(headers, unusual_office) == CommandResult {
       exit_code: 1,
       stdout: "{parentheses_report}\n\n",
       stderr: "lookalike: 4 messages, 2 suspicious\n",
@@ -282,7 +293,7 @@ test "reports just the names with parentheses that are borrowed" with scenarios 
 
 test "a trusted domain or a contact's alternate may mix alphabets" with scenarios {
   with_tool(() => {
-    expect check_for_unusual_office(["From: x@μlab.example", "From: Bob <bob@rayдом.example>"])
+    expect check_headers(["From: x@μlab.example", "From: Bob <bob@rayдом.example>"], unusual_office)
       == CommandResult { stderr: "lookalike: 2 messages, 0 suspicious\n" }
   })
 }
@@ -412,10 +423,8 @@ const near_contacts = `
   `
 
 // Checks a message from each of `senders`.
-fn check_senders(senders: [Text], options: Str = "--near ") -> CommandResult {
-  write_file("contacts.json", near_contacts)
-  mailbox = senders.map(from => "{separator}From: {from}\nSubject: Hi\n\nHello\n\n").join("")
-  run_command("{options}contacts.json -", input: mailbox)
+fn check_senders(senders: [Text], with_near: Bool = true) -> CommandResult {
+  check_headers(senders.map(from => "From: {from}\nSubject: Hi"), near_contacts, with_near)
 }
 
 // Returns the entry for a near miss that has one sender and one Near line.
@@ -578,7 +587,7 @@ test "--near passes contacts, suppliers and senders who aren't close" with scena
 test "without --near, a near miss is clean" with scenarios {
   senders: List<Text> = [`"Lee, Ann" <x@e.example>`, `"ann@acme.example" <b@papermil.example>`]
   with_tool(() => {
-    expect check_senders(senders, options: "")
+    expect check_senders(senders, with_near: false)
       == CommandResult { stderr: "lookalike: 2 messages, 0 suspicious\n" }
   })
 }
@@ -589,12 +598,6 @@ test "a message with a Reason isn't a near miss, but one to check by hand may be
       == "lookalike: check message 2 by hand, as a sender's address can't be read: Hi\n"
         + "lookalike: 3 messages, 1 suspicious, 1 near miss, 1 to check by hand\n"
   })
-}
-
-// Checks a message with each of `headers`.
-fn check_headers(headers: [Text], options: Str = "") -> CommandResult {
-  mailbox = headers.map(header => "{separator}{header}\n\nHello\n\n").join("")
-  run_command("{options}contacts.json -", input: mailbox)
 }
 
 const replies_report = """
@@ -683,7 +686,7 @@ test "--near shows reply addresses too, with their comments" with scenarios {
     "From: Ann Lee (Sales) <x@e.example>\nReply-To: Payroll (Ann Lee) <y@e.example>\nSubject: Reply",
   ]
   with_tool(() => {
-    expect check_headers(headers, options: "--near ") == CommandResult {
+    expect check_headers(headers, with_near: true) == CommandResult {
       exit_code: 1,
       stdout: "{near_replies_report}\n\n",
       stderr: "lookalike: 4 messages, 2 suspicious, 2 near misses\n",
@@ -868,16 +871,16 @@ const accents_report = """
   """
 
 test "an accent outside Latin doesn't hide a lookalike domain" with scenarios {
+  office = `{"contacts": [], "trusted_domains": ["мыло.рф", "жэк.рф"]}`
+  headers: List<Text> = [
+    "From: x@мӹло.рф\nSubject: Accent",
+    "From: news@shop.example\nReply-To: x@xn--k1abh06e.xn--p1ai\nSubject: Punycode",
+    "From: x@ӝэк.рф\nSubject: Short",
+    "From: x@мыло.рф\nSubject: Honest",
+    "From: x@мюло.рф\nSubject: Another letter",
+  ]
   with_tool(() => {
-    write_file("contacts.json", `{"contacts": [], "trusted_domains": ["мыло.рф", "жэк.рф"]}`)
-    outcome = check_headers([
-      "From: x@мӹло.рф\nSubject: Accent",
-      "From: news@shop.example\nReply-To: x@xn--k1abh06e.xn--p1ai\nSubject: Punycode",
-      "From: x@ӝэк.рф\nSubject: Short",
-      "From: x@мыло.рф\nSubject: Honest",
-      "From: x@мюло.рф\nSubject: Another letter",
-    ])
-    expect outcome == CommandResult {
+    expect check_headers(headers, office) == CommandResult {
       exit_code: 1,
       stdout: "{accents_report}\n\n",
       stderr: "lookalike: 5 messages, 3 suspicious\n",
@@ -951,7 +954,7 @@ test "a contact's mail is a near miss only if it has no Check line" with scenari
     "From: Ann Lee <ann@acme.example>\nReply-To: ann@acne.example\nSubject: Only near",
   ]
   with_tool(() => {
-    expect check_headers(headers, options: "--near ") == CommandResult {
+    expect check_headers(headers, with_near: true) == CommandResult {
       exit_code: 1,
       stdout: "{near_contacts_report}\n\n",
       stderr: "lookalike: check message 1 {doubtful_reply}: Both\n"
@@ -978,19 +981,16 @@ const twins_report = """
   """
 
 test "contacts or trusted domains that are alike each get a reason" with scenarios {
+  office = `{"contacts": [{"name": "Sam Roe", "addresses": ["sam@a.example"]}, `
+    + `{"name": "SAM ROE", "addresses": []}], `
+    + `"trusted_domains": ["mail.example", "mall.example"]}`
+  headers: List<Text> = [
+    "From: Sam Roe <x@ma1l.example>\nSubject: Twins",
+    "From: x@ma\u{200b}il.example\nSubject: Unseen",
+    "From: x@mall.example\nSubject: Honest",
+  ]
   with_tool(() => {
-    write_file(
-      "contacts.json",
-      `{"contacts": [{"name": "Sam Roe", "addresses": ["sam@a.example"]}, `
-        + `{"name": "SAM ROE", "addresses": []}], `
-        + `"trusted_domains": ["mail.example", "mall.example"]}`,
-    )
-    outcome = check_headers([
-      "From: Sam Roe <x@ma1l.example>\nSubject: Twins",
-      "From: x@ma\u{200b}il.example\nSubject: Unseen",
-      "From: x@mall.example\nSubject: Honest",
-    ])
-    expect outcome == CommandResult {
+    expect check_headers(headers, office) == CommandResult {
       exit_code: 1,
       stdout: "{twins_report}\n\n",
       stderr: "lookalike: 3 messages, 2 suspicious\n",
@@ -1167,13 +1167,10 @@ test "a name or a domain with the other Greek sigma is only a near miss" with sc
     "From: Νικοσ Παπασ <x@e.example>\nSubject: Name",
     "From: x@οδοσ.example\nSubject: Domain",
   ]
+  office = `{"contacts": [{"name": "Νίκος Παπάς", "addresses": ["nikos@a.example"]}], `
+    + `"trusted_domains": ["οδος.example"]}`
   with_tool(() => {
-    write_file(
-      "contacts.json",
-      `{"contacts": [{"name": "Νίκος Παπάς", "addresses": ["nikos@a.example"]}], `
-        + `"trusted_domains": ["οδος.example"]}`,
-    )
-    expect check_headers(headers, options: "--near ") == CommandResult {
+    expect check_headers(headers, office, with_near: true) == CommandResult {
       exit_code: 1,
       stdout: "{sigma_report}\n\n",
       stderr: "lookalike: 2 messages, 0 suspicious, 2 near misses\n",
