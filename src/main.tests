@@ -1,4 +1,5 @@
-// These tests run the real main on a simulated machine.
+// These tests run the real main on a simulated machine. So do those in the other main_*.tests
+// files, which use the helpers here.
 import server/scenarios { CommandResult, run_command, start_command, write_file }
 
 const contacts: [u8] = embed "../example/contacts.json"
@@ -47,9 +48,7 @@ pub fn check_headers(
   run_command(if with_near { "--near contacts.json -" } else { "contacts.json -" }, input: mailbox)
 }
 
-fn refused(message: Str) -> CommandResult {
-  CommandResult { exit_code: 2, stderr: "lookalike: {message}\n" }
-}
+// The example, and the exit codes
 
 const example_report = """
   Message 2: Urgent transfer
@@ -87,6 +86,10 @@ test "clean mail exits with 0" with scenarios {
   })
 }
 
+fn refused(message: Str) -> CommandResult {
+  CommandResult { exit_code: 2, stderr: "lookalike: {message}\n" }
+}
+
 test "a file that can't be used exits with 2" with scenarios {
   with_tool(() => {
     write_file("bad.json", `{"contacts": [], "trusted_domains": ["a b"]}`)
@@ -102,6 +105,22 @@ test "a file that can't be used exits with 2" with scenarios {
   })
 }
 
+test "a contacts file with a pasted invisible character is refused" with scenarios {
+  (name, address, domain, message) = each(
+    (`Ann Lee\u200e`, "ann@a", "a", "contact 1's name has the format character U+200E"),
+    ("Ann Lee", `ann@a\u200e`, "a", "contact 1's address 1 has the format character U+200E"),
+    (`علی\u200cرضا`, "ali@a", `a\u200b`, "trusted domain 1 has the format character U+200B"),
+  )
+  with_tool(() => {
+    write_file(
+      "contacts.json",
+      "\{\"contacts\": [\{\"name\": \"{name}\", \"addresses\": [\"{address}\"]}], "
+        + "\"trusted_domains\": [\"{domain}\"]}",
+    )
+    expect check("{separator}From: Ann Lee <x@e.example>\n") == refused("contacts.json: {message}")
+  })
+}
+
 test "a reader that goes away exits with 2" with scenarios {
   with_tool(() => {
     process = start_command("contacts.json inbox.mbox")
@@ -109,6 +128,8 @@ test "a reader that goes away exits with 2" with scenarios {
     expect process.wait_for_exit(1m) == 2
   })
 }
+
+// Borrowed names
 
 const parentheses_report = """
   Message 2: New bank details
@@ -132,6 +153,150 @@ test "reports just the names with parentheses that are borrowed" with scenarios 
       exit_code: 1,
       stdout: "{parentheses_report}\n\n",
       stderr: "lookalike: 4 messages, 2 suspicious\n",
+    }
+  })
+}
+
+test "a comment names a sender who has no name, and is otherwise a space" with scenarios {
+  with_tool(() => {
+    outcome = check_headers([
+      "From: (x), x@e.example (Ann Lee)\nSubject: Own comment",
+      "From: (Ann Lee), x@e.example\nSubject: Spare comment",
+      "From: Ann(x)Lee <x@e.example>\nSubject: As a space",
+      "From: =?utf-8?q?Ann?= (x) =?utf-8?q?Lee?= <x@e.example>\nSubject: Between words",
+      "From: (Ann Lee), x@e.example (Bob)\nSubject: Not used",
+    ])
+    expect outcome == CommandResult {
+      exit_code: 1,
+      stdout: as_ann(1, "Own comment")
+        + as_ann(2, "Spare comment")
+        + as_ann(3, "As a space")
+        + as_ann(4, "Between words"),
+      stderr: "lookalike: 5 messages, 4 suspicious\n",
+    }
+  })
+}
+
+const utf16_report = """
+  Message 1: Two orders
+    From: Ann Lee <x@e.example>
+    Reason: borrows the name of the contact Ann Lee <ann@acme.example>
+
+  Message 2: One order
+    From: <news@shop.example>
+    Reply-To: Ann Lee <x@e.example>
+    Reason: borrows the name of the contact Ann Lee <ann@acme.example>
+
+  Message 3: One mark
+    From: Ann Lee <x@e.example>
+    Reason: borrows the name of the contact Ann Lee <ann@acme.example>
+  """
+
+test "a contact's name in two UTF-16 words is flagged" with scenarios {
+  with_tool(() => {
+    outcome = check_headers([
+      "From: =?utf-16?b?/v8AQQBuAG4AIA==?= =?utf-16?b?//5MAGUAZQA=?= <x@e.example>\n"
+        + "Subject: Two orders",
+      "From: news@shop.example\nReply-To: =?utf-16?b?//5BAG4AbgAgAA==?=\n"
+        + " =?utf-16?b?//5MAGUAZQA=?= <x@e.example>\nSubject: One order",
+      "From: =?utf-16?b?//5BAG4AbgAgAA==?= =?utf-16?b?TABlAGUA?= <x@e.example>\nSubject: One mark",
+    ])
+    expect outcome == CommandResult {
+      exit_code: 1,
+      stdout: "{utf16_report}\n\n",
+      stderr: "lookalike: 3 messages, 3 suspicious\n",
+    }
+  })
+}
+
+// Lookalike domains
+
+const accents_report = """
+  Message 1: Accent
+    From: <x@мӹло.рф>
+    Reason: мӹло.рф imitates the trusted domain мыло.рф, with "ӹ" (Cyrillic U+04F9) for "ы" (Cyrillic U+044B)
+
+  Message 2: Punycode
+    From: <news@shop.example>
+    Reply-To: <x@xn--k1abh06e.xn--p1ai>
+    Reason: мӹло.рф imitates the trusted domain мыло.рф, with "ӹ" (Cyrillic U+04F9) for "ы" (Cyrillic U+044B)
+
+  Message 3: Short
+    From: <x@ӝэк.рф>
+    Reason: ӝэк.рф imitates the trusted domain жэк.рф, with "ӝ" (Cyrillic U+04DD) for "ж" (Cyrillic U+0436)
+  """
+
+test "an accent outside Latin doesn't hide a lookalike domain" with scenarios {
+  office = `{"contacts": [], "trusted_domains": ["мыло.рф", "жэк.рф"]}`
+  headers: List<Text> = [
+    "From: x@мӹло.рф\nSubject: Accent",
+    "From: news@shop.example\nReply-To: x@xn--k1abh06e.xn--p1ai\nSubject: Punycode",
+    "From: x@ӝэк.рф\nSubject: Short",
+    "From: x@мыло.рф\nSubject: Honest",
+    "From: x@мюло.рф\nSubject: Another letter",
+  ]
+  with_tool(() => {
+    expect check_headers(headers, office) == CommandResult {
+      exit_code: 1,
+      stdout: "{accents_report}\n\n",
+      stderr: "lookalike: 5 messages, 3 suspicious\n",
+    }
+  })
+}
+
+// The report
+
+const twins_report = """
+  Message 1: Twins
+    From: Sam Roe <x@ma1l.example>
+    Reason: borrows the name of the contact Sam Roe <sam@a.example>
+    Reason: borrows the name of the contact SAM ROE
+    Reason: ma1l.example imitates the trusted domain mail.example, with "1" for "i"
+    Reason: ma1l.example imitates the trusted domain mall.example, with "1" for "l"
+
+  Message 2: Unseen
+    From: <x@ma\u{200b}il.example>
+    Reason: ma\u{200b}il.example imitates the trusted domain mail.example, with an extra U+200B
+    Reason: ma\u{200b}il.example imitates the trusted domain mall.example, with an extra U+200B, "i" for "l"
+  """
+
+test "contacts or trusted domains that are alike each get a reason" with scenarios {
+  office = `{"contacts": [{"name": "Sam Roe", "addresses": ["sam@a.example"]}, `
+    + `{"name": "SAM ROE", "addresses": []}], `
+    + `"trusted_domains": ["mail.example", "mall.example"]}`
+  headers: List<Text> = [
+    "From: Sam Roe <x@ma1l.example>\nSubject: Twins",
+    "From: x@ma\u{200b}il.example\nSubject: Unseen",
+    "From: x@mall.example\nSubject: Honest",
+  ]
+  with_tool(() => {
+    expect check_headers(headers, office) == CommandResult {
+      exit_code: 1,
+      stdout: "{twins_report}\n\n",
+      stderr: "lookalike: 3 messages, 2 suspicious\n",
+    }
+  })
+}
+
+const control_chars_report = """
+  Message 1: Pay\u{fffd}[2J today
+    From: Ann\u{fffd}Lee <x@e.example>
+    Reason: {borrows_ann}
+
+  Message 2: (no subject)
+    From: <pay@acm3.example>
+    Reason: {imitates_acme}
+  """
+
+test "no control character reaches the report, even from mail in CR LF" with scenarios {
+  mailbox = "{separator}From: =?utf-8?Q?Ann=0ALee?= <x@e.example>\n"
+    + "Subject: =?utf-8?Q?Pay=1B[2J?=\n\ttoday\n\nHello\n\n"
+    + "{separator}From: pay@acm3.example\n\nHello\n\n"
+  with_tool(() => {
+    expect check(mailbox.replace("\n", "\r\n")) == CommandResult {
+      exit_code: 1,
+      stdout: "{control_chars_report}\n\n",
+      stderr: "lookalike: 2 messages, 2 suspicious\n",
     }
   })
 }
@@ -243,161 +408,5 @@ test "matches a simple model" (office: Office, received: List<Received>) with sc
     expect outcome.stdout == expected
     expect outcome.stderr == "{warnings.join("")}lookalike: {summary}\n"
     expect outcome.exit_code == if expected.is_empty() { 0 } else { 1 }
-  })
-}
-
-test "a contacts file with a pasted invisible character is refused" with scenarios {
-  (name, address, domain, message) = each(
-    (`Ann Lee\u200e`, "ann@a", "a", "contact 1's name has the format character U+200E"),
-    ("Ann Lee", `ann@a\u200e`, "a", "contact 1's address 1 has the format character U+200E"),
-    (`علی\u200cرضا`, "ali@a", `a\u200b`, "trusted domain 1 has the format character U+200B"),
-  )
-  with_tool(() => {
-    write_file(
-      "contacts.json",
-      "\{\"contacts\": [\{\"name\": \"{name}\", \"addresses\": [\"{address}\"]}], "
-        + "\"trusted_domains\": [\"{domain}\"]}",
-    )
-    expect check("{separator}From: Ann Lee <x@e.example>\n") == refused("contacts.json: {message}")
-  })
-}
-
-const utf16_report = """
-  Message 1: Two orders
-    From: Ann Lee <x@e.example>
-    Reason: borrows the name of the contact Ann Lee <ann@acme.example>
-
-  Message 2: One order
-    From: <news@shop.example>
-    Reply-To: Ann Lee <x@e.example>
-    Reason: borrows the name of the contact Ann Lee <ann@acme.example>
-
-  Message 3: One mark
-    From: Ann Lee <x@e.example>
-    Reason: borrows the name of the contact Ann Lee <ann@acme.example>
-  """
-
-test "a contact's name in two UTF-16 words is flagged" with scenarios {
-  with_tool(() => {
-    outcome = check_headers([
-      "From: =?utf-16?b?/v8AQQBuAG4AIA==?= =?utf-16?b?//5MAGUAZQA=?= <x@e.example>\n"
-        + "Subject: Two orders",
-      "From: news@shop.example\nReply-To: =?utf-16?b?//5BAG4AbgAgAA==?=\n"
-        + " =?utf-16?b?//5MAGUAZQA=?= <x@e.example>\nSubject: One order",
-      "From: =?utf-16?b?//5BAG4AbgAgAA==?= =?utf-16?b?TABlAGUA?= <x@e.example>\nSubject: One mark",
-    ])
-    expect outcome == CommandResult {
-      exit_code: 1,
-      stdout: "{utf16_report}\n\n",
-      stderr: "lookalike: 3 messages, 3 suspicious\n",
-    }
-  })
-}
-
-const accents_report = """
-  Message 1: Accent
-    From: <x@мӹло.рф>
-    Reason: мӹло.рф imitates the trusted domain мыло.рф, with "ӹ" (Cyrillic U+04F9) for "ы" (Cyrillic U+044B)
-
-  Message 2: Punycode
-    From: <news@shop.example>
-    Reply-To: <x@xn--k1abh06e.xn--p1ai>
-    Reason: мӹло.рф imitates the trusted domain мыло.рф, with "ӹ" (Cyrillic U+04F9) for "ы" (Cyrillic U+044B)
-
-  Message 3: Short
-    From: <x@ӝэк.рф>
-    Reason: ӝэк.рф imitates the trusted domain жэк.рф, with "ӝ" (Cyrillic U+04DD) for "ж" (Cyrillic U+0436)
-  """
-
-test "an accent outside Latin doesn't hide a lookalike domain" with scenarios {
-  office = `{"contacts": [], "trusted_domains": ["мыло.рф", "жэк.рф"]}`
-  headers: List<Text> = [
-    "From: x@мӹло.рф\nSubject: Accent",
-    "From: news@shop.example\nReply-To: x@xn--k1abh06e.xn--p1ai\nSubject: Punycode",
-    "From: x@ӝэк.рф\nSubject: Short",
-    "From: x@мыло.рф\nSubject: Honest",
-    "From: x@мюло.рф\nSubject: Another letter",
-  ]
-  with_tool(() => {
-    expect check_headers(headers, office) == CommandResult {
-      exit_code: 1,
-      stdout: "{accents_report}\n\n",
-      stderr: "lookalike: 5 messages, 3 suspicious\n",
-    }
-  })
-}
-
-const twins_report = """
-  Message 1: Twins
-    From: Sam Roe <x@ma1l.example>
-    Reason: borrows the name of the contact Sam Roe <sam@a.example>
-    Reason: borrows the name of the contact SAM ROE
-    Reason: ma1l.example imitates the trusted domain mail.example, with "1" for "i"
-    Reason: ma1l.example imitates the trusted domain mall.example, with "1" for "l"
-
-  Message 2: Unseen
-    From: <x@ma\u{200b}il.example>
-    Reason: ma\u{200b}il.example imitates the trusted domain mail.example, with an extra U+200B
-    Reason: ma\u{200b}il.example imitates the trusted domain mall.example, with an extra U+200B, "i" for "l"
-  """
-
-test "contacts or trusted domains that are alike each get a reason" with scenarios {
-  office = `{"contacts": [{"name": "Sam Roe", "addresses": ["sam@a.example"]}, `
-    + `{"name": "SAM ROE", "addresses": []}], `
-    + `"trusted_domains": ["mail.example", "mall.example"]}`
-  headers: List<Text> = [
-    "From: Sam Roe <x@ma1l.example>\nSubject: Twins",
-    "From: x@ma\u{200b}il.example\nSubject: Unseen",
-    "From: x@mall.example\nSubject: Honest",
-  ]
-  with_tool(() => {
-    expect check_headers(headers, office) == CommandResult {
-      exit_code: 1,
-      stdout: "{twins_report}\n\n",
-      stderr: "lookalike: 3 messages, 2 suspicious\n",
-    }
-  })
-}
-
-test "a comment names a sender who has no name, and is otherwise a space" with scenarios {
-  with_tool(() => {
-    outcome = check_headers([
-      "From: (x), x@e.example (Ann Lee)\nSubject: Own comment",
-      "From: (Ann Lee), x@e.example\nSubject: Spare comment",
-      "From: Ann(x)Lee <x@e.example>\nSubject: As a space",
-      "From: =?utf-8?q?Ann?= (x) =?utf-8?q?Lee?= <x@e.example>\nSubject: Between words",
-      "From: (Ann Lee), x@e.example (Bob)\nSubject: Not used",
-    ])
-    expect outcome == CommandResult {
-      exit_code: 1,
-      stdout: as_ann(1, "Own comment")
-        + as_ann(2, "Spare comment")
-        + as_ann(3, "As a space")
-        + as_ann(4, "Between words"),
-      stderr: "lookalike: 5 messages, 4 suspicious\n",
-    }
-  })
-}
-
-const control_chars_report = """
-  Message 1: Pay\u{fffd}[2J today
-    From: Ann\u{fffd}Lee <x@e.example>
-    Reason: {borrows_ann}
-
-  Message 2: (no subject)
-    From: <pay@acm3.example>
-    Reason: {imitates_acme}
-  """
-
-test "no control character reaches the report, even from mail in CR LF" with scenarios {
-  mailbox = "{separator}From: =?utf-8?Q?Ann=0ALee?= <x@e.example>\n"
-    + "Subject: =?utf-8?Q?Pay=1B[2J?=\n\ttoday\n\nHello\n\n"
-    + "{separator}From: pay@acm3.example\n\nHello\n\n"
-  with_tool(() => {
-    expect check(mailbox.replace("\n", "\r\n")) == CommandResult {
-      exit_code: 1,
-      stdout: "{control_chars_report}\n\n",
-      stderr: "lookalike: 2 messages, 2 suspicious\n",
-    }
   })
 }
