@@ -1,5 +1,4 @@
-fn an_address(written: Str) -> Address { Address.parse(written) else panic("not an address") }
-fn a_domain(written: Str) -> Domain { Domain.parse(written) else panic("not a domain") }
+import ./samples { a_domain, an_address }
 
 fn a_contact(name: Str, address: Str, alternates: [Str] = []) -> Contact {
   Contact {

@@ -2,6 +2,7 @@
 // calls none of the real code. Its rows are few, so that draws are often close.
 import ./mail
 import ./report
+import ./samples { a_domain, an_address }
 
 // `word` is none for an initial.
 table Token | text: Str           | word: Str? | skeleton: Str {
@@ -85,9 +86,6 @@ fn Person.near_line(self, name: Name, from: Mailbox?) -> Text? {
     .first_where(own => from?.skeleton == own.skeleton or holds(name.skeleton(), own.skeleton))
   "  Near: resembles {mailbox.text}, an address of the contact {@name.text()}"
 }
-
-fn an_address(written: Str) -> Address { Address.parse(written) else panic("not an address") }
-fn a_domain(written: Str) -> Domain { Domain.parse(written) else panic("not a domain") }
 
 // Returns a sender's Near lines, having checked that they're all that --near changes.
 fn near_lines(from: Str, office: Directory) -> List<Text> {

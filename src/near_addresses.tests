@@ -1,12 +1,14 @@
-fn parsed(written: [Str]) -> List<Address> {
-  written.map(address => Address.parse(address) else panic("not an address"))
-}
+import ./samples { an_address }
 
 fn ann() -> Contact {
   Contact {
     name: "Ann Lee",
-    addresses: parsed(["ann@acme.example", "+ann@acme.example.test", "жук@münchen.example"]),
-    verified_alternates: parsed(["lee@home.example", "4nn@acme.example"]),
+    addresses: ["ann@acme.example", "+ann@acme.example.test", "жук@münchen.example"].map(
+      written => an_address(written)
+    ),
+    verified_alternates: ["lee@home.example", "4nn@acme.example"].map(
+      written => an_address(written)
+    ),
   }
 }
 

@@ -1,9 +1,9 @@
-fn parsed(written: Str) -> Domain { Domain.parse(written) else panic("not a domain") }
+import ./samples { a_domain }
 
 // Returns those of `trusted` that a domain is near.
 fn near(domain: Str, trusted: [Str]) -> List<Text> {
-  DomainIndex(trusted.map(written => parsed(written)))
-    .find(parsed(domain))
+  DomainIndex(trusted.map(written => a_domain(written)))
+    .find(a_domain(domain))
     .map(found => found.text())
 }
 

@@ -1,4 +1,6 @@
-// Helpers that several modules' tests share: an office, and what the report says of mail to it.
+// Helpers that several modules' tests share, such as an office and what the report says of its
+// mail.
+import ./address { Address, Domain }
 import ./contacts_file
 import ./directory { Directory }
 import ./judgment { Outcome }
@@ -6,6 +8,9 @@ import ./mail { Mail }
 import ./near { NearIndex }
 import ./report
 import ./senders { Sender }
+
+pub fn an_address(written: Str) -> Address { Address.parse(written) else panic("not an address") }
+pub fn a_domain(written: Str) -> Domain { Domain.parse(written) else panic("not a domain") }
 
 const contacts = `
   {
