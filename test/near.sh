@@ -3,24 +3,10 @@
 # it down.
 set -eu
 
-separator='From x@y.example Tue Jan  5 09:00:00 2027'
+. "$(dirname "$0")/helpers.sh"
 
-# Checks the mbox on standard input, which has to end with the given summary within a minute.
-expect_summary() {
-  code=0
-  timeout 60 "$PROGRAM" --near contacts.json - > /dev/null 2> err || code=$?
-  if [ "$code" != 1 ] || [ "$(tail -n 1 err)" != "lookalike: $1" ]; then
-    echo "expected exit code 1 and '$1', but got $code and: $(tail -n 1 err)"
-    exit 1
-  fi
-}
-
-# Prints a message whose From field is $1, then $2 a million times, then $3.
-long_from() {
-  printf '%s\nFrom: %s' "$separator" "$1"
-  awk -v piece="$2" 'BEGIN { for (i = 0; i < 1000000; i++) printf "%s", piece }'
-  printf '%s\n\n' "$3"
-}
+# Each mbox has to be checked within a minute.
+check_mail() { timeout 60 "$PROGRAM" --near contacts.json -; }
 
 # Spells a number in letters that don't look like each other, each twice, so that no two numbers
 # are one typo apart.
