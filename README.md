@@ -1,32 +1,79 @@
 # lookalike
 
-Reads an mbox of received mail, and prints each message whose sender or reply address borrows a
-contact's name or uses a lookalike of a trusted domain. It checks only the From and Reply-To fields,
-so it can't tell if a contact's real address was forged or their account was taken over.
+This command helps someone who handles payments to spot mail that pretends to come from a colleague
+or a supplier. You give it a file of your contacts and trusted domains, and an mbox of received mail.
+It prints each message whose sender or reply address borrows a contact's name, or uses a lookalike of
+a trusted domain, and says why.
+
+## Checking your mail
+Build it, and then run it on the example:
 
     stet build -o tmp/lookalike
     tmp/lookalike example/contacts.json example/inbox.mbox
 
-One of the three messages that this prints is:
+It prints:
+
+    Message 2: Urgent transfer
+      Date: Tue, 5 Jan 2027 10:00:00 +0000
+      From: ANN  LEE <ceo.office@freemail.example>
+      Reason: borrows the name of the contact Ann Lee <ann@acme.example>
 
     Message 4: Invoice 114
       Date: Tue, 5 Jan 2027 12:00:00 +0000
       From: Accounts <billing@papermi11.example>
       Reason: papermi11.example imitates the trusted domain papermill.example, with "1" for "l"
 
-Give `-` for the mbox to read standard input. Messages that have to be checked by hand are listed on
-standard error, and a count of the messages follows. The exit code is 0 if all of the mail is clean,
-1 if any is suspicious, is a near miss or has to be checked by hand, and 2 if the check couldn't
+    Message 5: Our new bank details
+      Date: Tue, 5 Jan 2027 13:00:00 +0000
+      From: José Ortiz <jose@xn--ppermill-16g.example>
+      Reason: borrows the name of the contact José Ortiz <jose@papermill.example>
+      Reason: pаpermill.example imitates the trusted domain papermill.example, with "а" (Cyrillic U+0430) for "a"
+
+    lookalike: 6 messages, 3 suspicious
+
+Give `-` for the mbox to read standard input. Lines that begin with `lookalike:` go to standard error.
+The exit code is 0 if all of the mail is clean, 1 if any needs a look, and 2 if the check couldn't
 finish.
 
-Each message is held in memory whole, and a From or Reply-To field has no size limit, since mail
-servers limit headers. A 10 MB field of short addresses takes about 1.1 GB of memory, and one that
-was made to be costly took 4 GB. If memory runs out, the rest of the mail isn't checked. With
-`--near` and an office of 5,000 contacts and domains, 100,000 messages take about 2 seconds, and a
-10 MB name that was made to be costly took half a minute.
+Add `--near` to also see addresses that only come close. The second example has a Check line, a Near
+line and messages to check by hand:
+
+    tmp/lookalike --near example/contacts.json example/doubts.mbox
+
+It prints:
+
+    Message 1: Supplier payment
+      From: Ann Lee <ann@acme.example>
+      Reply-To: Ann Lee <ann.lee@freemail.example>
+      Check: borrows the name of the contact Ann Lee <ann@acme.example>
+
+    lookalike: check message 1 by hand, as its Reply-To field is doubtful: Supplier payment
+    Message 2: Invoice 115
+      From: Billing <billing@papermil.example>
+      Near: papermil.example resembles the trusted domain papermill.example
+
+    lookalike: check message 3 by hand, as a sender's address can't be read: Returned mail
+    lookalike: 3 messages, 0 suspicious, 1 near miss, 2 to check by hand
+
+## What to do about it
+- **A Reason line** means that the message is suspicious. Don't pay or reply until you've reached the
+  person some other way, such as on a phone number that you already have.
+- **A Check line** means that the message comes from a contact's address, but replies would go to one
+  that looks forged. Don't use Reply. Ask the contact some other way whether that address is theirs.
+- **A Near line** means that a name, address or domain is close to one that you know. It may well be
+  honest, so compare the two, and confirm it if the message asks for anything.
+- **A message to check by hand** couldn't be cleared, and the warning says why. Its From or Reply-To
+  field may be malformed, a name may not decode, a domain may mix alphabets, or its body may hide
+  another message. Honest mail can be listed too. Open the message's source, and see who really sent
+  it and where replies would go.
+
+Once you've confirmed an address, add it to that contact's `verified_alternates`, or add the sender as
+a new contact. It then never gets a Reason, Check or Near line. For an honest domain, add it to
+`trusted_domains`. That also quiets Near lines about its subdomains, but its senders' names and
+addresses are still checked.
 
 ## The contacts file
-It's JSON, and only `verified_alternates` may be left out.
+The file is JSON, and only `verified_alternates` may be left out.
 
     {
       "contacts": [
@@ -39,238 +86,133 @@ It's JSON, and only `verified_alternates` may be left out.
       "trusted_domains": ["acme.example", "papermill.example"]
     }
 
-The file is refused, with exit code 2, if a name, address, alternate or trusted domain holds a Unicode
-format character (category Cf), since those are easily pasted in unseen. The message says where, as
-in `contact 1's name has the format character U+200E`. U+200C and U+200D are allowed, as some scripts
-need them, and they count as part of the text.
+If it has a mistake, such as an invisible character that was pasted in, the command says what's wrong
+and exits with 2.
 
-## What counts as a lookalike
-A name is borrowed if it's a contact's, apart from case and spacing. `Bob Ray (Accounts)` is checked
-both whole and as `Bob Ray`. But if its parentheses are inside quotes or an encoded word, as mail
-programs usually write them, it's only checked whole.
+## How it decides
+A *stranger* is anyone whose address isn't a contact's address or verified alternate. A stranger is
+*flagged*, with a Reason or Check line, if their name is a contact's apart from case and spacing, or
+if their domain isn't trusted but has the same *skeleton* as one that is.
 
-Two domains look alike if they reduce to the same *skeleton*. That ignores case, accents, invisible
-characters and styles such as fullwidth, in every script. It joins each digit to a letter (`0` to `o`, `1` to `l`
-and `i`, and so on), `rn` to `m`, `vv` to `w` and `cl` to `d`, and Cyrillic, Greek and Armenian
-letters to the Latin ones that they resemble. Punycode (`xn--…`) is decoded first. The list is in
-src/skeleton.stet. It's chosen by hand, and is smaller than Unicode's list of confusables.
+A skeleton ignores case, accents, invisible characters and styles such as fullwidth. It takes digits
+for letters, `rn` for `m`, `vv` for `w` and `cl` for `d`, and Cyrillic, Greek and Armenian letters for
+the Latin ones that they resemble. Punycode (`xn--…`) is decoded first.
 
-## Where replies go
-A forger can put a harmless address in From, even a contact's, and their own in Reply-To. So each
-address in each Reply-To field is checked, with its name, as a sender is. What this page says of
-senders and From fields, including what gets past, applies to those too.
+With `--near`, a stranger is also shown if their name has all of a contact's words, if their name or
+address looks like a contact's address, or if their domain holds a trusted one's main part or is one
+typo from that domain. NOTES.md has the exact rules.
 
-    Message 1: New bank details
-      From: Billing <billing@papermill.example>
-      Reply-To: Billing <billing@papermi11.example>
-      Reason: papermi11.example imitates the trusted domain papermill.example, with "1" for "l"
+## Limits
+Exit code 0 only means that no rule applied. What's said here of senders goes for reply addresses too.
 
-A reply address is shown only if it has a Reason or Near line, and then every sender is shown above
-it. One whose name and address are letter for letter a sender's is skipped, unless that would hide a
-contact's name. A message counts once, however many of its addresses are shown.
-
-A contact's mail is never flagged, but its reply address may be a forger's. So if a message has
-senders, and each has a contact's address or verified alternate, its reply addresses get Check lines
-in place of Reason lines:
-
-    Message 1: New bank details
-      From: Ann Lee <ann@acme.example>
-      Reply-To: Ann Lee <ann+bills@acme.example>
-      Check: borrows the name of the contact Ann Lee <ann@acme.example>
-
-Such a message is listed to be checked by hand, and counts neither as suspicious nor as a near miss.
-In all else, what this page says of a Reason line goes for a Check line.
-
-## Near misses
-    tmp/lookalike --near example/contacts.json example/inbox.mbox
-
-`--near` also shows senders who only come close. They may be honest, so a message with Near lines
-and no Reason is counted as a *near miss*, and not as suspicious. The example has none, but one
-looks like this:
-
-    Message 7: Invoice 115
-      From: Lee, Ann <billing@papermil.example>
-      Near: the name resembles the contact Ann Lee <ann@acme.example>
-      Near: papermil.example resembles the trusted domain papermill.example
-
-A sender with Near lines and no Reason is printed with any comments before its `<`, as in
-`Payroll (Ann Lee) <x@e.example>`, since those may be what's near.
-
-Each sender whose address isn't a contact's or a verified alternate gets three more checks.
-- **A name** is near a contact's if it has all of that contact's words, in any order, among any
-  others. Words are runs of letters and digits, and match if their skeletons do. Initials and repeats
-  don't count. If the contact has one word, the name must have no other, and if they have none,
-  nothing is near. Names are checked with their parentheses and without.
-- **An address** of a contact's, or an alternate, is near if the sender's whole address has its
-  skeleton, or if the name's skeleton holds that with no letter directly before or after.
-- **A domain** is near a trusted one if it has that one's *stem*, which is what's left without the
-  last label and then without `.co`, `.com` or `.org`. Skeletons are cut at dots and hyphens, and the
-  stem's parts have to come in a row, as in `mail.papermi11.example` or `papermill-billing.test`. If
-  the stem has four characters or more, a domain is also near if it's one typo from the whole trusted
-  domain: a character added, dropped or changed, or two neighbors swapped. A trusted domain of one
-  label has no stem, so nothing is near it. A trusted domain or its subdomain is near no domain.
-
-To quiet an honest near miss, confirm it by some other route than mail, and edit the contacts file.
-- **For a person,** add the address to that contact's `verified_alternates`, or add the sender as a
-  contact of their own. That address then never gets a Reason or Near line, whatever its name.
-- **For a domain,** add it to `trusted_domains`. That covers its subdomains too, but its senders'
-  names and addresses are still checked.
-
-## What's listed to be checked by hand
-- **A sender that can't be read,** as when the From field is missing or malformed. A forgery
-  such as `Ann Lee x@y` or the group `Ann Lee: x@y;` is only listed, with no entry in the report. A
-  field that runs into a line that isn't indented is listed too, and is checked with that line and
-  without it.
-- **A stranger's name that can't be decoded.** It has an encoded word with an unknown charset or
-  invalid bytes. Or it's unencoded and isn't UTF-8, and the header's Content-Type doesn't name a known
-  charset in which it's valid.
-- **A message that may hide another.** An odd separator, such as `From root`, is taken for a line of
-  the body, so what follows it isn't checked or numbered. A line of a body is *doubtful* if it begins
-  with `From ` as it stands in the file, and a line that begins with `From:`, in any case, follows it
-  before the next empty line. The message that holds it is listed, whoever sent it, so honest mail
-  with such lines is listed too. A quoted `>From ` line is never doubtful.
-- **A domain that mixes alphabets.** One of its labels, with any Punycode decoded, has both a Latin
-  letter and a Cyrillic, Greek or Armenian one, as in `aҫme.example`. That doesn't apply to a
-  contact's address, a trusted domain, or a domain that's reported as imitating one.
-- **A doubtful Reply-To field.** That's one that would be listed if it were a From field, except
-  that it may be missing or blank. A field with a Check line is doubtful too. A message gets one
-  warning at most, and this one comes last.
-
-## What still passes as clean
-Exit code 0 means that none of the rules above applied. Without `--near`, these forgeries get past
-all of them.
-- **A contact's address or verified alternate,** even with another contact's name.
-- **A reply address that imitates nobody.** It isn't suspicious just for differing from the sender, so
-  mail from a contact passes with `Reply-To: Billing <pay@freemail.example>`.
-- **A forgery anywhere else,** such as in Sender, Cc, Mail-Reply-To or the body. Those aren't checked.
-- **A name that isn't quite a contact's:** "Ann Lee" with a Cyrillic A or an invisible character,
-  "Lee, Ann", `'Ann Lee'`, "YILMAZ" for "Yılmaz", or a name that is or holds Ann's address.
-  So is "eeL nnA" after U+202E, which a mail program may show from right to left.
-- **A contact's name with more in parentheses, if it's quoted or encoded,** such as
-  `"Ann Lee (Sales)"` for the contact Ann Lee.
-- **A name that's wrapped once more:** `=?utf-8?q?=22Ann_Lee=22?=`, which has its quotes inside the
-  encoded word, or `x@y (Ann Lee (Sales))`.
-- **A name whose punctuation is read as syntax.** `"Ann""Lee"` and `Ann"Lee"` are read as "AnnLee".
-  The contacts `Billing @ Papermill, Ltd` and `Robert "Bob" Ray` are missed unless they're in quotes,
-  with any inner ones escaped.
-- **A name that's valid in its charset, but was meant in another,** such as a Cyrillic one under
+### Forgeries that pass even with `--near`
+- **A contact's real address** passes, even with another contact's name. The command can't tell if
+  that address was forged, or the account was taken over.
+- **A reply address that imitates nobody** passes, such as `Billing <pay@freemail.example>`, even in
+  a contact's mail.
+- **Only From and Reply-To are checked,** and not Sender, Cc, Mail-Reply-To or the body.
+- **A name with a word missing, misspelled, joined or split** passes, such as "A. Lee", "Anne Lee",
+  "A n n Lee" or "AnnLee", which is how `"Ann""Lee"` and `Ann"Lee"` are read. So does "Accounts
+  Payable" for the contact "Accounts", and a name that's only in a comment after `Bob <x@y>`.
+- **A name with a circled letter or an unlisted lookalike** passes. Greek capitals are compared in
+  lowercase, where Ν is ν and is taken for v.
+- **A reversed name** passes, such as "eeL nnA" after U+202E, which may be shown from right to left.
+- **A name that's valid in its charset but was meant in another** passes, such as a Cyrillic one under
   `charset=iso-8859-1`, or little-endian `utf-16` with no byte-order mark.
-- **A name whose parentheses differ or are elsewhere.** For the contact `Bob Ray (Accounts)`, that
-  includes `Bob Ray`, `Bob Ray (Accounts) ()` and `Bob Ray <x@y> (Accounts)`.
-- **A domain with another skeleton.** Trusting `acme.example` catches `acm3.example`, but not
-  `mail.acm3.example`, `acm3.test` or `acne.example`. So list each subdomain that a supplier uses.
-- **An unlisted lookalike letter, unless its label mixes Latin with Cyrillic, Greek or Armenian.**
-  The label may be all Cyrillic, as `аҫе.example` is for `ace.example`. Or the letter may be an
-  unusual Latin one, or from another alphabet, such as Cherokee. A stroke or a tail that Unicode
-  doesn't split off, as on ҫ or ґ, makes another letter and isn't an accent. Mathematical letters
-  such as 𝐚 don't count as Latin.
-- **A domain with the other Greek sigma,** such as `οδοσ.example` or `ΟΔΟΣ.example` for
-  `οδος.example`. A skeleton takes ς for c, and σ for o.
-- **A lookalike address outside the brackets.** `x@acm3.example <z@y.example>` is read as mail from z,
-  and so is the route `<@a,x@acm3.example:z@y.example>`. That's so even if z is a contact, and a mail
+- **An address with another skeleton** passes, such as `ann.lee@hone.example` or
+  `ann.lee@freemail.example`. In a name, a contact's address passes if it's reworded or in Punycode,
+  or touches a letter, a digit or `|`.
+- **A domain that's further off** passes. Its main part may be joined to more, as in
+  `papermillbilling.example` or `papermill_billing.example`. It may have a typo and another change, as
+  in `papermil.test`, `mail.papermil.example` or `paprmil.example`, or a typo in a short name, such as
+  `usps.example` for `ups.example`.
+- **Any subdomain of a trusted domain** passes, even if strangers can register one there.
+- **A lookalike address outside the brackets** is missed. `x@acm3.example <z@y.example>` and the route
+  `<@a,x@acm3.example:z@y.example>` are read as mail from z, even if z is a contact, but a mail
   program may reply to x.
-- **An address that encoded words seem to enclose.** In
-  `=?utf-8?q?(?= <x@acm3.example>, =?utf-8?q?)?= <ann@acme.example>`, or with `"` for the parentheses,
-  only Ann's address is found.
-- **A hidden message with no doubtful line.** After an odd separator, it may have no From field,
-  write it as `From :`, or have it after an empty line or a lone CR. Or its separator may not begin a
-  line, as when mail is appended to a file that was cut short, or follows a byte-order mark or NULs.
+- **An address that encoded words seem to enclose** is missed. Only Ann's is found in
+  `=?utf-8?q?(?= <x@acm3.example>, =?utf-8?q?)?= <ann@acme.example>`, or with `"` for the parentheses.
+- **A hidden message** can be missed. An odd separator, such as `From root`, is taken for a line of
+  the body, so what follows isn't checked or numbered. That gets no warning if the hidden message has
+  no From field, writes it as `From :`, or has it after an empty line or a lone CR. Nor does a
+  separator that follows a byte-order mark, NULs, or the last line of a file that was cut short.
 
-`--near` shows most of the names and domains in that list. It doesn't help with the first three or
-the last three, or with a name that's reversed or in another charset, and these get past it too:
-- **A name with a word missing, misspelled, joined or split:** "A. Lee", "Anne Lee", "AnnLee",
-  `"Ann""Lee"` or "A n n Lee". So does "Accounts Payable" for the contact "Accounts", a name that's
-  only in a comment after `Bob <x@y>`, and one with a circled letter or an unlisted lookalike. Greek
-  capitals are compared in lowercase, where Ν is ν and passes for v.
-- **An address with another skeleton,** such as `ann.lee@hone.example` or `ann.lee@freemail.example`.
-  In a name, one gets past if it's reworded or in Punycode, or touches a letter, a digit or `|`.
-- **A stem that's joined to more,** as in `papermillbilling.example` or `papermill_billing.example`.
-- **A typo with any other change,** as in `papermil.test`, `mail.papermil.example` or
-  `paprmil.example`, and a typo in a short stem, such as `usps.example` for `ups.example`.
-- **Any subdomain of a trusted domain,** even if strangers can register one there.
+### Forgeries that pass without `--near`
+The option shows most of these.
+- **A name that isn't quite a contact's** passes, such as "Ann Lee" with a Cyrillic A or an invisible
+  character, "Lee, Ann", `'Ann Lee'`, "YILMAZ" for "Yılmaz", or a name that holds Ann's address.
+- **A name that's wrapped or has more in parentheses** may pass. `Ann Lee (Sales) <x@y>` is flagged,
+  but not if the name is quoted or encoded, as it usually is. Nor are `x@y (Ann Lee (Sales))` and
+  `=?utf-8?q?=22Ann_Lee=22?=`.
+- **A contact's name with punctuation** has to be written just so. `Billing @ Papermill, Ltd` and
+  `Robert "Bob" Ray` are missed unless they're in quotes, with any inner ones escaped. For the contact
+  `Bob Ray (Accounts)`, so are `Bob Ray`, `Bob Ray (Accounts) ()` and `Bob Ray <x@y> (Accounts)`.
+- **A domain with another skeleton** passes. Trusting `acme.example` catches `acm3.example`, but not
+  `mail.acm3.example`, `acm3.test` or `acne.example`. So list each subdomain that a supplier uses.
+- **An unlisted lookalike letter** passes, unless its label mixes Latin with Cyrillic, Greek or
+  Armenian. The list in src/skeleton.stet is chosen by hand, and is smaller than Unicode's. So the
+  all-Cyrillic `аҫе.example` passes for `ace.example`, and so can an unusual Latin letter or a Cherokee
+  one. A stroke or a tail, as on ҫ or ґ, isn't an accent, and mathematical letters such as 𝐚 don't
+  count as Latin.
+- **A domain with the other Greek sigma** passes, such as `οδοσ.example` or `ΟΔΟΣ.example` for
+  `οδος.example`. A skeleton takes ς for c, and σ for o.
+
+### Forgeries that are only listed
+A forgery in a malformed field may get a warning and no entry. That goes for `Ann Lee x@y`, the group
+`Ann Lee: x@y;` and a field that's hidden behind a lone CR.
+
+### Time and memory
+With `--near` and an office of 5,000 contacts and domains, 100,000 messages take about 2 seconds. Each
+message is held in memory whole, and a field has no size limit, since mail servers limit headers. A
+10 MB field of short addresses takes about 1.1 GB. Others of that size, made to be costly, took 4 GB or
+half a minute. If memory runs out, the rest of the mail isn't checked.
 
 ## What's proved
-These rules hold for any contacts and trusted domains, but they start from what was read. Finding the
-names and addresses in a header is only tested, and so is noticing one that's malformed, can't be
-decoded or mixes alphabets. So is deciding which names or addresses are the same, and which
-characters look alike. A forgery that's misread can still pass as clean.
+These hold for any contacts and trusted domains, but they start from the names and addresses that
+were read. Reading them is only tested, and so is which of them count as the same or alike. A forgery
+that's misread can still pass as clean.
 
-A *stranger* is anyone whose address isn't a contact's address or verified alternate. These four rules
-hold for senders and reply addresses alike, and a Check line counts as flagging an address:
-- Only a stranger is ever flagged.
-- A stranger is flagged for a name exactly when it's a contact's, apart from case and spacing.
-  Whether it's also read without its parentheses is only tested.
-- A stranger is flagged for a domain exactly when it isn't trusted, and has a trusted one's skeleton.
-- A name or domain that was read is checked even if the rest of the address can't be read.
-
-In the report:
+- Only a stranger is ever flagged, and that happens exactly when "How it decides" says, even if only
+  their name or their domain could be read.
 - Mail whose senders are all contacts is never suspicious. A flagged reply address in it is always
-  shown, with Check lines in place of Reason lines, and the message isn't a near miss.
-- Any other message is suspicious exactly when a sender or reply address is flagged, with `--near` or
-  without. So no reply address excuses a sender, and skipping one never makes a forgery clean.
-- A reply address is skipped exactly when it repeats a sender's name and address, unless skipping it
-  would hide a contact's name.
-- A message gets an entry exactly when an address in it is flagged or has a Near line.
-- An entry has a Reason or Check line for each contact and trusted domain that a sender or reply
-  address is flagged for, and no other. A skipped reply address gets no lines.
-- Reply addresses follow the senders, and are shown only with a Reason or Near line. If one is shown,
-  so is every sender.
+  shown, with Check lines, and the message isn't a near miss. Any other message is suspicious exactly
+  when a sender or reply address is flagged, with `--near` or without.
+- A reply address is skipped exactly when it repeats a sender and skipping it hides no contact's name.
+  Skipping one never makes a forgery clean.
+- A message gets an entry exactly when an address in it is flagged or near. Each address that isn't
+  skipped gets a line for every contact and trusted domain that it's flagged for, and no other. Reply
+  addresses come last, and only if they're flagged or near. If one is shown, so is every sender.
+- Only a stranger gets Near lines, and for exactly the contacts and trusted domains that they're near
+  and aren't flagged for. Those follow the address's other lines, which `--near` doesn't change.
+- A message gets a warning if it has no sender, an address can't be read, its body has a line that may
+  start another message, or it has a Check line. So does one in which a stranger's name was found not
+  to decode, or a stranger's domain was found to mix alphabets and is neither trusted nor flagged.
 - No line of an entry or a warning holds a line break or another control character.
-
-A message gets a warning, to check it by hand, if:
-- No sender was found, or a sender's or reply address couldn't be read.
-- A stranger's name, in From or Reply-To, was found not to have been decoded.
-- A stranger's domain, in either field, was found to mix alphabets, and is neither trusted nor
-  flagged.
-- Its senders are all contacts, and a reply address is flagged.
-- Its body has a doubtful line. Finding those lines is proved too, once the mbox has been split into
-  messages.
-
-With `--near`, where cutting names into words and domains into stems and parts is only tested:
-- Only a stranger ever gets a Near line.
-- A stranger gets one for exactly the contacts and trusted domains that they're near, by the rules in
-  "Near misses", and have no Reason for. Again, a skipped reply address gets none.
-- Near lines follow an address's Reason lines, which are the same as without the option.
-
-It's also proved that:
-- Reducing a domain's skeleton again changes nothing. That rests on a check of each character as it's
-  reduced, which would leave one that failed as it is. That none fails is only tested.
 - Every message that's found in the mbox is checked against the contacts that were read, and its entry
-  and warning are printed, unless the check couldn't finish.
-- A check exits with 0 only if it reached the end of the mbox with nobody flagged, no warning and,
-  with `--near`, no near miss.
-- No index, sum or division in this program's own code can crash it, apart from counts that would
-  have to pass 2^63. Reading an address, judging a sender and wording the report can't crash in a
-  library either.
-- Reading a message's header and wording its entry always come to an end. How soon isn't proved.
+  and warning are printed, unless the check couldn't finish. A check exits with 0 only if it reached
+  the end with nobody flagged, no warning and no near miss.
+- Reducing a skeleton again changes nothing. That rests on a check of each character as it's reduced.
+  That no character fails the check is only tested.
+- No index, sum or division in this program's own code can crash it, short of a count past 2^63.
+  Reading an address, judging a sender and wording the report can't crash in a library either. Reading
+  a header and wording its entry always come to an end, but how soon isn't proved.
 
 The proofs take it that the claims of Stet's libraries hold, and that memory doesn't run out.
 
 ## What's only tested
-- Reading the mbox and the contacts file, and that the libraries for those and for mail headers don't
-  crash. From fields are drawn as arbitrary bytes, and as jumbles of their own syntax. Bodies are
-  drawn from odd separators, quoted lines and From fields. Every format character is tried in each
-  place in the contacts file.
-- Reading the From field, and noticing a malformed one or a name that wasn't decoded. Addresses are
-  drawn, listed in one spelling and sent from in another. Names are drawn, and written as words,
-  quoted strings, encoded words, comments and mixtures of those, alone and beside other senders.
-  They're also split anywhere into words with byte-order marks, and drawn as raw bytes under each
-  kind of charset. Forgeries are tried beside drawn stray lines, bytes, charsets and disguised dots,
-  and in headers that end in each way. Names with parentheses are drawn in sound and malformed
-  fields.
-- Reading Reply-To fields, noticing a malformed or hidden one, and putting their addresses in the
-  header's order, which has a check that would end the run if it lost track of one. Jumbles are
-  compared with the same text in From, and are tried beside forged senders and reply addresses.
-- Which domains mix alphabets. Labels are drawn, and every Cyrillic, Greek and Armenian letter is
-  tried in a trusted domain.
-- Which spellings are the same address or domain, how names are folded, and which characters
-  look alike. The tests have their own copy of the list of lookalikes, so change both together.
-  Every character is tried against its other cases, and without its accents and style.
-- Cutting a name into words and a domain into its stem and parts, and the skeleton of a name or an
-  address. The order of Near lines, that a contact gets only one, and which one that is. Drawn
-  offices and senders are compared with a slow model of those rules.
-- Finding the confused characters, the report's wording and numbering, which comments are printed,
-  which of several warnings is given, and the summary with its counts.
-- That sound mail gets no warning and exits with 0, that a wrong command line doesn't, and which of
-  the exit codes 1 and 2 is given.
-- That it copes with a large office, a 300 MB message and hostile headers.
+- Reading the mbox and the contacts file is only tested, and so is that the libraries for those and
+  for mail headers don't crash.
+- So is finding the names and addresses in a header, in their order, and noticing a field that's
+  malformed or hidden or a name that doesn't decode. The tests draw names and addresses in each form
+  that mail allows, and try forgeries beside random bytes, jumbled syntax, stray lines and charsets.
+- So is which names, addresses and domains are the same, which characters look alike and which
+  domains mix alphabets. The tests have their own copy of the list of lookalikes, so change both
+  together.
+- For `--near`, cutting up names and domains, the skeleton of a name or an address, and the choice and
+  order of a sender's Near lines are compared with a slow model.
+- The report's wording, numbering and counts are only tested, with the confused characters that it
+  names, the comments that it prints and which of several warnings it gives.
+- Tests also show that sound mail gets no warning and exits with 0, that a wrong command line doesn't,
+  and which of 1 and 2 is given. Scripts try a large office, a 300 MB message and hostile headers.
+
+To run the proofs and the tests, use `stet prove` and `stet test --scripts`.

@@ -4,6 +4,7 @@ import server/scenarios { CommandResult, run_command, start_command, write_file 
 
 const contacts: [u8] = embed "../example/contacts.json"
 const inbox: [u8] = embed "../example/inbox.mbox"
+const doubts: [u8] = embed "../example/doubts.mbox"
 pub const separator = "From x@y.example Tue Jan  5 09:00:00 2027\n"
 
 pub const borrows_ann = "borrows the name of the contact Ann Lee <ann@acme.example>"
@@ -48,7 +49,7 @@ pub fn check_headers(
   run_command(if with_near { "--near contacts.json -" } else { "contacts.json -" }, input: mailbox)
 }
 
-// The example, and the exit codes
+// The examples, and the exit codes
 
 const example_report = """
   Message 2: Urgent transfer
@@ -74,6 +75,30 @@ test "reports the example's forgeries" with scenarios {
       exit_code: 1,
       stdout: "{example_report}\n\n",
       stderr: "lookalike: 6 messages, 3 suspicious\n",
+    }
+  })
+}
+
+const doubts_report = """
+  Message 1: Supplier payment
+    From: Ann Lee <ann@acme.example>
+    Reply-To: Ann Lee <ann.lee@freemail.example>
+    Check: borrows the name of the contact Ann Lee <ann@acme.example>
+
+  Message 2: Invoice 115
+    From: Billing <billing@papermil.example>
+    Near: papermil.example resembles the trusted domain papermill.example
+  """
+
+test "the second example has a Check line, a Near line and warnings" with scenarios {
+  with_tool(() => {
+    write_file("doubts.mbox", doubts)
+    expect run_command("--near contacts.json doubts.mbox") == CommandResult {
+      exit_code: 1,
+      stdout: "{doubts_report}\n\n",
+      stderr: "lookalike: check message 1 by hand, as its Reply-To field is doubtful: Supplier payment\n"
+        + "lookalike: check message 3 by hand, as a sender's address can't be read: Returned mail\n"
+        + "lookalike: 3 messages, 0 suspicious, 1 near miss, 2 to check by hand\n",
     }
   })
 }
