@@ -33,7 +33,7 @@ pub data Fields {
   has_hidden: Bool,
 }
 
-// `parsed` has been mended, so it has every field.
+// `parsed` has been mended, so it has every field. It's only asked for those that aren't checked.
 pub type Header { parsed: mime.Headers, from: Fields, reply_to: Fields }
 
 pub fn Header.read(text: [u8]) -> Header {
@@ -42,6 +42,8 @@ pub fn Header.read(text: [u8]) -> Header {
   parsed_count = sent.size
   mended = mend(edit sent, text, unmended.raw)
   hidden = hidden_kinds(text, sent, parsed_count)
+
+  // `sent` borrows from `unmended`, so naming `mended else unmended` here would copy the header.
   from = Fields(:from, sent, mended else unmended, hidden)
   reply_to = Fields(:reply_to, sent, mended else unmended, hidden)
   Header { parsed: mended else unmended, from, reply_to }
